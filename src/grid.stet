@@ -1,0 +1,111 @@
+// The filled grid, and how it's read from a manuscript.
+import ./layout { Layout, Position }
+import ./letters { Letters }
+import ./query { Line, Query }
+
+// A black square holds no letters, and a white one holds one or more.
+type Square = Letters
+
+pub type Grid {
+  pub readonly layout: Layout,
+  pub readonly squares: List<List<Square>>,
+  // The letters of each of the layout's entries.
+  pub readonly fills: List<Letters>,
+  // The manuscript's line for each row.
+  lines: List<Int>,
+}
+
+// Reads one row from each line. There has to be at least one.
+pub fn read(lines: [Line]) -> Grid {
+  require not lines.is_empty()
+
+  squares = read_rows(lines)
+  layout = Layout(squares.map(row => row.map(square => not square.is_empty())))
+  fills = layout.entries.map(entry => letters_in(squares, entry.squares))
+  grid = Grid { layout, squares, fills, lines: lines.map(line => line.number) }
+  query.fail_if_any(grid.shape_queries())
+  grid
+}
+
+pub fn Grid.query_at(self, at: Position, message: Str) -> Query {
+  Query { line: @lines[at.row], message }
+}
+
+fn letters_in(squares: [List<Square>], positions: [Position]) -> Letters {
+  positions.flat_map(at => squares[at.row][at.column])
+}
+
+fn read_rows(lines: [Line]) -> List<List<Square>> {
+  var rows = List<List<Square>>(), queries = List<Query>()
+  for line in lines {
+    rows.push(read_row(line) catch problem {
+      queries.push(problem)
+      continue
+    })
+  }
+
+  query.fail_if_any(queries)
+
+  width = usual_width(rows)
+  for index, row in rows {
+    if row.size != width {
+      message = "this row has {row.size.with_noun("square")}, but another has {width}"
+      queries.push(lines[index].query(message))
+    }
+  }
+
+  query.fail_if_any(queries)
+  rows
+}
+
+// The width that most rows have is taken as right, so that a slip in the first row is blamed on it.
+fn usual_width(rows: [List<Square>]) -> Int {
+  groups = rows.map(row => row.size).group_by(width => width).values()
+  largest = groups.max_by(group => group.size) else panic("a grid has a row")
+  largest[0]
+}
+
+fn read_row(line: Line) -> List<Square> {
+  chars = letters.capitals(line.text).char_list().filter(char => not char.is_space())
+  var row = List<Square>(), rest = chars[..]
+  while rest.first() is some(char) {
+    rest = rest[1..]
+    if char is '#' | '.' {
+      row.push([])
+    } else if letters.is_letter(char) {
+      row.push([char])
+    } else if char == '[' {
+      end = rest.find(']') else fail line.query("a [ in this row has no ]")
+      if end == 0 or not rest[..end].all(letters.is_letter) {
+        fail line.query("[ ] has to hold the letters of one square, as in [HEART]")
+      }
+
+      row.push(copy rest[..end])
+      rest = rest[end + 1..]
+    } else {
+      fail line.query("a square can't hold \"{char}\"; write a letter, a digit, or # for black")
+    }
+  }
+
+  row
+}
+
+// Nobody could solve a white square that's in no entry, since no clue leads to it.
+fn Grid.shape_queries(self) -> List<Query> {
+  if @layout.entries.is_empty() {
+    return [Query { line: @lines[0], message: "the grid has no entry of two or more squares" }]
+  }
+
+  covered = Set.of(@layout.entries.flat_map(entry => entry.squares))
+  var queries = List<Query>()
+  for row, squares in @squares {
+    for column, square in squares {
+      at = Position { row, column }
+      if not square.is_empty() and not covered.has(at) {
+        queries.push(@query_at(at, "the {letters.spell(square)} at {at.text()} is in no entry"))
+      }
+    }
+  }
+
+  queries
+}
