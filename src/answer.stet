@@ -1,0 +1,72 @@
+// An answer as the setter wrote it, and the word lengths that follow its clue.
+import unicode
+import ./letters { Letters }
+import ./query { Line }
+
+// What comes between a word and the one before it.
+pub table Joint | mark: Str {
+  start         | ""
+  space         | ","
+  hyphen        | "-"
+}
+
+pub data Word { joint: Joint, length: Int }
+
+pub type Answer {
+  pub readonly written: Text,
+  pub readonly letters: Letters,
+  pub readonly words: List<Word>,
+}
+  claim @words.sum(word => word.length) == @letters.size
+
+// Reads an answer that's written on `line`, such as JACK-IN-THE-BOX.
+pub fn read(text: Str, line: Line) -> Answer {
+  written = letters.capitals(text)
+  var found = Letters(), words = List<Word>(), pending: Joint? = :start
+  for char in written.chars {
+    if letters.is_letter(char) {
+      found.push(char)
+      if pending.take() is some(joint) {
+        words.push(Word { joint, length: 1 })
+      } else {
+        words[words.size - 1].length += 1
+      }
+    } else if joint_for(char) is some(joint) {
+      // A dash with spaces around it separates words, and doesn't join them.
+      if pending is none | some(:hyphen) { pending = joint }
+    } else if not is_silent(char) {
+      fail line.query("the answer {written} has \"{char}\", which no square can hold")
+    }
+  }
+
+  if found.is_empty() { fail line.query("an answer has to have letters") }
+  Answer { written, letters: found, words }
+}
+
+fn joint_for(char: Char) -> Joint? {
+  if char is '-' | '‐' | '‑' | '–' { return :hyphen }
+  if char.is_space() or char is ',' | '/' | '—' { :space } else { none }
+}
+
+// Punctuation that takes no square and ends no word, as in O'CLOCK.
+fn is_silent(char: Char) -> Bool {
+  char is '\'' | '‘' | '’' | '"' | '“' | '”' | '.' | '…' | '!' | '?' | '(' | ')'
+}
+
+// Returns the letters to look for in a grid whose letters are `alphabet`. An accent that the grid
+// never uses is dropped, so CAFÉ fits CAFE, while a Spanish grid keeps Ñ apart from N.
+pub fn Answer.letters_for(self, alphabet: Set<Char>) -> Letters {
+  claim result.size == @letters.size
+
+  @letters.map(letter => if alphabet.has(letter) { letter } else { without_accent(letter) })
+}
+
+fn without_accent(letter: Char) -> Char {
+  [base] = unicode.nfd("{letter}").char_list().filter(letters.is_letter) else return letter
+  base
+}
+
+// Returns the lengths as they're printed, such as 3,5 or 4-2-3-3.
+pub fn enumeration(words: [Word]) -> Text {
+  words.map(word => "{word.joint.mark}{word.length}").join("")
+}
