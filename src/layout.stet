@@ -30,6 +30,18 @@ pub type Cell = black | white(number: Int?)
 
 // The entries are in the order of their numbers, with Across before Down.
 pub type Layout { pub readonly rows: List<List<Cell>>, pub readonly entries: List<Entry> }
+  // A number and a direction name at most one entry.
+  claim in_order(@entries)
+
+pub spec fn in_order(entries: [Entry]) -> Bool {
+  every later in 0..entries.size {
+    every earlier in 0..later { comes_before(entries[earlier], entries[later]) }
+  }
+}
+
+spec fn comes_before(a: Entry, b: Entry) -> Bool {
+  a.number < b.number or (a.number == b.number and a.direction is :across and b.direction is :down)
+}
 
 // Numbers the squares that start an entry, in reading order. `whites` is true for a white square.
 pub fn Layout.new(whites: [List<Bool>]) -> Layout {

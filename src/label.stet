@@ -1,0 +1,66 @@
+// How a clue or a pointer names other entries. Every edition prints these same words.
+import ./layout { Direction, Entry, EntryId, Layout }
+
+// "14 Across", or just "14".
+pub data Label { number: Int, direction: Direction? }
+
+pub fn Label.text(self) -> Text {
+  claim if @direction == :across { result == "{@number} Across" }
+  claim if @direction == :down { result == "{@number} Down" }
+  claim if @direction is none { result == "{@number}" }
+
+  if @direction is some(direction) { "{@number} {direction.title}" } else { "{@number}" }
+}
+
+// Whether a solver who reads the label could take it for this entry.
+spec fn could_mean(label: Label, entry: Entry) -> Bool {
+  label.number == entry.number and (label.direction is none or label.direction == entry.direction)
+}
+
+spec fn starts_both(layout: Layout, number: Int) -> Bool {
+  (any entry in layout.entries { entry.number == number and entry.direction is :across })
+    and any entry in layout.entries { entry.number == number and entry.direction is :down }
+}
+
+// Labels the entries of one answer. Either all have a direction or none has, since "1, 14 Down"
+// could be read as two Down entries.
+pub fn labels(layout: Layout, ids: [EntryId]) -> List<Label> {
+  require ids.all(id => id < layout.entries.size)
+  claim result.size == ids.size
+  claim every label in result {
+    if starts_both(layout, label.number) { label.direction is not none }
+  }
+
+  // Each label leads a solver to its own entry, and to no other.
+  claim every index, label in result {
+    every id, entry in layout.entries { could_mean(label, entry) == (id == ids[index]) }
+  }
+
+  needs_directions = ids.any(id => {
+    entry = layout.entries[id]
+    shares_number(layout, entry) or entry.direction != layout.entries[ids[0]].direction
+  })
+
+  ids.map(id => {
+    entry = layout.entries[id]
+    Label { number: entry.number, direction: if needs_directions { entry.direction } else { none } }
+  })
+}
+
+fn shares_number(layout: Layout, entry: Entry) -> Bool {
+  layout.entries.any(other => other.number == entry.number and other.direction != entry.direction)
+}
+
+// How a clue's text or a pointer refers to these entries, as in "14" or "1 Across, 14 Down".
+pub fn reference(layout: Layout, ids: [EntryId]) -> Text {
+  labels(layout, ids).map(label => label.text()).join(", ")
+}
+
+// What stands before a clue, as in "1" or "1, 14 Down". The clue is in the list for its first
+// entry's direction, so that one needs only its number.
+pub fn heading(layout: Layout, ids: [EntryId]) -> Text {
+  require not ids.is_empty()
+
+  all = labels(layout, ids)
+  (["{all[0].number}"] + all[1..].map(label => label.text())).join(", ")
+}
