@@ -6,14 +6,18 @@ import ./query { Line, Query }
 // A black square holds no letters, and a white one holds one or more.
 type Square = Letters
 
+// The letters of an entry.
+pub type Fill = Letters where it.size > 0
+
 pub type Grid {
   pub readonly layout: Layout,
   pub readonly squares: List<List<Square>>,
-  // The letters of each of the layout's entries.
-  pub readonly fills: List<Letters>,
+  // One for each of the layout's entries.
+  pub readonly fills: List<Fill>,
   // The manuscript's line for each row.
   lines: List<Int>,
 }
+  claim @fills.size == @layout.entries.size
 
 // Reads one row from each line. There has to be at least one.
 pub fn read(lines: [Line]) -> Grid {
@@ -31,7 +35,7 @@ pub fn Grid.query_at(self, at: Position, message: Str) -> Query {
   Query { line: @lines[at.row], message }
 }
 
-fn letters_in(squares: [List<Square>], positions: [Position]) -> Letters {
+fn letters_in(squares: [List<Square>], positions: [Position]) -> Fill {
   positions.flat_map(at => squares[at.row][at.column])
 }
 
