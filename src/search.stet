@@ -7,6 +7,10 @@ pub type Place = List<EntryId>
 
 // Whether `place` is a series of different entries that spell exactly these letters.
 pub spec fn fits(fills: [Fill], letters: [Char], place: [EntryId]) -> Bool {
+  claim if result {
+    every id in place { id < fills.size }
+  }
+
   id = place.first() else return letters.size == 0
   id < fills.size
     and not place[1..].has(id)
@@ -28,6 +32,19 @@ spec fn is_ending(
   fits(fills, rest, ending)
     and is_all_free(is_free, ending)
     and every id in ending { not used.has(id) }
+}
+
+pub fn spells(fills: [Fill], letters: [Char], place: [EntryId]) -> Bool {
+  claim result == fits(fills, letters, place)
+
+  var rest = letters
+  for index, id in place {
+    fill = fills.get(id) else return false
+    if place[index + 1..].has(id) { return false }
+    rest = rest.strip_prefix(fill) else return false
+  }
+
+  rest.is_empty()
 }
 
 // If `is_complete` is false, the search stopped early and there may be other places.
