@@ -1,12 +1,11 @@
-import ./query { Queries }
+import ./helpers
 
 fn fills_of(text: Str) -> List<Text> {
   read(query.numbered_lines(text)).fills.map(fill => letters.spell(fill))
 }
 
 fn queries_of(text: Str) -> List<Text> {
-  _ = fills_of(text) catch Queries(e) { return e.all.map(each => "{each.line}: {each.message}") }
-  []
+  helpers.queries_from(() => { _ = fills_of(text) })
 }
 
 test "entries are read across and down" {

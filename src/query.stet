@@ -10,10 +10,16 @@ pub fn Line.query(self, message: Str) -> Query { Query { line: @number, message 
 // A failure that holds at least one query.
 pub data Queries { all: List<Query> }
 
+pub fn sorted(queries: [Query]) -> Queries {
+  Queries { all: queries.sorted_by(query => query.line) }
+}
+
+pub fn only(line: Int, message: Str) -> Queries { Queries { all: [Query { line, message }] } }
+
 pub fn fail_if_any(queries: [Query]) {
   claim succeeds == queries.is_empty()
 
-  if not queries.is_empty() { fail Queries { all: queries.sorted_by(query => query.line) } }
+  if not queries.is_empty() { fail sorted(queries) }
 }
 
 pub fn numbered_lines(text: Str) -> List<Line> {

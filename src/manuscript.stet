@@ -1,0 +1,74 @@
+// The file that the editor receives: some details, the filled grid, and then the clues.
+import unicode
+import ./draft { Draft }
+import ./grid { Grid }
+import ./query { Line, Queries, Query }
+
+// What's printed around the puzzle.
+pub data Details { title: Text, author: Text?, copyright: Text?, note: Text? }
+
+pub data Manuscript { details: Details, grid: Grid, drafts: List<Draft> }
+
+type DetailName = title | author | copyright | note
+
+// Fails with a query for each line that can't be read.
+pub fn read(text: Str) -> Manuscript {
+  lines = query.numbered_lines(text).filter(line => not unicode.trim(line.text).is_empty())
+  query.fail_if_any(lines.filter_map(control_query))
+  (detail_lines, grid_lines, clue_lines) = sections(lines)
+
+  var queries = List<Query>()
+  details = read_details(detail_lines, edit queries)
+  drafts = clue_lines.filter_map(line => some(draft.read(line)) catch problem {
+    queries.push(problem)
+    none
+  })
+
+  filled = grid.read(grid_lines) catch Queries(failure) { fail query.sorted(queries + failure.all) }
+
+  query.fail_if_any(queries)
+  Manuscript { details, grid: filled, drafts }
+}
+
+fn control_query(line: Line) -> Query? {
+  if not line.text.replace("\t", " ").has_controls() { return none }
+  line.query("this line has a control character, which can't be printed")
+}
+
+// Only the first of each heading counts, so GRID and CLUES can be answers too.
+fn sections(lines: [Line]) -> ([Line], [Line], [Line]) {
+  grid_at = lines.find_where(line => is_heading(line, "grid:"))
+    else fail query.only(1, "there's no line that says Grid:")
+  heading_line = lines[grid_at].number
+  rest = lines[grid_at + 1..]
+  clues_at = rest.find_where(line => is_heading(line, "clues:"))
+    else fail query.only(heading_line, "there's no line after the grid that says Clues:")
+  if clues_at == 0 { fail query.only(heading_line, "the grid has no rows") }
+  (lines[..grid_at], rest[..clues_at], rest[clues_at + 1..])
+}
+
+fn is_heading(line: Line, heading: Str) -> Bool {
+  unicode.trim(line.text).equals_no_case_ascii(heading)
+}
+
+fn read_details(lines: [Line], edit queries: List<Query>) -> Details {
+  var given = Map<DetailName, Text>()
+  for line in lines {
+    (label, value) = line.text.cut(':')
+    if DetailName.from_name(unicode.trim(label).lower_ascii()) is some(name)
+        and value is some(text) {
+      if given.has(name) { queries.push(line.query("the {name.name} is given twice")) }
+      given[name] = unicode.words(text).join(" ")
+    } else {
+      queries.push(line.query("expected Title:, Author:, Copyright:, Note: or Grid:"))
+    }
+  }
+
+  given.retain((_, text) => not text.is_empty())
+  Details {
+    title: given.get(:title) else "Crossword",
+    author: given.get(:author),
+    copyright: given.get(:copyright),
+    note: given.get(:note),
+  }
+}

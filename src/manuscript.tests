@@ -1,0 +1,51 @@
+import ./helpers
+
+fn queries_of(text: Str) -> List<Text> {
+  helpers.queries_from(() => { _ = read(text) })
+}
+
+test "details, the grid and the clues are read" {
+  found = read("""
+    Title: No. 1: Pets
+    author:  Ada
+
+    Grid:
+    GRID
+
+    Clues:
+    grid: Network, as in: national ___
+    """)
+
+  expect found.details
+    == Details { title: "No. 1: Pets", author: "Ada", copyright: none, note: none }
+  expect found.grid.layout.width() == 4
+  expect found.drafts.map(each => (each.line, each.answer.written, each.text))
+    == [(8, "GRID", "Network, as in: national ___")]
+}
+
+test "a file from Windows is read, and a puzzle needs no title" {
+  found = read("\u{feff}Grid:\r\nAB\r\nClues:\r\nAB: Sailor\r\n")
+  expect found.details.title == "Crossword" and found.drafts.size == 1
+}
+
+test "a missing section is queried" {
+  expect queries_of("") == ["1: there's no line that says Grid:"]
+  expect queries_of("\nGrid:\nAB") == ["2: there's no line after the grid that says Clues:"]
+  expect queries_of("Grid:\nClues:") == ["1: the grid has no rows"]
+}
+
+test "every line that can't be read is queried at once" {
+  expect queries_of("Title: A\nTitle: B\nBy: C\nGrid:\nA?\nClues:\nSailor\nAB:\n: Sailor") == [
+    "2: the title is given twice",
+    "3: expected Title:, Author:, Copyright:, Note: or Grid:",
+    `5: a square can't hold "?"; write a letter, a digit, or # for black`,
+    "7: write each clue on one line, as ANSWER: clue",
+    "8: the clue for AB is blank",
+    "9: an answer has to have letters",
+  ]
+}
+
+test "a control character is queried" {
+  expect queries_of("Grid:\nA\tB\nClues:\nAB: \u{1b}[2J")
+    == ["4: this line has a control character, which can't be printed"]
+}
