@@ -1,5 +1,5 @@
 // The filled grid, and how it's read from a manuscript.
-import ./layout { Layout, Position }
+import ./layout { EntryId, Layout, Position }
 import ./letters { Letters }
 import ./query { Line, Query }
 
@@ -33,6 +33,12 @@ pub fn read(lines: [Line]) -> Grid {
 
 pub fn Grid.query_at(self, at: Position, message: Str) -> Query {
   Query { line: @lines[at.row], message }
+}
+
+// Tells the editor, who has no numbers yet, where some entries are.
+pub fn Grid.describe(self, ids: [EntryId]) -> Text {
+  entries = ids.map(id => @layout.entries[id])
+  entries.map(entry => "{entry.name()} ({entry.squares[0].text()})").join(" + ")
 }
 
 fn letters_in(squares: [List<Square>], positions: [Position]) -> Fill {

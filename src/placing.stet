@@ -116,6 +116,10 @@ fn Plan.assign(edit self, answer: AnswerId, place: Place) {
   @places[answer] = place
 }
 
+pub fn Plan.is_complete(self) -> Bool {
+  @places.all(place => place is not none) and @owners.all(owner => owner is not none)
+}
+
 pub fn Plan.free_entries(self) -> List<Bool> { @owners.map(owner => owner is none) }
 
 // Finds the places that suit an answer among the entries that are free.
