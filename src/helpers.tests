@@ -1,4 +1,7 @@
+import ./layout { Direction }
+import ./manuscript
 import ./query { Queries }
+import ./setting { Crossword }
 
 // Returns each query that the work raises, after its line's number.
 pub fn queries_from(work: fn() fails Queries) -> List<Text> {
@@ -7,4 +10,19 @@ pub fn queries_from(work: fn() fails Queries) -> List<Text> {
   }
 
   []
+}
+
+// In these tests, a / ends a line. The grid starts on line 2.
+pub fn crossword_of(rows: Str, clues: Str) -> Crossword {
+  setting.set(manuscript.read("Grid:/{rows}/Clues:/{clues}".replace("/", "\n")))
+}
+
+pub fn queries_of(rows: Str, clues: Str) -> List<Text> {
+  queries_from(() => { _ = crossword_of(rows, clues) })
+}
+
+// Returns the Across clues and then the Down clues, as they're printed.
+pub fn printed_clues(rows: Str, clues: Str) -> List<Text> {
+  items = Direction.all.flat_map(direction => crossword_of(rows, clues).puzzle.items(direction))
+  items.map(item => "{item.heading}. {item.text_with_lengths()}")
 }

@@ -1,13 +1,4 @@
-import ./helpers
-import ./manuscript
-
-// The grid starts on line 2. In these tests, a / ends a line.
-fn queries_of(rows: Str, clues: Str) -> List<Text> {
-  helpers.queries_from(() => {
-    found = manuscript.read("Grid:/{rows}/Clues:/{clues}".replace("/", "\n"))
-    _ = match_up(found.grid, found.drafts)
-  })
-}
+import ./helpers { queries_of }
 
 test "a clue for every entry raises no query" {
   expect queries_of("ICE#CREAM#CAFE", "ice cream: x/café: x").is_empty()

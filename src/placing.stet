@@ -1,5 +1,6 @@
 // Decides where each answer goes, without ever guessing.
 import ./grid { Fill }
+import ./layout { EntryId }
 import ./letters { Letters }
 import ./search { Found, Place, fits }
 
@@ -118,6 +119,14 @@ fn Plan.assign(edit self, answer: AnswerId, place: Place) {
 
 pub fn Plan.is_complete(self) -> Bool {
   @places.all(place => place is not none) and @owners.all(owner => owner is not none)
+}
+
+pub fn Plan.owner_of(self, id: EntryId) -> AnswerId {
+  @owners[id] else panic("only an entry that's taken is asked for its owner")
+}
+
+pub fn Plan.place_of(self, answer: AnswerId) -> Place {
+  @places[answer] else panic("only an answer that's placed is asked for its place")
 }
 
 pub fn Plan.free_entries(self) -> List<Bool> { @owners.map(owner => owner is none) }

@@ -1,0 +1,75 @@
+// The puzzle as a solver gets it. It holds no answers, so an edition that's made from it alone
+// can't give one away.
+import ./answer { Word }
+import ./label
+import ./layout { Direction, EntryId, Layout }
+import ./manuscript { Details }
+import ./search { Place }
+
+// A clue is printed at the first entry of its place.
+pub data Clue { place: Place, text: Text, words: List<Word> }
+
+pub type Listing = clue(Clue) | pointer(to: EntryId)
+
+// `listings` has an item for each of the layout's entries.
+pub type Puzzle {
+  pub readonly details: Details,
+  pub readonly layout: Layout,
+  pub readonly listings: List<Listing>,
+}
+  claim @listings.size == @layout.entries.size and is_linked(@listings)
+
+// Whether each pointer leads to a clue that covers its entry, and each entry that a clue covers
+// after its own points back to it. So no entry is covered by two clues, or by none.
+pub spec fn is_linked(listings: [Listing]) -> Bool {
+  every id, listing in listings {
+    match listing {
+      :pointer(to) => listings.get(to) is some(:clue(clue)) and clue.place.has(id)
+      :clue(clue) => clue.place.first() == id
+        and every other in clue.place { other == id or listings.get(other) == :pointer(id) }
+    }
+  }
+}
+
+pub fn Puzzle.new(
+  take details: Details,
+  take layout: Layout,
+  take listings: List<Listing>,
+) -> Puzzle {
+  proved require listings.size == layout.entries.size and is_linked(listings)
+
+  Puzzle { details, layout, listings }
+}
+
+// One line of a list of clues. A pointer has no lengths.
+pub data Item { id: EntryId, heading: Text, text: Text, lengths: Text? }
+
+pub fn Puzzle.items(self, direction: Direction) -> List<Item> {
+  var items = List<Item>()
+  for id, entry in @layout.entries {
+    if entry.direction == direction { items.push(@item(id)) }
+  }
+
+  items
+}
+
+fn Puzzle.item(self, id: EntryId) -> Item {
+  match @listings[id] {
+    :clue(clue) => Item {
+      id,
+      heading: label.heading(@layout, clue.place),
+      text: clue.text,
+      lengths: answer.enumeration(clue.words),
+    }
+    :pointer(to) => Item {
+      id,
+      heading: label.heading(@layout, [id]),
+      text: "See {label.reference(@layout, [to])}",
+      lengths: none,
+    }
+  }
+}
+
+pub fn Item.text_with_lengths(self) -> Text {
+  if @lengths is some(lengths) { "{@text} ({lengths})" } else { @text }
+}
