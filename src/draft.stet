@@ -1,15 +1,18 @@
 // A clue as the setter sent it, labeled by its answer and not by a number.
 import unicode
-import ./answer { Answer }
 import ./query { Line }
+import ./target { Target }
 
-pub data Draft { line: Int, answer: Answer, text: Text }
+pub data Draft { line: Int, target: Target, text: Text }
 
 // Reads a line such as "ICE CREAM: Cold dessert".
 pub fn read(line: Line) -> Draft {
   (label, some(text)) =
     line.text.cut(':') else fail line.query("write each clue on one line, as ANSWER: clue")
-  found = answer.read(unicode.trim(label), line)
-  if unicode.trim(text).is_empty() { fail line.query("the clue for {found.written} is blank") }
-  Draft { line: line.number, answer: found, text: unicode.trim(text) }
+  found = target.read(label, line)
+  if unicode.trim(text).is_empty() {
+    fail line.query("the clue for {found.answer.written} is blank")
+  }
+
+  Draft { line: line.number, target: found, text: unicode.trim(text) }
 }

@@ -35,6 +35,8 @@ pub fn Grid.query_at(self, at: Position, message: Str) -> Query {
   Query { line: @lines[at.row], message }
 }
 
+pub fn Grid.spell(self, ids: [EntryId]) -> Text { letters.spell(ids.flat_map(id => @fills[id])) }
+
 // Tells the editor, who has no numbers yet, where some entries are.
 pub fn Grid.describe(self, ids: [EntryId]) -> Text {
   entries = ids.map(id => @layout.entries[id])

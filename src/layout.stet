@@ -69,6 +69,10 @@ pub fn Layout.height(self) -> Int { @rows.size }
 
 pub fn Layout.width(self) -> Int { @rows.first()?.size else 0 }
 
+pub fn Layout.find(self, number: Int, direction: Direction) -> EntryId? {
+  @entries.find_where(entry => entry.number == number and entry.direction == direction)
+}
+
 fn entries_from(whites: [List<Bool>], start: Position, number: Int) -> List<Entry> {
   var entries = List<Entry>()
   for direction in Direction.all {

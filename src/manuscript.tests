@@ -19,7 +19,7 @@ test "details, the grid and the clues are read" {
   expect found.details
     == Details { title: "No. 1: Pets", author: "Ada", copyright: none, note: none }
   expect found.grid.layout.width() == 4
-  expect found.drafts.map(each => (each.line, each.answer.written, each.text))
+  expect found.drafts.map(each => (each.line, each.target.answer.written, each.text))
     == [(8, "GRID", "Network, as in: national ___")]
 }
 

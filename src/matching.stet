@@ -1,22 +1,38 @@
 // Matches the setter's clues with the grid's entries, and queries whatever is left over.
+import ./answer { Answer }
 import ./draft { Draft }
 import ./grid { Grid }
 import ./layout { EntryId }
-import ./letters
 import ./placing { Plan, Wanted }
 import ./query { Query }
-import ./search { Found, Place }
+import ./search { Found }
+import ./target
 
 // Returns a plan in which every answer has a place and every entry has an owner.
 pub fn match_up(filled: Grid, drafts: [Draft]) -> Plan {
-  alphabet = Set.of(filled.fills.flatten())
-  answers = drafts.map(each => Wanted { letters: each.answer.letters_for(alphabet) })
+  answers = wanted_answers(filled, drafts)
   plan = placing.settle(filled.fills, answers)
   if not plan.is_complete() {
     fail query.sorted(leftover_queries(filled, drafts, answers, plan))
   }
 
   plan
+}
+
+fn wanted_answers(filled: Grid, drafts: [Draft]) -> List<Wanted> {
+  alphabet = Set.of(filled.fills.flatten())
+  var answers = List<Wanted>(), queries = List<Query>()
+  for each in drafts {
+    pin = each.target.pinned_place(filled.layout, each.line) catch problem {
+      queries.push(problem)
+      continue
+    }
+
+    answers.push(Wanted { letters: each.target.answer.letters_for(alphabet), pin })
+  }
+
+  query.fail_if_any(queries)
+  answers
 }
 
 fn leftover_queries(filled: Grid, drafts: [Draft], answers: [Wanted], plan: Plan) -> List<Query> {
@@ -29,16 +45,19 @@ fn leftover_queries(filled: Grid, drafts: [Draft], answers: [Wanted], plan: Plan
     reason = if found.is_complete and found.places.is_empty() {
       why_no_place(filled, drafts, answers[index], plan)
     } else {
-      why_undecided(filled, found)
+      why_undecided(filled, unplaced.target.answer, found)
     }
 
-    queries.push(Query { line: unplaced.line, message: "{unplaced.answer.written} {reason}" })
+    queries.push(Query {
+      line: unplaced.line,
+      message: "{unplaced.target.answer.written} {reason}",
+    })
   }
 
   // An entry that a queried answer may take isn't queried as well.
   for id, entry in filled.layout.entries {
     if is_free[id] and not candidates.has(id) {
-      message = "{letters.spell(filled.fills[id])} at {filled.describe([id])} has no clue"
+      message = "{filled.spell([id])} at {filled.describe([id])} has no clue"
       queries.push(filled.query_at(entry.squares[0], message))
     }
   }
@@ -46,20 +65,27 @@ fn leftover_queries(filled: Grid, drafts: [Draft], answers: [Wanted], plan: Plan
   queries
 }
 
-fn why_undecided(filled: Grid, found: Found) -> Text {
+fn why_undecided(filled: Grid, undecided: Answer, found: Found) -> Text {
   if found.places.size < 2 {
-    return "could be split among the entries in too many ways to try"
+    return "could be split in too many ways to try; name its entries after @"
   }
 
+  places = found.places.map(place => filled.describe(place)).join(" or ")
   more = if found.is_complete { "" } else { ", and perhaps others" }
-  "fits more than one place: {found.places.map(place => filled.describe(place)).join(" or ")}{more}"
+  example = target.pin_example(undecided, filled.layout, found.places[0])
+  "fits more than one place: {places}{more}; say which, as in {example}"
 }
 
 fn why_no_place(filled: Grid, drafts: [Draft], wanted: Wanted, plan: Plan) -> Text {
   anywhere = placing.options(filled.fills, wanted, List.filled(filled.fills.size, true))
-  place = anywhere.places.first() else return "isn't in the grid"
+  place = anywhere.places.first() else {
+    pin = wanted.pin else return "isn't in the grid"
+    if Set.of(pin).size < pin.size { return "can't use an entry twice" }
+    return "isn't at {filled.describe(pin)}, where the grid has {filled.spell(pin)}"
+  }
+
   taken = place.first_where(id => plan.owners[id] is not none)
     else panic("the answer would have gone in a place that was free")
   owner = drafts[plan.owners[taken] else panic("the entry was chosen for having an owner")]
-  "needs {filled.layout.entries[taken].name()}, which {owner.answer.written} on line {owner.line} has"
+  "needs {filled.layout.entries[taken].name()}, which {owner.target.answer.written} on line {owner.line} has"
 }

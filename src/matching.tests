@@ -1,4 +1,4 @@
-import ./helpers { queries_of }
+import ./helpers { printed_clues, queries_of }
 
 test "a clue for every entry raises no query" {
   expect queries_of("ICE#CREAM#CAFE", "ice cream: x/café: x").is_empty()
@@ -16,19 +16,34 @@ test "a second clue for an entry is queried" {
 }
 
 test "an answer that's in the grid twice is queried" {
-  places = "1 Across (row 1, column 1) or 1 Down (row 1, column 1)"
+  places = "1 Across (row 1, column 1) or 1 Down (row 1, column 1); say which, as in ERA @ 1 Across"
   expect queries_of("ERA/R##/A##", "ERA: x/ERA: y")
     == ["6: ERA fits more than one place: {places}", "7: ERA fits more than one place: {places}"]
 }
 
 test "an answer that fits one entry or two linked ones is queried" {
   linked = "1 Across (row 1, column 1) + 2 Across (row 1, column 5)"
+  advice = "say which, as in CARPET @ 1 Across + 2 Across"
   expect queries_of("CAR#PET#CARPET", "CARPET: x")
-    == ["4: CARPET fits more than one place: {linked} or 3 Across (row 1, column 9)"]
+    == ["4: CARPET fits more than one place: {linked} or 3 Across (row 1, column 9); {advice}"]
 }
 
 test "an answer is queried if the search for it gives up" {
   answer = "X".repeat(40) + "Y"
   expect queries_of("XX#".repeat(30), "{answer}: x").last()
-    == "4: {answer} could be split among the entries in too many ways to try"
+    == "4: {answer} could be split in too many ways to try; name its entries after @"
+}
+
+test "a pin settles the query" {
+  expect printed_clues("ERA/R##/A##", "ERA: Age/ERA @ 1 Across: Period")
+    == ["1. Period (3)", "1. Age (3)"]
+  expect printed_clues("BYE#BYE", "BYE-BYE @ 2A + 1A: So long")
+    == ["1. See 2", "2, 1. So long (3-3)"]
+}
+
+test "a wrong pin is queried" {
+  expect queries_of("CAT", "CAT @ 1D: x") == ["4: the grid has no 1 Down"]
+  expect queries_of("CAT#DOG", "DOG: x/CAT @ 2A: x").last()
+    == "5: CAT isn't at 2 Across (row 1, column 5), where the grid has DOG"
+  expect queries_of("BYE", "BYE-BYE @ 1A + 1A: x").last() == "4: BYE-BYE can't use an entry twice"
 }

@@ -19,7 +19,7 @@ pub fn set(source: Manuscript) -> Crossword {
     filled: source.grid,
     answers: List.filled_by(
       plan.owners.size,
-      id => source.drafts[plan.owner_of(id)].answer.written,
+      id => source.drafts[plan.owner_of(id)].target.answer.written,
     ),
   }
 }
@@ -28,5 +28,5 @@ fn listing_for(id: EntryId, plan: Plan, drafts: [Draft]) -> Listing {
   owner = plan.owner_of(id)
   place = plan.place_of(owner)
   if place[0] != id { return :pointer(place[0]) }
-  :clue(Clue { place, text: drafts[owner].text, words: drafts[owner].answer.words })
+  :clue(Clue { place, text: drafts[owner].text, words: drafts[owner].target.answer.words })
 }
