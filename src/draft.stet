@@ -2,8 +2,9 @@
 import unicode
 import ./query { Line }
 import ./target { Target }
+import ./wording { Piece }
 
-pub data Draft { line: Int, target: Target, text: Text }
+pub data Draft { line: Int, target: Target, pieces: List<Piece> }
 
 // Reads a line such as "ICE CREAM: Cold dessert".
 pub fn read(line: Line) -> Draft {
@@ -14,5 +15,5 @@ pub fn read(line: Line) -> Draft {
     fail line.query("the clue for {found.answer.written} is blank")
   }
 
-  Draft { line: line.number, target: found, text: unicode.trim(text) }
+  Draft { line: line.number, target: found, pieces: wording.read(text, line) }
 }

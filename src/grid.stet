@@ -14,6 +14,7 @@ pub type Grid {
   pub readonly squares: List<List<Square>>,
   // One for each of the layout's entries.
   pub readonly fills: List<Fill>,
+  pub readonly alphabet: Set<Char>,
   // The manuscript's line for each row.
   lines: List<Int>,
 }
@@ -26,7 +27,8 @@ pub fn read(lines: [Line]) -> Grid {
   squares = read_rows(lines)
   layout = Layout(squares.map(row => row.map(square => not square.is_empty())))
   fills = layout.entries.map(entry => letters_in(squares, entry.squares))
-  grid = Grid { layout, squares, fills, lines: lines.map(line => line.number) }
+  alphabet = Set.of(fills.flatten())
+  grid = Grid { layout, squares, fills, alphabet, lines: lines.map(line => line.number) }
   query.fail_if_any(grid.shape_queries())
   grid
 }
@@ -41,6 +43,16 @@ pub fn Grid.spell(self, ids: [EntryId]) -> Text { letters.spell(ids.flat_map(id 
 pub fn Grid.describe(self, ids: [EntryId]) -> Text {
   entries = ids.map(id => @layout.entries[id])
   entries.map(entry => "{entry.name()} ({entry.squares[0].text()})").join(" + ")
+}
+
+pub fn Grid.describe_choice(self, places: [List<EntryId>]) -> Text {
+  places.map(place => @describe(place)).join(" or ")
+}
+
+// Tells the editor why a pin's entries don't spell its answer.
+pub fn Grid.why_not_at(self, pin: [EntryId]) -> Text {
+  if Set.of(pin).size < pin.size { return "can't use an entry twice" }
+  "isn't at {@describe(pin)}, where the grid has {@spell(pin)}"
 }
 
 fn letters_in(squares: [List<Square>], positions: [Position]) -> Fill {

@@ -19,8 +19,8 @@ test "details, the grid and the clues are read" {
   expect found.details
     == Details { title: "No. 1: Pets", author: "Ada", copyright: none, note: none }
   expect found.grid.layout.width() == 4
-  expect found.drafts.map(each => (each.line, each.target.answer.written, each.text))
-    == [(8, "GRID", "Network, as in: national ___")]
+  expect found.drafts.map(each => (each.line, each.target.answer.written, each.pieces))
+    == [(8, "GRID", [:words("Network, as in: national ___")])]
 }
 
 test "a file from Windows is read, and a puzzle needs no title" {

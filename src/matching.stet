@@ -20,7 +20,6 @@ pub fn match_up(filled: Grid, drafts: [Draft]) -> Plan {
 }
 
 fn wanted_answers(filled: Grid, drafts: [Draft]) -> List<Wanted> {
-  alphabet = Set.of(filled.fills.flatten())
   var answers = List<Wanted>(), queries = List<Query>()
   for each in drafts {
     pin = each.target.pinned_place(filled.layout, each.line) catch problem {
@@ -28,7 +27,7 @@ fn wanted_answers(filled: Grid, drafts: [Draft]) -> List<Wanted> {
       continue
     }
 
-    answers.push(Wanted { letters: each.target.answer.letters_for(alphabet), pin })
+    answers.push(Wanted { letters: each.target.answer.letters_for(filled.alphabet), pin })
   }
 
   query.fail_if_any(queries)
@@ -70,7 +69,7 @@ fn why_undecided(filled: Grid, undecided: Answer, found: Found) -> Text {
     return "could be split in too many ways to try; name its entries after @"
   }
 
-  places = found.places.map(place => filled.describe(place)).join(" or ")
+  places = filled.describe_choice(found.places)
   more = if found.is_complete { "" } else { ", and perhaps others" }
   example = target.pin_example(undecided, filled.layout, found.places[0])
   "fits more than one place: {places}{more}; say which, as in {example}"
@@ -80,8 +79,7 @@ fn why_no_place(filled: Grid, drafts: [Draft], wanted: Wanted, plan: Plan) -> Te
   anywhere = placing.options(filled.fills, wanted, List.filled(filled.fills.size, true))
   place = anywhere.places.first() else {
     pin = wanted.pin else return "isn't in the grid"
-    if Set.of(pin).size < pin.size { return "can't use an entry twice" }
-    return "isn't at {filled.describe(pin)}, where the grid has {filled.spell(pin)}"
+    return filled.why_not_at(pin)
   }
 
   taken = place.first_where(id => plan.owners[id] is not none)

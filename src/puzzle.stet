@@ -6,8 +6,9 @@ import ./layout { Direction, EntryId, Layout }
 import ./manuscript { Details }
 import ./search { Place }
 
-// A clue is printed at the first entry of its place.
-pub data Clue { place: Place, text: Text, words: List<Word> }
+// A clue is printed at the first entry of its place. `mentioned` has the entries that its text
+// refers to.
+pub data Clue { place: Place, text: Text, words: List<Word>, mentioned: List<EntryId> }
 
 pub type Listing = clue(Clue) | pointer(to: EntryId)
 

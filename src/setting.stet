@@ -1,11 +1,15 @@
 // Turns a manuscript into a finished puzzle and its solution.
 import ./draft { Draft }
 import ./grid { Grid }
+import ./label
 import ./layout { EntryId }
 import ./manuscript { Manuscript }
 import ./matching
+import ./mentions
 import ./placing { Plan }
 import ./puzzle { Clue, Listing, Puzzle }
+import ./query { Query }
+import ./search { Place }
 
 // `answers` has, for each entry, the whole answer that it's part of, as the setter wrote it.
 pub data Crossword { puzzle: Puzzle, filled: Grid, answers: List<Text> }
@@ -13,7 +17,8 @@ pub data Crossword { puzzle: Puzzle, filled: Grid, answers: List<Text> }
 // Fails with the queries for the editor, if there are any.
 pub fn set(source: Manuscript) -> Crossword {
   plan = matching.match_up(source.grid, source.drafts)
-  listings = List.filled_by(plan.owners.size, id => listing_for(id, plan, source.drafts))
+  clues = write_clues(source, plan)
+  listings = List.filled_by(plan.owners.size, id => listing_for(id, clues[plan.owner_of(id)]))
   Crossword {
     puzzle: Puzzle(source.details, source.grid.layout, listings),
     filled: source.grid,
@@ -24,9 +29,51 @@ pub fn set(source: Manuscript) -> Crossword {
   }
 }
 
-fn listing_for(id: EntryId, plan: Plan, drafts: [Draft]) -> Listing {
-  owner = plan.owner_of(id)
-  place = plan.place_of(owner)
-  if place[0] != id { return :pointer(place[0]) }
-  :clue(Clue { place, text: drafts[owner].text, words: drafts[owner].target.answer.words })
+// Returns a clue for each draft.
+fn write_clues(source: Manuscript, plan: Plan) -> List<Clue> {
+  mentionable = mentions.mentionable_places(plan)
+  var clues = List<Clue>(), queries = List<Query>()
+  for index, each in source.drafts {
+    (text, mentioned) = write_text(each, source.grid, mentionable, edit queries)
+    clues.push(Clue {
+      place: plan.place_of(index),
+      text,
+      words: each.target.answer.words,
+      mentioned,
+    })
+  }
+
+  query.fail_if_any(queries)
+  clues
+}
+
+// Returns the clue's text with a number for each mention, and the entries that it mentions.
+fn write_text(
+  source: Draft,
+  filled: Grid,
+  mentionable: [Place],
+  edit queries: List<Query>,
+) -> (Text, List<EntryId>) {
+  var text = "", mentioned = List<EntryId>()
+  for piece in source.pieces {
+    match piece {
+      :words(words) => text += words
+      :mention(mention) => {
+        place = mentions.locate(mention, filled, mentionable, source.line) catch problem {
+          queries.push(problem)
+          continue
+        }
+
+        text += label.reference(filled.layout, place)
+        for id in place { mentioned.push_unique(id) }
+      }
+    }
+  }
+
+  (text, mentioned)
+}
+
+// `clue` is the one that covers this entry.
+fn listing_for(id: EntryId, clue: Clue) -> Listing {
+  if clue.place[0] == id { :clue(clue) } else { :pointer(clue.place[0]) }
 }
