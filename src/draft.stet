@@ -1,7 +1,7 @@
 // A clue as the setter sent it, labeled by its answer and not by a number.
-import unicode
 import ./query { Line }
 import ./target { Target }
+import ./typed_numbers
 import ./wording { Piece }
 
 pub data Draft { line: Int, target: Target, pieces: List<Piece> }
@@ -11,9 +11,12 @@ pub fn read(line: Line) -> Draft {
   (label, some(text)) =
     line.text.cut(':') else fail line.query("write each clue on one line, as ANSWER: clue")
   found = target.read(label, line)
-  if unicode.trim(text).is_empty() {
+  var pieces = wording.read(text, line)
+  typed_numbers.refuse_references(pieces, line)
+  typed_numbers.remove_lengths(edit pieces, found.answer, line)
+  if pieces == [:words("")] {
     fail line.query("the clue for {found.answer.written} is blank")
   }
 
-  Draft { line: line.number, target: found, pieces: wording.read(text, line) }
+  Draft { line: line.number, target: found, pieces }
 }

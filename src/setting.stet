@@ -57,7 +57,7 @@ fn write_text(
   var text = "", mentioned = List<EntryId>()
   for piece in source.pieces {
     match piece {
-      :words(words) => text += words
+      :words(words) | :escaped(words) => text += words
       :mention(mention) => {
         place = mentions.locate(mention, filled, mentionable, source.line) catch problem {
           queries.push(problem)

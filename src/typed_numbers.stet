@@ -1,0 +1,68 @@
+// Finds references and lengths that a setter typed by hand. They don't come from the grid, so they
+// could be wrong.
+import unicode
+import ./answer { Answer }
+import ./query { Line }
+import ./wording { Piece }
+
+const digits = ascii_set("0123456789")
+const separators = ascii_set(", -")
+const gaps = ascii_set(" -")
+
+// Fails if the clue has "14 Across" or "See 14", or adds its own direction to a mention.
+pub fn refuse_references(pieces: [Piece], line: Line) {
+  for index, piece in pieces {
+    :words(words) = piece else continue
+    if typed_reference(words) is some(typed) {
+      fail line.query(
+        "{typed} won't follow the grid; write the \{ANSWER}, or put \\ before the number to keep it"
+      )
+    }
+
+    word = first_word(words)
+    if index > 0 and pieces[index - 1] is :mention(_) and word is "Across" | "Down" {
+      fail line.query("a mention gets its own direction; drop {word}, or write \\{word} to keep it")
+    }
+  }
+}
+
+fn typed_reference(words: Str) -> Text? {
+  var start = 0
+  while words[start..].find_in(digits) is some(offset) {
+    start += offset
+    end = words.skip(start, digits)
+    word = first_word(words[end..])
+    if word.lower_ascii() is "across" | "down" | "ac" | "dn" { return "{words[start..end]} {word}" }
+    if words[..start].ends_with("See ") { return "See {words[start..end]}" }
+    start = end
+  }
+
+  none
+}
+
+fn first_word(text: Str) -> Str {
+  unicode.split_prefix_where(text.trim_start_chars(gaps), unicode.is_letter).0
+}
+
+// Removes lengths from the end of a clue, since they're added later, or fails if they're wrong.
+pub fn remove_lengths(edit pieces: List<Piece>, clued: Answer, line: Line) {
+  some(:words(words)) = pieces.last() else return
+  (before, some(ending)) = words.cut_last('(') else return
+  typed = ending.strip_suffix(")") else return
+  if not looks_like_lengths(typed) { return }
+
+  actual = answer.enumeration(clued.words)
+  if typed.replace(" ", "") != actual {
+    fail line.query(
+      "the clue says ({typed}), but {clued.written} is ({actual}); write \\({typed}) to keep it"
+    )
+  }
+
+  pieces[pieces.size - 1] = :words(before.trim_end())
+}
+
+// A number of four digits is a year, as in "Orwell novel (1949)".
+fn looks_like_lengths(text: Str) -> Bool {
+  numbers = text.split_in(separators).filter(part => not part.is_empty())
+  not numbers.is_empty() and numbers.all(part => part.size < 4 and part.to_u64() is not none)
+}

@@ -1,0 +1,33 @@
+import ./helpers { printed_clues, queries_of }
+
+fn printed(clue: Str) -> Text { printed_clues("ICE#CREAM", "ICE CREAM: {clue}")[0] }
+
+fn queried(clue: Str) -> List<Text> { queries_of("ICE#CREAM", "ICE CREAM: {clue}") }
+
+test "lengths that are right aren't printed twice" {
+  expect printed(each("Dessert (3,5)", "Dessert(3, 5)")) == "1, 2. Dessert (3,5)"
+  expect queried("(3,5)") == ["4: the clue for ICE CREAM is blank"]
+}
+
+test "lengths that are wrong are queried" {
+  expect queried("Dessert (3,4)")
+    == [`4: the clue says (3,4), but ICE CREAM is (3,5); write \(3,4) to keep it`]
+}
+
+test "a reference that's typed as a number is queried" {
+  advice = `won't follow the grid; write the {ANSWER}, or put \ before the number to keep it`
+  expect queried(each("Like 14 Across", "2 for 14-Across?")) == ["4: 14 Across {advice}"]
+  expect queried("Like 3dn") == ["4: 3 dn {advice}"]
+  expect queried("See 14") == ["4: See 14 {advice}"]
+  expect queried(`Like {ICE} Down`)
+    == [`4: a mention gets its own direction; drop Down, or write \Down to keep it`]
+}
+
+test "other numbers are left alone" {
+  clue = each("At 10 Downing Street", "Film (1984)", "Dessert (2 scoops)", "Dessert ()", "A 99")
+  expect printed(clue) == "1, 2. {clue} (3,5)"
+}
+
+test "a backslash keeps what would be queried" {
+  expect printed(`\10 down, {ICE} \Down \(2)`) == "1, 2. 10 down, 1 Down (2) (3,5)"
+}
