@@ -1,0 +1,30 @@
+import /src/helpers
+import /src/manuscript
+import /src/setting
+
+test "the page has the blank grid and the numbered clues" {
+  html =
+    render(helpers.crossword_of("CAT/O#O/WIN", `CAT: Pet/COW: Not {CAT}/WINTON: Author`).puzzle)
+  expect html.contains("""
+    <h2>Across</h2>
+    <ul>
+    <li><b class='number'>1</b> Pet (3)</li>
+    <li><b class='number'>3, 2 Down</b> Author (6)</li>
+    </ul>
+    <h2>Down</h2>
+    <ul>
+    <li><b class='number'>1</b> Not 1 Across (3)</li>
+    <li><b class='number'>2</b> See 3</li>
+    </ul>
+    """)
+
+  expect html.count("fill='white'") == 8 and html.count("<text") == 3
+  expect html.contains("<rect x='36' y='36' width='36' height='36' fill='black'")
+  expect html.contains("<text x='74' y='11' font-size='11'>2</text>")
+}
+
+test "the setter's text can't add markup" {
+  text = "Title: <x>\nAuthor: <x>\nCopyright: <x>\nNote: <x>\nGrid:\nAB\nClues:\nAB: <x>"
+  html = render(setting.set(manuscript.read(text)).puzzle)
+  expect html.count("&lt;x&gt;") == 6 and not html.contains("<x>")
+}
