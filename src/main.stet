@@ -1,19 +1,30 @@
-// The command: it reads a manuscript, and reports the queries or the finished crossword.
+// The command: it reads a manuscript, and reports the queries or publishes the crossword.
 import cli
 import io
 import system
 import ./editions/proof_sheet
 import ./manuscript
+import ./publishing
 import ./query { Queries }
 import ./setting { Crossword }
 
-// Numbers a filled crossword and its clues.
+// Nothing is written or removed unless the crossword was set with no query.
+claim before io.save(_, _, _) { setting.set returned _ }
+claim before io.remove(_, _) { setting.set returned _ }
+
+// Numbers a filled crossword and its clues, and publishes its editions.
 data Options { command: Command }
 
 type Command =
   | check(file: cli.File)  // list the queries, or else the numbered clues with their answers
+  | publish(file: cli.File, Destination)  // write every edition, if there are no queries
+
+data Destination {
+  out: cli.File,  // the folder for the editions
+}
 
 Options is cli.Cli { command as "COMMAND" }
+Destination is cli.Cli { out as "-o --out FOLDER" }
 
 // The ways that a run can fail. Each one holds the message for the user.
 type Failure = queried(Text) | read_failed(Text) | write_failed(Text)
@@ -33,9 +44,23 @@ fn check(file: Path) {
   io.write_stdout(sheet) catch e { fail Failure.write_failed("the output is incomplete: {e}") }
 }
 
+fn publish(file: Path, folder: Path) {
+  crossword = load(file)
+  {
+    if publishing.would_replace(file, folder) {
+      fail Failure.write_failed("an edition would replace the manuscript; choose another folder")
+    }
+
+    publishing.replace_editions(crossword, folder)
+  } catch io.Error(e) {
+    fail Failure.write_failed("{e}")
+  }
+}
+
 fn run(command: Command) {
   match command {
     :check(file) => check(file.path())
+    :publish(file, destination) => publish(file.path(), destination.out.path())
   }
 }
 

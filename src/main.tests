@@ -1,5 +1,5 @@
 // These tests run the real main on a simulated machine.
-import server/scenarios { CommandResult, run_command, write_file }
+import server/scenarios { CommandResult, read_file, run_command, write_file }
 
 const pets = """
   Title: Pets
@@ -59,5 +59,43 @@ test "a file that can't be read, or a wrong command, exits with 2" with scenario
     expect run_command("check latin").exit_code == 2
     expect run_command("pets").exit_code == 2
     expect run_command("--help").stdout.contains("usage")
+  })
+}
+
+test "publish writes the editions" with scenarios {
+  with_tool(() => {
+    expect run_command("publish pets --out issues/monday") == CommandResult {}
+    expect read_file("issues/monday/newspaper.html") is some(page) and page.contains("Pet (3)")
+  })
+}
+
+test "nothing is published or removed while there's a query" with scenarios {
+  with_tool(() => {
+    refused = CommandResult { exit_code: 1, stderr: misspelled_report }
+    expect run_command("publish misspelled --out out") == refused
+    expect read_file("out/newspaper.html") is none
+
+    expect run_command("publish pets --out out") == CommandResult {}
+    before = read_file("out/newspaper.html")
+    expect run_command("publish misspelled --out out") == refused
+    expect read_file("out/newspaper.html") == before
+  })
+}
+
+test "the manuscript is never replaced" with scenarios {
+  with_tool(() => {
+    write_file("newspaper.html", pets)
+    expect run_command("publish newspaper.html --out .") == CommandResult {
+      exit_code: 3,
+      stderr: "crossword: an edition would replace the manuscript; choose another folder\n",
+    }
+
+    expect read_file("newspaper.html") == pets
+  })
+}
+
+test "a folder that can't be made exits with 3" with scenarios {
+  with_tool(() => {
+    expect run_command("publish pets --out misspelled").exit_code == 3
   })
 }

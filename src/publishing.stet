@@ -1,0 +1,31 @@
+// Writes the editions into a folder.
+import io
+import ./editions/newspaper
+import ./setting { Crossword }
+
+pub table Edition | file_name: Str {
+  newspaper       | "newspaper.html"
+}
+
+pub fn Edition.path_in(self, folder: Path) -> Path { "{folder}/{@file_name}" }
+
+fn Edition.render(self, crossword: Crossword) -> Text {
+  match self {
+    :newspaper => newspaper.render(crossword.puzzle)
+  }
+}
+
+// All the old editions are removed before any new one is saved. So if this is cut short, some may
+// be missing, but a new page is never left beside an old solution.
+pub fn replace_editions(crossword: Crossword, folder: Path) {
+  rendered = Edition.all.map(edition => (edition, edition.render(crossword)))
+  io.make_folders(folder)
+  _lock = io.lock("{folder}/")
+  for edition in Edition.all { io.remove(edition.path_in(folder)) }
+  for (edition, contents) in rendered { io.save(edition.path_in(folder), contents) }
+}
+
+// Whether publishing into this folder would replace the file.
+pub fn would_replace(file: Path, folder: Path) -> Bool {
+  Edition.all.any(edition => io.is_same_file(file, edition.path_in(folder)))
+}
