@@ -66,6 +66,7 @@ test "publish writes the editions" with scenarios {
   with_tool(() => {
     expect run_command("publish pets --out issues/monday") == CommandResult {}
     expect read_file("issues/monday/newspaper.html") is some(page) and page.contains("Pet (3)")
+    expect read_file("issues/monday/solution.html") is some(answers) and answers.contains("WINTON")
   })
 }
 

@@ -1,10 +1,12 @@
 // Writes the editions into a folder.
 import io
 import ./editions/newspaper
+import ./editions/solution
 import ./setting { Crossword }
 
 pub table Edition | file_name: Str {
   newspaper       | "newspaper.html"
+  solution        | "solution.html"
 }
 
 pub fn Edition.path_in(self, folder: Path) -> Path { "{folder}/{@file_name}" }
@@ -12,6 +14,7 @@ pub fn Edition.path_in(self, folder: Path) -> Path { "{folder}/{@file_name}" }
 fn Edition.render(self, crossword: Crossword) -> Text {
   match self {
     :newspaper => newspaper.render(crossword.puzzle)
+    :solution => solution.render(crossword)
   }
 }
 

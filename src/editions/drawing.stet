@@ -1,12 +1,25 @@
 // Draws the grid as SVG.
 import markup
+import /src/grid { Grid }
 import /src/layout { Cell, Layout }
+import /src/letters
 
 // A square is 36 units wide, and is printed 7 mm wide if the page has room.
 const side = 36
 const side_mm = 7
 
 pub fn blank_grid(blank: Layout) -> Html { draw(blank, "Blank crossword grid", []) }
+
+pub fn filled_grid(filled: Grid) -> Html {
+  var contents = List<Html>()
+  for row, squares in filled.squares {
+    for column, held in squares {
+      if not held.is_empty() { contents.push(lettering(held, column * side, row * side)) }
+    }
+  }
+
+  draw(filled.layout, "Filled crossword grid", contents)
+}
 
 // `contents` is drawn over the squares.
 fn draw(blank: Layout, description: Str, contents: [Html]) -> Html {
@@ -29,4 +42,18 @@ fn square(cell: Cell, x: Int, y: Int) -> Html {
     "<rect x='{x}' y='{y}' width='{side}' height='{side}' fill='{fill}' stroke='black'/>"
   :white(some(number)) = cell else return "{outline}\n"
   "{outline}<text x='{x + 2}' y='{y + 11}' font-size='11'>{number}</text>\n"
+}
+
+// The letters sit low in the square, clear of its number. Three or more are squeezed to fit.
+fn lettering(held: [Char], left: Int, top: Int) -> Html {
+  (x, y, text) = (left + side / 2, top + side - 6, letters.spell(held))
+  if held.size <= 2 {
+    size = if held.size == 1 { 22 } else { 17 }
+    return "<text x='{x}' y='{y}' text-anchor='middle' font-size='{size}'>{text}</text>\n"
+  }
+
+  """
+    <text x='{x}' y='{y}' text-anchor='middle' font-size='13' textLength='{side - 4}' lengthAdjust='spacingAndGlyphs'>{text}</text>
+
+    """
 }

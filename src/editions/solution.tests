@@ -1,0 +1,16 @@
+import /src/helpers
+
+test "the solution lists each answer whole, under its clue's number" {
+  html = render(helpers.crossword_of("CAT/O#O/WIN", "CAT: Pet/COW: Daunt/win-ton: Author"))
+  expect html.contains("<h1>Crossword: Solution</h1>")
+  expect html.contains("<li><b class='number'>3, 2 Down</b> WIN-TON</li>")
+  expect html.contains("<li><b class='number'>2</b> See 3</li>")
+  expect html.count("text-anchor") == 8
+  expect html.contains("<text x='90' y='66' text-anchor='middle' font-size='22'>O</text>")
+}
+
+test "several letters are fitted into their one square" {
+  html = render(helpers.crossword_of("[HEART]Y/H#", "HEARTY: Warm/HEARTH: Fireside"))
+  expect html.count("text-anchor") == 3
+  expect html.contains("textLength='32' lengthAdjust='spacingAndGlyphs'>HEART</text>")
+}
