@@ -67,6 +67,7 @@ test "publish writes the editions" with scenarios {
     expect run_command("publish pets --out issues/monday") == CommandResult {}
     expect read_file("issues/monday/newspaper.html") is some(page) and page.contains("Pet (3)")
     expect read_file("issues/monday/solution.html") is some(answers) and answers.contains("WINTON")
+    expect read_file("issues/monday/online.ipuz") is some(file) and file.contains(`"title":"Pets"`)
   })
 }
 

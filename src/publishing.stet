@@ -1,12 +1,14 @@
 // Writes the editions into a folder.
 import io
 import ./editions/newspaper
+import ./editions/online
 import ./editions/solution
 import ./setting { Crossword }
 
 pub table Edition | file_name: Str {
   newspaper       | "newspaper.html"
   solution        | "solution.html"
+  online          | "online.ipuz"
 }
 
 pub fn Edition.path_in(self, folder: Path) -> Path { "{folder}/{@file_name}" }
@@ -15,6 +17,7 @@ fn Edition.render(self, crossword: Crossword) -> Text {
   match self {
     :newspaper => newspaper.render(crossword.puzzle)
     :solution => solution.render(crossword)
+    :online => online.render(crossword)
   }
 }
 

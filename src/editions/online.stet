@@ -1,0 +1,102 @@
+// The file for online play, in version 2 of the ipuz format. Its field names are that format's.
+import json { Json, RawJson }
+import /src/layout { Cell, Direction, EntryId, Layout }
+import /src/letters
+import /src/puzzle { Item, Puzzle }
+import /src/setting { Crossword }
+
+data Ipuz {
+  version: Text = "http://ipuz.org/v2",
+  kind: List<Text> = ["http://ipuz.org/crossword#1"],
+  title: Text,
+  author: Text?,
+  copyright: Text?,
+  intro: Text?,
+  block: Text = "#",
+  empty: RawJson,
+  showenumerations: Bool = true,
+  dimensions: Dimensions,
+  puzzle: List<List<RawJson>>,
+  solution: List<List<Text>>,
+  clues: Map<Text, List<IpuzClue>>,
+}
+
+data Dimensions { width: Int, height: Int }
+
+data IpuzClue {
+  number: Int,
+  label: Text? = none,
+  clue: Text,
+  enumeration: Text? = none,
+  continued: List<ClueNumber>? = none,
+  references: List<ClueNumber>?,
+}
+
+data ClueNumber { direction: Text, number: Int }
+
+Ipuz is Json
+
+pub fn render(crossword: Crossword) -> Text {
+  (shown, details) = (crossword.puzzle, crossword.puzzle.details)
+
+  // The usual mark for a square with no number is 0, but a player would take a 0 in the solution
+  // for it.
+  empty = if crossword.filled.alphabet.has('0') { json.encode_raw(":") } else { json.encode_raw(0) }
+  file = Ipuz {
+    title: as_html(details.title),
+    author: details.author.map(text => as_html(text)),
+    copyright: details.copyright.map(text => as_html(text)),
+    intro: details.note.map(text => as_html(text)),
+    empty,
+    dimensions: Dimensions { width: shown.layout.width(), height: shown.layout.height() },
+    puzzle: shown.layout.rows.map(row => row.map(cell => cell_mark(cell, empty))),
+    solution: crossword.filled.squares.map(row => row.map(held => solution_mark(held))),
+    clues: Map.of(Direction.all, direction => (copy direction.title, clue_list(shown, direction))),
+  }
+
+  json.encode(file) + "\n"
+}
+
+fn cell_mark(cell: Cell, empty: RawJson) -> RawJson {
+  match cell {
+    :black => json.encode_raw("#")
+    :white(some(number)) => json.encode_raw(number)
+    :white(none) => empty
+  }
+}
+
+fn solution_mark(held: [Char]) -> Text {
+  if held.is_empty() { "#" } else { letters.spell(held) }
+}
+
+fn clue_list(shown: Puzzle, direction: Direction) -> List<IpuzClue> {
+  shown.items(direction).map(item => ipuz_clue(shown, item))
+}
+
+fn ipuz_clue(shown: Puzzle, item: Item) -> IpuzClue {
+  (number, text) = (shown.layout.entries[item.id].number, as_html(item.text))
+  match shown.listings[item.id] {
+    :pointer(to) => IpuzClue { number, clue: text, references: clue_numbers(shown.layout, [to]) }
+    :clue(clue) => IpuzClue {
+      number,
+      label: if clue.place.size > 1 { item.heading } else { none },
+      clue: text,
+      enumeration: item.lengths,
+      continued: clue_numbers(shown.layout, clue.place[1..]),
+      references: clue_numbers(shown.layout, clue.mentioned),
+    }
+  }
+}
+
+// Returns none for no entries, so that the field is left out.
+fn clue_numbers(blank: Layout, ids: [EntryId]) -> List<ClueNumber>? {
+  if ids.is_empty() { return none }
+  entries = ids.map(id => blank.entries[id])
+  entries.map(entry => ClueNumber { direction: entry.direction.title, number: entry.number })
+}
+
+// In ipuz, a text that's shown to the solver is HTML. Html would escape every apostrophe too, which
+// a player that prints the text as it comes would show in many clues.
+fn as_html(text: Str) -> Text {
+  text.replace("&", "&amp;").replace("<", "&lt;").replace(">", "&gt;")
+}

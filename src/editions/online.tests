@@ -1,0 +1,39 @@
+import /src/helpers
+
+test "the file has the grid, the solution, and the links between clues" {
+  crossword = helpers.crossword_of(
+    "C[AR]T/O#O/WIN",
+    `CART: Tom's <"wagon"> & co/COW: Not {CART}/WINTON: Author`,
+  )
+  expected = `
+    {
+      "version": "http://ipuz.org/v2",
+      "kind": ["http://ipuz.org/crossword#1"],
+      "title": "Crossword",
+      "block": "#",
+      "empty": 0,
+      "showenumerations": true,
+      "dimensions": {"width": 3, "height": 3},
+      "puzzle": [[1, 0, 2], [0, "#", 0], [3, 0, 0]],
+      "solution": [["C", "AR", "T"], ["O", "#", "O"], ["W", "I", "N"]],
+      "clues": {
+        "Across": [
+          {"number": 1, "clue": "Tom's &lt;\"wagon\"&gt; &amp; co", "enumeration": "4"},
+          {"number": 3, "label": "3, 2 Down", "clue": "Author", "enumeration": "6",
+           "continued": [{"direction": "Down", "number": 2}]}
+        ],
+        "Down": [
+          {"number": 1, "clue": "Not 1 Across", "enumeration": "3",
+           "references": [{"direction": "Across", "number": 1}]},
+          {"number": 2, "clue": "See 3", "references": [{"direction": "Across", "number": 3}]}
+        ]
+      }
+    }
+    `
+  expect json.sort_keys(render(crossword)) == json.sort_keys(expected)
+}
+
+test "a 0 in the solution isn't the mark for an empty square" {
+  file = render(helpers.crossword_of("007", "007: Spy"))
+  expect file.contains(`"empty":":"`) and file.contains(`"puzzle":[[1,":",":"]]`)
+}
