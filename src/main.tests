@@ -68,6 +68,8 @@ test "publish writes the editions" with scenarios {
     expect read_file("issues/monday/newspaper.html") is some(page) and page.contains("Pet (3)")
     expect read_file("issues/monday/solution.html") is some(answers) and answers.contains("WINTON")
     expect read_file("issues/monday/online.ipuz") is some(file) and file.contains(`"title":"Pets"`)
+    expect read_file("issues/monday/screen-reader.txt") is some(text)
+      and text.contains("Pet. 3 letters.")
   })
 }
 

@@ -2,6 +2,7 @@
 import io
 import ./editions/newspaper
 import ./editions/online
+import ./editions/screen_reader
 import ./editions/solution
 import ./setting { Crossword }
 
@@ -9,6 +10,7 @@ pub table Edition | file_name: Str {
   newspaper       | "newspaper.html"
   solution        | "solution.html"
   online          | "online.ipuz"
+  screen_reader   | "screen-reader.txt"
 }
 
 pub fn Edition.path_in(self, folder: Path) -> Path { "{folder}/{@file_name}" }
@@ -18,6 +20,7 @@ fn Edition.render(self, crossword: Crossword) -> Text {
     :newspaper => newspaper.render(crossword.puzzle)
     :solution => solution.render(crossword)
     :online => online.render(crossword)
+    :screen_reader => screen_reader.render(crossword.puzzle)
   }
 }
 

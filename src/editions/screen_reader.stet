@@ -1,0 +1,103 @@
+// The text for screen readers. It says in words what the page shows by its layout and its marks.
+import /src/answer { Word }
+import /src/layout { Direction, Entry, EntryId, Layout, Position }
+import /src/letters
+import /src/puzzle { Item, Puzzle }
+
+pub fn render(shown: Puzzle) -> Text {
+  var sections = [introduction(shown)].list()
+  for direction in Direction.all {
+    lines = shown.items(direction).map(item => clue_line(shown, item))
+    if not lines.is_empty() { sections.push(["{direction.title} clues"] + lines) }
+  }
+
+  sections.push(["Where the entries are"] + entry_lines(shown.layout))
+  if shown.details.copyright is some(copyright) { sections.push([copyright]) }
+  sections.map(lines => lines.join("\n") + "\n").join("\n")
+}
+
+fn introduction(shown: Puzzle) -> List<Text> {
+  var lines: List<Text> = [shown.details.title]
+  if shown.details.author is some(author) { lines.push("By {author}") }
+  if shown.details.note is some(note) { lines.push(note) }
+  (rows, columns) =
+    (shown.layout.height().with_noun("row"), shown.layout.width().with_noun("column"))
+  lines.push("The grid has {rows} and {columns}, counted from the top left.")
+  lines.push("The clues come first, and then where each entry is and what it crosses.")
+  lines
+}
+
+// A listener can't glance at the list's heading, so each line starts with its entry's full name.
+fn clue_line(shown: Puzzle, item: Item) -> Text {
+  name = shown.layout.entries[item.id].name()
+  :clue(clue) = shown.listings[item.id] else return "{name}. {item.text}."
+  later = clue.place[1..].map(id => shown.layout.entries[id].name())
+  heading = if later.is_empty() { name } else { "{name}, continuing at {later.join(", then ")}" }
+  "{heading}. {as_sentence(spoken_blanks(item.text))} {spoken_lengths(clue.words)}."
+}
+
+// A screen reader passes over a row of underscores, or reads out every one.
+fn spoken_blanks(text: Str) -> Text {
+  var spoken = "", previous: Char = ' '
+  for char in text.chars {
+    if char != '_' {
+      if previous == '_' and letters.is_letter(char) { spoken += " " }
+      spoken.push_char(char)
+    } else if previous != '_' {
+      spoken += if letters.is_letter(previous) { " blank" } else { "blank" }
+    }
+
+    previous = char
+  }
+
+  spoken
+}
+
+// The pause keeps a clue's last word apart from its lengths.
+fn as_sentence(text: Str) -> Text {
+  has_stop = [".", "?", "!", "…"].any(stop => text.ends_with(stop))
+  if has_stop { text } else { "{text}." }
+}
+
+// Printed as 3,5 or 3-5, the lengths could be read out as a decimal or a range.
+fn spoken_lengths(words: [Word]) -> Text {
+  total = words.sum(word => word.length).with_noun("letter")
+  if words.size == 1 { return total }
+  parts = words.map(word => match word.joint {
+    :start => "{word.length}"
+    :space => ", then {word.length}"
+    :hyphen => " hyphen {word.length}"
+  })
+
+  "{total}: {parts.join("")}"
+}
+
+// An entry that passes through a square, and which of its squares that is, counted from 1.
+data Passage { id: EntryId, step: Int }
+
+fn entry_lines(blank: Layout) -> List<Text> {
+  var passages = Map<Position, List<Passage>>()
+  for id, entry in blank.entries {
+    for index, at in entry.squares {
+      passages.get_or_insert(at, []).push(Passage { id, step: index + 1 })
+    }
+  }
+
+  in_clue_order = blank.entries.sorted_by(entry => Int(entry.direction))
+  in_clue_order.map(entry => entry_line(blank, entry, passages))
+}
+
+fn entry_line(blank: Layout, entry: Entry, passages: Map<Position, List<Passage>>) -> Text {
+  var line =
+    "{entry.name()} starts at {entry.squares[0].text()}, and has {entry.squares.size} squares."
+  for index, at in entry.squares {
+    for passage in passages.get(at) else panic("an entry passes through each of its squares") {
+      other = blank.entries[passage.id]
+      if other.direction != entry.direction {
+        line += " Square {index + 1} is square {passage.step} of {other.name()}."
+      }
+    }
+  }
+
+  line
+}

@@ -1,0 +1,33 @@
+import /src/helpers
+
+test "the text has the clues, and then the grid in words" {
+  crossword = helpers.crossword_of("CAT/O#O/WIN", `CAT: Pet?/COW: Not {CAT}/WIN-TON: Author`)
+  expect render(crossword.puzzle) == """
+    Crossword
+    The grid has 3 rows and 3 columns, counted from the top left.
+    The clues come first, and then where each entry is and what it crosses.
+
+    Across clues
+    1 Across. Pet? 3 letters.
+    3 Across, continuing at 2 Down. Author. 6 letters: 3 hyphen 3.
+
+    Down clues
+    1 Down. Not 1 Across. 3 letters.
+    2 Down. See 3.
+
+    Where the entries are
+    1 Across starts at row 1, column 1, and has 3 squares. Square 1 is square 1 of 1 Down. Square 3 is square 1 of 2 Down.
+    3 Across starts at row 3, column 1, and has 3 squares. Square 1 is square 3 of 1 Down. Square 3 is square 3 of 2 Down.
+    1 Down starts at row 1, column 1, and has 3 squares. Square 1 is square 1 of 1 Across. Square 3 is square 1 of 3 Across.
+    2 Down starts at row 1, column 3, and has 3 squares. Square 1 is square 3 of 1 Across. Square 3 is square 3 of 3 Across.
+
+    """
+}
+
+test "lengths count letters, and the grid's description counts squares" {
+  text = render(helpers.crossword_of("[HEART]OFOAK", "HEART OF OAK: March").puzzle)
+  expect text.contains("1 Across. March. 10 letters: 5, then 2, then 3.")
+  expect text.contains("and has 6 squares.")
+}
+
+expect spoken_blanks("___ and mouse, or tom__, _nip") == "blank and mouse, or tom blank, blank nip"
