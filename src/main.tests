@@ -1,5 +1,7 @@
 // These tests run the real main on a simulated machine.
-import server/scenarios { CommandResult, read_file, run_command, write_file }
+import server/scenarios {
+  CommandResult, check_concurrent, power_loss, read_file, run_command, write_file,
+}
 
 const pets = """
   Title: Pets
@@ -101,5 +103,41 @@ test "the manuscript is never replaced" with scenarios {
 test "a folder that can't be made exits with 3" with scenarios {
   with_tool(() => {
     expect run_command("publish pets --out misspelled").exit_code == 3
+  })
+}
+
+// Returns the title in each edition that's in the folder.
+fn published_titles() -> List<Text> {
+  publishing.Edition.all.filter_map(edition => {
+    contents = try read_file("out/{edition.file_name}")
+    title = ["Pets", "Beasts"].first_where(each => contents.contains(each))
+    copy (title else "neither title")
+  })
+}
+
+test "whatever fails, old and new editions are never mixed" with scenarios {
+  with_tool(() => {
+    write_file("beasts", pets.replace("Pets", "Beasts"))
+    expect run_command("publish pets --out out") == CommandResult {}
+
+    var exit_code = 0
+    simulate(() => {
+      exit_code = run_command("publish beasts --out out").exit_code
+    })
+
+    titles = published_titles()
+    expect titles.all(title => title == "Pets") or titles.all(title => title == "Beasts")
+    if exit_code == 0 { expect titles == ["Beasts", "Beasts", "Beasts", "Beasts"] }
+
+    expect run_command("publish beasts --out out") == CommandResult {}
+    power_loss()
+    expect published_titles() == ["Beasts", "Beasts", "Beasts", "Beasts"]
+  })
+}
+
+test "two runs at once leave the editions of just one" with scenarios {
+  with_tool(() => {
+    write_file("beasts", pets.replace("Pets", "Beasts"))
+    check_concurrent("publish pets --out out", "publish beasts --out out")
   })
 }
