@@ -17,7 +17,7 @@ pub type Answer {
   pub readonly letters: Letters,
   pub readonly words: List<Word>,
 }
-  claim @words.sum(word => word.length) == @letters.size
+  claim @letters.size > 0 and @words.sum(word => word.length) == @letters.size
 
 // Reads an answer that's written on `line`, such as JACK-IN-THE-BOX.
 pub fn read(text: Str, line: Line) -> Answer {

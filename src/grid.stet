@@ -19,6 +19,7 @@ pub type Grid {
   lines: List<Int>,
 }
   claim @fills.size == @layout.entries.size
+  claim every id, entry in @layout.entries { @fills[id] == letters_in(@squares, entry.squares) }
 
 // Reads one row from each line. There has to be at least one.
 pub fn read(lines: [Line]) -> Grid {

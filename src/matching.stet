@@ -5,11 +5,37 @@ import ./grid { Grid }
 import ./layout { EntryId }
 import ./placing { Plan, Wanted }
 import ./query { Query }
-import ./search { Found }
+import ./search { Found, Place }
 import ./target
+
+// Whether `places` has, for each draft, a place where its answer is, with no entry in two of them.
+pub spec fn is_reading(filled: Grid, drafts: [Draft], places: [Place]) -> Bool {
+  places.size == drafts.size
+    and (every index, place in places { drafts[index].target.is_at(filled, place) })
+    and placing.are_apart(places)
+}
 
 // Returns a plan in which every answer has a place and every entry has an owner.
 pub fn match_up(filled: Grid, drafts: [Draft]) -> Plan {
+  claim if succeeds {
+    result.is_complete()
+      and result.places.size == drafts.size
+      and result.owners.size == filled.fills.size
+  }
+
+  claim if succeeds {
+    every index, place in result.places {
+      place is some(ids) and drafts[index].target.is_at(filled, ids)
+    }
+  }
+
+  // There's no other way to place the answers.
+  claim if succeeds {
+    every other: List<Place> {
+      if is_reading(filled, drafts, other) { placing.agrees(result, other) }
+    }
+  }
+
   answers = wanted_answers(filled, drafts)
   plan = placing.settle(filled.fills, answers)
   if not plan.is_complete() {
@@ -19,9 +45,21 @@ pub fn match_up(filled: Grid, drafts: [Draft]) -> Plan {
   plan
 }
 
+spec fn stand_for(filled: Grid, drafts: [Draft], answers: [Wanted]) -> Bool {
+  answers.size == drafts.size and every index, wanted in answers {
+    every place: Place {
+      placing.suits(filled.fills, wanted, place) == drafts[index].target.is_at(filled, place)
+    }
+  }
+}
+
 fn wanted_answers(filled: Grid, drafts: [Draft]) -> List<Wanted> {
+  claim if succeeds { stand_for(filled, drafts, result) }
+
   var answers = List<Wanted>(), queries = List<Query>()
-  for each in drafts {
+  for index, each in drafts {
+    invariant if queries.is_empty() { stand_for(filled, drafts[..index], answers) }
+
     pin = each.target.pinned_place(filled.layout, each.line) catch problem {
       queries.push(problem)
       continue

@@ -32,11 +32,15 @@ pub spec fn suits(fills: [Fill], wanted: Wanted, place: Place) -> Bool {
 pub spec fn is_arrangement(fills: [Fill], answers: [Wanted], places: [Place]) -> Bool {
   places.size == answers.size
     and (every answer, place in places { suits(fills, answers[answer], place) })
-    and every a, first in places {
-      every b, second in places {
-        a == b or every id in first { not second.has(id) }
-      }
+    and are_apart(places)
+}
+
+pub spec fn are_apart(places: [Place]) -> Bool {
+  every a, first in places {
+    every b, second in places {
+      a == b or every id in first { not second.has(id) }
     }
+  }
 }
 
 // Whether `places` has each answer that the plan has placed in that same place.

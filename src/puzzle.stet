@@ -46,6 +46,12 @@ pub fn Puzzle.new(
 pub data Item { id: EntryId, heading: Text, text: Text, lengths: Text? }
 
 pub fn Puzzle.items(self, direction: Direction) -> List<Item> {
+  // The list has one line for each entry in this direction, and no others.
+  claim every item in result { item.id < @layout.entries.size }
+  claim every id, entry in @layout.entries {
+    result.count(item => item.id == id) == if entry.direction == direction { 1 } else { 0 }
+  }
+
   var items = List<Item>()
   for id, entry in @layout.entries {
     if entry.direction == direction { items.push(@item(id)) }

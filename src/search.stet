@@ -11,11 +11,17 @@ pub spec fn fits(fills: [Fill], letters: [Char], place: [EntryId]) -> Bool {
     every id in place { id < fills.size }
   }
 
+  claim if result { letter_count(fills, place) == letters.size }
+
   id = place.first() else return letters.size == 0
   id < fills.size
     and not place[1..].has(id)
     and fills[id].is_prefix_of(letters)
     and fits(fills, letters[fills[id].size..], place[1..])
+}
+
+pub spec fn letter_count(fills: [Fill], place: [EntryId]) -> Int {
+  place.sum(id => fills.get(id)?.size else 0)
 }
 
 pub spec fn is_all_free(is_free: [Bool], place: [EntryId]) -> Bool {
