@@ -1,0 +1,36 @@
+#!/bin/sh
+# Publishes a grid far larger than any newspaper's, of BOXES by BOXES white boxes with 7 squares to a
+# side. Each Across entry is linked to a Down entry, and each clue mentions another entry.
+set -eu
+boxes=${BOXES:-16}
+
+awk -v boxes="$boxes" 'BEGIN {
+  size = boxes * 8 - 1
+  seed = 1
+  print "Grid:"
+  for (row = 0; row < size; row++) {
+    line = ""
+    for (column = 0; column < size; column++) {
+      if (row % 8 == 7 || column % 8 == 7) { line = line "#"; continue }
+      seed = seed * 16807 % 2147483647
+      letter = sprintf("%c", 65 + seed % 26)
+      line = line letter
+      box = int(row / 8) * boxes + int(column / 8)
+      across[box * 7 + row % 8] = across[box * 7 + row % 8] letter
+      down[box * 7 + column % 8] = down[box * 7 + column % 8] letter
+    }
+    print line
+  }
+  print "Clues:"
+  count = boxes * boxes * 7
+  for (i = 0; i < count; i++) print across[i] " " down[count - 1 - i] ": Like {" down[i] "}"
+}' > large
+
+"$PROGRAM" publish large --out editions
+
+answers=$((boxes * boxes * 7))
+test "$(grep -c '(7,7)</li>' editions/newspaper.html)" = "$answers"
+test "$(grep -c '</b> See ' editions/newspaper.html)" = "$answers"
+test "$(grep -c 'text-anchor' editions/solution.html)" = "$((answers * 7))"
+test "$(grep -c '14 letters: 7, then 7' editions/screen-reader.txt)" = "$answers"
+test "$(grep -o '"continued"' editions/online.ipuz | wc -l)" -eq "$answers"
