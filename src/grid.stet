@@ -1,4 +1,5 @@
 // The filled grid, and how it's read from a manuscript.
+import unicode
 import ./layout { EntryId, Layout, Position }
 import ./letters { Letters }
 import ./query { Line, Query }
@@ -91,21 +92,21 @@ fn usual_width(rows: [List<Square>]) -> Int {
 }
 
 fn read_row(line: Line) -> List<Square> {
-  chars = letters.capitals(line.text).char_list().filter(char => not char.is_space())
+  chars = unicode.nfc(line.text).char_list().filter(char => not char.is_space())
   var row = List<Square>(), rest = chars[..]
   while rest.first() is some(char) {
     rest = rest[1..]
     if char is '#' | '.' {
       row.push([])
     } else if letters.is_letter(char) {
-      row.push([char])
+      row.push(square_of([char]))
     } else if char == '[' {
       end = rest.find(']') else fail line.query("a [ in this row has no ]")
       if end == 0 or not rest[..end].all(letters.is_letter) {
         fail line.query("[ ] has to hold the letters of one square, as in [HEART]")
       }
 
-      row.push(copy rest[..end])
+      row.push(square_of(rest[..end]))
       rest = rest[end + 1..]
     } else {
       fail line.query("a square can't hold \"{char}\"; write a letter, a digit, or # for black")
@@ -114,6 +115,9 @@ fn read_row(line: Line) -> List<Square> {
 
   row
 }
+
+// Each square is capitalized by itself, since a capital may be two letters, as ß is SS.
+fn square_of(typed: [Char]) -> Square { letters.capitals(letters.spell(typed)).char_list() }
 
 // Nobody could solve a white square that's in no entry, since no clue leads to it.
 fn Grid.shape_queries(self) -> List<Query> {

@@ -36,3 +36,7 @@ test "a white square has to be in an entry" {
   expect queries_of("AB#\n##C") == ["2: the C at row 2, column 3 is in no entry"]
   expect queries_of("##\n##") == ["1: the grid has no entry of two or more squares"]
 }
+
+test "a letter whose capital is two letters still takes one square" {
+  expect fills_of("maß\n##e") == ["MASS", "SSE"]
+}
