@@ -49,10 +49,11 @@ pub fn remove_lengths(edit pieces: List<Piece>, clued: Answer, line: Line) {
   some(:words(words)) = pieces.last() else return
   (before, some(ending)) = words.cut_last('(') else return
   typed = ending.strip_suffix(")") else return
-  if not looks_like_lengths(typed) { return }
+  lengths = typed.replace("–", "-")  // A word processor turns a hyphen between digits into a dash.
+  if not looks_like_lengths(lengths) { return }
 
   actual = answer.enumeration(clued.words)
-  if typed.replace(" ", "") != actual {
+  if lengths.replace(" ", "") != actual {
     fail line.query(
       "the clue says ({typed}), but {clued.written} is ({actual}); write \\({typed}) to keep it"
     )

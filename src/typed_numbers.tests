@@ -12,6 +12,8 @@ test "lengths that are right aren't printed twice" {
 test "lengths that are wrong are queried" {
   expect queried("Dessert (3,4)")
     == [`4: the clue says (3,4), but ICE CREAM is (3,5); write \(3,4) to keep it`]
+  expect queried("Dessert (3–5)")
+    == [`4: the clue says (3–5), but ICE CREAM is (3,5); write \(3–5) to keep it`]
 }
 
 test "a reference that's typed as a number is queried" {
