@@ -116,6 +116,10 @@ fn why_undecided(filled: Grid, undecided: Answer, found: Found) -> Text {
 fn why_no_place(filled: Grid, drafts: [Draft], wanted: Wanted, plan: Plan) -> Text {
   anywhere = placing.options(filled.fills, wanted, List.filled(filled.fills.size, true))
   place = anywhere.places.first() else {
+    if not anywhere.is_complete {
+      return "doesn't fit the entries that the other answers leave"
+    }
+
     pin = wanted.pin else return "isn't in the grid"
     return filled.why_not_at(pin)
   }

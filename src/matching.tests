@@ -47,3 +47,10 @@ test "a wrong pin is queried" {
     == "5: CAT isn't at 2 Across (row 1, column 5), where the grid has DOG"
   expect queries_of("BYE", "BYE-BYE @ 1A + 1A: x").last() == "4: BYE-BYE can't use an entry twice"
 }
+
+test "an answer isn't called missing if the search of the whole grid gave up" {
+  pin = List.filled_by(30, index => "{index + 1}A").join(" + ")
+  (first, second) = ("X".repeat(60), "X".repeat(40) + "Y")
+  expect queries_of("XX#".repeat(30), "{first} @ {pin}: x/{second}: y")
+    == ["5: {second} doesn't fit the entries that the other answers leave"]
+}
