@@ -44,16 +44,10 @@ fn square(cell: Cell, x: Int, y: Int) -> Html {
   "{outline}<text x='{x + 2}' y='{y + 11}' font-size='11'>{number}</text>\n"
 }
 
-// The letters sit low in the square, clear of its number. Three or more are squeezed to fit.
+// The letters sit low in the square, clear of its number. Several are fitted in by a smaller font,
+// since some SVG renderers ignore textLength.
 fn lettering(held: [Char], left: Int, top: Int) -> Html {
   (x, y, text) = (left + side / 2, top + side - 6, letters.spell(held))
-  if held.size <= 2 {
-    size = if held.size == 1 { 22 } else { 17 }
-    return "<text x='{x}' y='{y}' text-anchor='middle' font-size='{size}'>{text}</text>\n"
-  }
-
-  """
-    <text x='{x}' y='{y}' text-anchor='middle' font-size='13' textLength='{side - 4}' lengthAdjust='spacingAndGlyphs'>{text}</text>
-
-    """
+  size = if held.size == 1 { "22" } else { (F64(side) / F64(held.size)).to_fixed(1) }
+  "<text x='{x}' y='{y}' text-anchor='middle' font-size='{size}'>{text}</text>\n"
 }

@@ -12,5 +12,5 @@ test "the solution lists each answer whole, under its clue's number" {
 test "several letters are fitted into their one square" {
   html = render(helpers.crossword_of("[HEART]Y/H#", "HEARTY: Warm/HEARTH: Fireside"))
   expect html.count("text-anchor") == 3
-  expect html.contains("textLength='32' lengthAdjust='spacingAndGlyphs'>HEART</text>")
+  expect html.contains("<text x='18' y='30' text-anchor='middle' font-size='7.2'>HEART</text>")
 }
