@@ -18,3 +18,27 @@
 5. Nothing is published while a query is open.
 6. The editions that I publish together agree with each other.
 7. The newspaper page and the screen-reader text don't give the answers away.
+
+## Other rules
+
+- An entry is two or more white squares. A white square that's in no entry is queried. The grid has
+  to be a rectangle, but needn't be symmetrical or connected.
+- A square holds letters or digits, of any alphabet. Symbols, and marks that don't combine with
+  their letter into one character, are queried.
+- Case is ignored. An answer's accent is ignored unless the grid has that accented letter somewhere.
+- In an answer, commas and slashes separate words. Apostrophes, full stops and the like are skipped,
+  so O'CLOCK is (6).
+- A linked answer takes whole entries in any order, each once, and may split in the middle of a word.
+  Its clue stands at the entry where the answer begins.
+- If the search for an answer takes over 10,000 steps, the editor is asked to name its entries.
+- A reference or a pointer to a number that starts only one entry is the bare number, as in See 2.
+- A reference to a linked answer lists all its entries. All get a direction if one needs it, or if
+  they run different ways.
+- Lengths that a setter typed at the end of a clue are printed once if they're right. A number of
+  four digits there is taken for a year. A bare number in a clue is never taken for a reference.
+- Nothing tells the solver that a square holds several letters, unless the editor adds a `Note:`.
+- Queries come in rounds: lines that can't be read, then where the answers go, then references.
+- In the screen-reader text, a row of underscores is the word "blank".
+- A run that raises queries leaves the earlier editions as they were. One that's cut short while it
+  writes may leave some editions missing, until it's run again.
+- `publish` refuses a folder in which an edition would replace the manuscript.
