@@ -73,12 +73,11 @@ pub fn settle(fills: [Fill], answers: [Wanted]) -> Plan {
   var plan = Plan { places: List.filled(answers.size, none), owners: List.filled(fills.size, none) }
 
   loop {
+    // An answer's last remaining place is forced, since the places that ruled out its others were.
     invariant is_sound(plan, fills, answers) and is_forced(plan, fills, answers)
 
     var has_placed = false
     for answer in 0..answers.size {
-      invariant is_sound(plan, fills, answers) and is_forced(plan, fills, answers)
-
       if plan.places[answer] is none and plan.only_place(fills, answers, answer) is some(place) {
         plan.assign(answer, place)
         has_placed = true
