@@ -1,6 +1,7 @@
 import ./layout { Direction }
 import ./manuscript
 import ./query { Queries }
+import ./samples { Sample }
 import ./setting { Crossword }
 
 // Returns each query that the work raises, after its line's number.
@@ -15,6 +16,10 @@ pub fn queries_from(work: fn() fails Queries) -> List<Text> {
 // In these tests, a / ends a line. The grid starts on line 2.
 pub fn crossword_of(rows: Str, clues: Str) -> Crossword {
   setting.set(manuscript.read("Grid:/{rows}/Clues:/{clues}".replace("/", "\n")))
+}
+
+pub fn crossword_for(sample: Sample) -> Crossword {
+  setting.set(manuscript.read(sample.manuscript()))
 }
 
 pub fn queries_of(rows: Str, clues: Str) -> List<Text> {

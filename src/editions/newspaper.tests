@@ -1,5 +1,8 @@
+import ./printout
 import /src/helpers
 import /src/manuscript
+import /src/model
+import /src/samples
 import /src/setting
 
 test "the page has the blank grid and the numbered clues" {
@@ -27,4 +30,13 @@ test "the setter's text can't add markup" {
   text = "Title: <x>\nAuthor: <x>\nCopyright: <x>\nNote: <x>\nGrid:\nAB\nClues:\nAB: <x>"
   html = render(setting.set(manuscript.read(text)).puzzle)
   expect html.count("&lt;x&gt;") == 6 and not html.contains("<x>")
+}
+
+test "the page has the model's clues" (seed: u64) {
+  sample = samples.make(seed)
+  expected = model.listed(sample).map(item => {
+    (copy item.run.way, "{model.heading(sample, item)} {model.text_with_lengths(sample, item)}")
+  })
+
+  expect printout.items(render(helpers.crossword_for(sample).puzzle)) == expected
 }

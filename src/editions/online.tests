@@ -1,4 +1,7 @@
+import html
 import /src/helpers
+import /src/model
+import /src/samples
 
 test "the file has the grid, the solution, and the links between clues" {
   crossword = helpers.crossword_of(
@@ -36,4 +39,22 @@ test "the file has the grid, the solution, and the links between clues" {
 test "a 0 in the solution isn't the mark for an empty square" {
   file = render(helpers.crossword_of("007", "007: Spy"))
   expect file.contains(`"empty":":"`) and file.contains(`"puzzle":[[1,":",":"]]`)
+}
+
+test "the file has the model's clues" (seed: u64) {
+  sample = samples.make(seed)
+  file = json.parse(render(helpers.crossword_for(sample)))
+  for way in ["Across", "Down"] {
+    clues = file.at("clues").at(way).items().list()
+    items = model.listed(sample).filter(item => item.run.way == way)
+    expect clues.size == items.size
+    for index, item in items {
+      clue = clues[index]
+      expect clue.at("number").int() == item.run.number
+      expect (clue.at("label").opt_text() else "{item.run.number}") == model.heading(sample, item)
+      expect html.unescape(clue.at("clue").text()) == model.text(sample, item)
+      expect clue.at("enumeration").opt_text()
+        == if item.is_pointer() { none } else { model.lengths(item.clue) }
+    }
+  }
 }

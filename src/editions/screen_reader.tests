@@ -1,4 +1,6 @@
 import /src/helpers
+import /src/model { Listed }
+import /src/samples { Sample }
 
 test "the text has the clues, and then the grid in words" {
   crossword = helpers.crossword_of("CAT/O#O/WIN", `CAT: Pet?/COW: Not {CAT}/WIN-TON: Author`)
@@ -31,3 +33,32 @@ test "lengths count letters, and the grid's description counts squares" {
 }
 
 expect spoken_blanks("___ and mouse, or tom__, _nip") == "blank and mouse, or tom blank, blank nip"
+
+fn expected_clue(sample: Sample, item: Listed) -> Text {
+  if item.is_pointer() { return "{item.run.name()}. {model.text(sample, item)}." }
+  var line = item.run.name()
+  for index, run in item.clue.runs[1..] {
+    line += if index == 0 { ", continuing at {run.name()}" } else { ", then {run.name()}" }
+  }
+
+  text = model.wording(sample, item.clue, phrase => phrase.spoken)
+  total = "{sample.letters_of(item.clue.runs).char_count()}"
+  lengths = model.lengths(item.clue, space: ", then ", hyphen: " hyphen ")
+  line += if text.ends_with("?") { ". {text}" } else { ". {text}." }
+  line + if lengths == total { " {total} letters." } else { " {total} letters: {lengths}." }
+}
+
+// Returns the lines under a title, or none of them if there's no such title.
+fn section(text: Str, title: Str) -> List<Text> {
+  body = text.cut_text("\n\n{title}\n").1 else return []
+  body.cut_text("\n\n").0.lines().map(line => copy line)
+}
+
+test "the text has the model's clues" (seed: u64) {
+  sample = samples.make(seed)
+  text = render(helpers.crossword_for(sample).puzzle)
+  for way in ["Across", "Down"] {
+    items = model.listed(sample).filter(item => item.run.way == way)
+    expect section(text, "{way} clues") == items.map(item => expected_clue(sample, item))
+  }
+}

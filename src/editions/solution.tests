@@ -1,4 +1,7 @@
+import ./printout
 import /src/helpers
+import /src/model
+import /src/samples
 
 test "the solution lists each answer whole, under its clue's number" {
   html = render(helpers.crossword_of("CAT/O#O/WIN", "CAT: Pet/COW: Daunt/win-ton: Author"))
@@ -13,4 +16,14 @@ test "several letters are fitted into their one square" {
   html = render(helpers.crossword_of("[HEART]Y/H#", "HEARTY: Warm/HEARTH: Fireside"))
   expect html.count("text-anchor") == 3
   expect html.contains("<text x='18' y='30' text-anchor='middle' font-size='7.2'>HEART</text>")
+}
+
+test "the solution has the model's answers" (seed: u64) {
+  sample = samples.make(seed)
+  expected = model.listed(sample).map(item => {
+    text = if item.is_pointer() { model.text(sample, item) } else { sample.written(item.clue) }
+    (copy item.run.way, "{model.heading(sample, item)} {text}")
+  })
+
+  expect printout.items(render(helpers.crossword_for(sample))) == expected
 }

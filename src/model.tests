@@ -1,0 +1,60 @@
+// What's printed for a sample crossword, worked out from the words of SPEC.md and NOTES.md alone.
+import ./samples { Phrase, Run, Sample, SampleClue }
+
+// What stands at one entry in a list of clues. `clue` is the one that covers the entry.
+pub data Listed { run: Run, clue: SampleClue }
+
+pub fn Listed.is_pointer(self) -> Bool { @clue.runs[0] != @run }
+
+// The Across entries, and then the Down entries.
+pub fn listed(sample: Sample) -> List<Listed> {
+  sample.runs.sorted_by(run => run.way[..]).map(run => {
+    [clue] = sample.clues.filter(each => each.runs.has(run)) else panic("one clue has each run")
+    Listed { run, clue }
+  })
+}
+
+fn labels(sample: Sample, runs: [Run]) -> List<Text> {
+  starts_both = runs.any(run => sample.runs.count(other => other.number == run.number) == 2)
+  turns = Set.of(runs.map(run => copy run.way)).size == 2
+  runs.map(run => if starts_both or turns { run.name() } else { "{run.number}" })
+}
+
+pub fn heading(sample: Sample, item: Listed) -> Text {
+  if item.is_pointer() { return "{item.run.number}" }
+  "{item.run.number}" + labels(sample, item.clue.runs)[1..].map(label => ", {label}").join("")
+}
+
+// The pointer, or the clue without its lengths.
+pub fn text(sample: Sample, item: Listed) -> Text {
+  if item.is_pointer() { return "See {labels(sample, item.clue.runs[..1])[0]}" }
+  wording(sample, item.clue, phrase => phrase.printed)
+}
+
+pub fn wording(sample: Sample, clue: SampleClue, say: fn(Phrase) -> Text) -> Text {
+  parts = clue.parts.map(part => match part {
+    :phrase(phrase) => " {say(phrase)}"
+    :mention(runs) => " {labels(sample, runs).join(", ")}"
+  })
+
+  clue.tag + parts.join("")
+}
+
+// Counts the letters of each word, and puts `space` or `hyphen` between the counts.
+pub fn lengths(clue: SampleClue, space: Str = ",", hyphen: Str = "-") -> Text {
+  var counted = "", length = 0
+  for gap in clue.gaps {
+    if gap is :space | :hyphen {
+      counted += "{length}{if gap is :space { space } else { hyphen }}"
+      length = 0
+    }
+
+    length += 1
+  }
+
+  "{counted}{length}"
+}
+
+pub fn text_with_lengths(sample: Sample, item: Listed) -> Text {
+  text(sample, item) + if item.is_pointer() { "" } else { " ({lengths(item.clue)})" }
+}

@@ -1,0 +1,214 @@
+// Makes up crosswords, and writes their manuscripts. It uses none of the program's code, so that a
+// slip there can't be here too.
+import random { Rng }
+import unicode
+
+// An entry. Each square is a row and a column, counted from 0.
+pub data Run { number: Int, way: Text, squares: List<(Int, Int)> }
+
+// What's typed before a letter of an answer.
+pub table Gap | typed: Str {
+  nothing     | ""
+  apostrophe  | "'"
+  space       | " "
+  hyphen      | "-"
+}
+
+// Some words of a clue: as they're typed, as they're printed, and as they're read out.
+pub table Phrase | typed: Str   | printed: Str | spoken: Str {
+  plain          | "or café"    | "or café"    | "or café"
+  question       | "why?"       | "why?"       | "why?"
+  markup         | `<b>&"it's"` | `<b>&"it's"` | `<b>&"it's"`
+  blank          | "___"        | "___"        | "blank"
+  escaped        | `\9 down \{` | `9 down {`   | `9 down {`
+}
+
+pub type Part = phrase(Phrase) | mention(List<Run>)
+
+// `gaps` has an item for each letter of the answer. The clue is `tag` and then `parts`.
+pub data SampleClue { runs: List<Run>, gaps: List<Gap>, tag: Text, parts: List<Part> }
+
+// A black square is "". The runs are in the order of their numbers, and the clues are in any order.
+pub data Sample { squares: List<List<Text>>, runs: List<Run>, clues: List<SampleClue> }
+
+// With two letters, entries often repeat, and an answer often fits several places.
+const alphabets: List<Text> = ["AB", "ABCDEFGHIJKLMNOPQRSTUVWXYZ", "ANÑ07"]
+
+pub fn make(seed: u64) -> Sample {
+  var rng = random.new(seed)
+  loop {
+    squares = make_squares(edit rng)
+    runs = runs_in(squares)
+    if runs.is_empty() { continue }
+    var sample = Sample { squares, runs, clues: [] }
+    sample.blacken_lone_squares()
+    sample.add_answers(edit rng)
+    sample.add_wording(edit rng)
+    return sample
+  }
+}
+
+fn pick<T: Copy>(edit rng: Rng, choices: [T]) -> T { copy choices[rng.below(choices.size)] }
+
+fn make_squares(edit rng: Rng) -> List<List<Text>> {
+  (height, width) = (rng.between(1, 7), rng.between(1, 7))
+  alphabet = pick(edit rng, alphabets)
+  List.filled_by(height, _ => List.filled_by(width, _ => {
+    count = pick(edit rng, [0, 0, 0, 1, 1, 1, 1, 1, 1, 1, 2, 3])
+    make_letters(edit rng, alphabet, count)
+  }))
+}
+
+fn make_letters(edit rng: Rng, alphabet: Str, count: Int) -> Text {
+  List.filled_by(count, _ => "{pick(edit rng, alphabet.char_list())}").join("")
+}
+
+fn runs_in(squares: [List<Text>]) -> List<Run> {
+  var runs = List<Run>(), number = 1
+  for row in 0..squares.size {
+    for column in 0..squares[0].size {
+      before = runs.size
+      for (way, down, right) in [("Across", 0, 1), ("Down", 1, 0)] {
+        var length = 0
+        while is_white(squares, row + down * length, column + right * length) { length += 1 }
+        if length > 1 and not is_white(squares, row - down, column - right) {
+          covered = List.filled_by(length, step => (row + down * step, column + right * step))
+          runs.push(Run { number, way, squares: covered })
+        }
+      }
+
+      if runs.size > before { number += 1 }
+    }
+  }
+
+  runs
+}
+
+fn is_white(squares: [List<Text>], row: Int, column: Int) -> Bool {
+  0 <= row < squares.size and 0 <= column < squares[0].size and squares[row][column] != ""
+}
+
+fn Sample.blacken_lone_squares(edit self) {
+  for row in 0..@squares.size {
+    for column in 0..@squares[0].size {
+      if not @runs.any(run => run.squares.has((row, column))) { @squares[row][column] = "" }
+    }
+  }
+}
+
+// Shuffles the entries, and cuts them into answers of one to three entries each. A word may end
+// anywhere, whether or not an entry ends there.
+fn Sample.add_answers(edit self, edit rng: Rng) {
+  var left = copy @runs
+  while not left.is_empty() {
+    count = min(pick(edit rng, [1, 1, 2, 3]), left.size)
+    runs = List.filled_by(count, _ => left.remove(rng.below(left.size)))
+    gaps: List<Gap> = List.filled_by(@letters_of(runs).char_count(), index => {
+      if index > 0 and rng.chance(0.3) { pick(edit rng, Gap.all) } else { :nothing }
+    })
+
+    @clues.push(SampleClue { runs, gaps, tag: "Hint{@clues.size}x", parts: [] })
+  }
+}
+
+fn Sample.add_wording(edit self, edit rng: Rng) {
+  answers = @clues.map(clue => copy clue.runs)
+  for edit clue in @clues {
+    for _ in 0..rng.below(4) {
+      clue.parts.push(match rng.below(3) {
+        0 => :phrase(pick(edit rng, Phrase.all))
+        1 => :mention([pick(edit rng, @runs)])
+        else => :mention(pick(edit rng, answers))
+      })
+    }
+  }
+}
+
+pub fn Run.name(self) -> Text { "{@number} {@way}" }
+
+pub fn Sample.letters_of(self, runs: [Run]) -> Text {
+  runs.flat_map(run => run.squares).map(((row, column)) => @squares[row][column]).join("")
+}
+
+// The answer as its setter wrote it, in capitals.
+pub fn Sample.written(self, clue: SampleClue) -> Text {
+  letters = @letters_of(clue.runs).char_list()
+  List.filled_by(letters.size, index => "{clue.gaps[index].typed}{letters[index]}").join("")
+}
+
+// Returns every series of different runs, from among `free`, that spells these letters.
+pub fn Sample.places_for(self, letters: Str, free: [Run]) -> List<List<Run>> {
+  if letters.is_empty() { return [[]] }
+  var places = List<List<Run>>()
+  for run in free {
+    rest = letters.strip_prefix(@letters_of([run])) else continue
+    for ending in @places_for(rest, free.filter(other => other != run)) {
+      places.push([run] + ending)
+    }
+  }
+
+  places
+}
+
+// Whether a mention of these runs could be taken for another entry or another linked answer.
+pub fn Sample.is_unclear(self, mentioned: [Run]) -> Bool {
+  linked = @clues.map(clue => copy clue.runs).filter(runs => runs.size > 1)
+  candidates = @runs.map(run => List.filled(1, run)) + linked
+  candidates.count(runs => @letters_of(runs) == @letters_of(mentioned)) > 1
+}
+
+// A manuscript that raises no query. It says where an answer goes only if there's a choice.
+pub fn Sample.manuscript(self) -> Text { @manuscript_with(@clues.map(clue => @clue_line(clue))) }
+
+pub fn Sample.manuscript_with(self, clue_lines: [Text]) -> Text {
+  rows = @squares.map(row => row.map(held => typed_square(held)).join(""))
+  "Grid:\n{rows.join("\n")}\nClues:\n{clue_lines.join("\n")}\n"
+}
+
+fn typed_square(held: Str) -> Text {
+  match held.char_count() {
+    0 => "#"
+    1 => held
+    else => "[{held}]"
+  }
+}
+
+pub fn Sample.clue_line(self, clue: SampleClue) -> Text {
+  has_choice = @places_for(@letters_of(clue.runs), @runs).size > 1
+  pin = if has_choice { pin_for(clue.runs) } else { "" }
+  parts = clue.parts.map(part => match part {
+    :phrase(phrase) => " {phrase.typed}"
+    :mention(runs) => " \{{@letters_of(runs)}{if @is_unclear(runs) { pin_for(runs) } else { "" }}}"
+  })
+
+  "{unicode.lower(@written(clue))}{pin}: {clue.tag}{parts.join("")}"
+}
+
+fn pin_for(runs: [Run]) -> Text { " @ {runs.map(run => run.name()).join(" + ")}" }
+
+// If the samples lost one of these, the tests that use them would still pass.
+test "the samples have every hard case" {
+  samples = List.filled_by(40, seed => make(u64(seed)))
+  expect samples.any(sample => sample.squares.size < sample.squares[0].size)
+  expect samples.any(sample => sample.squares.size > sample.squares[0].size)
+  expect samples.any(sample => sample.runs.any(run => run.number >= 10))
+  expect samples.any(
+    sample => Set.of(sample.runs.map(run => sample.letters_of([run]))).size < sample.runs.size
+  )
+  expect samples.any(sample => sample.clues.any(clue => has_split_word(sample, clue)))
+
+  clues = samples.flat_map(sample => sample.clues)
+  expect clues.any(clue => clue.parts.any(part => part is :mention([_, _, ..])))
+  expect clues.any(clue => clue.runs.size == 3 and clue.gaps.has(:hyphen) and clue.gaps.has(:space))
+
+  text = samples.map(sample => sample.manuscript()).join("")
+  for pinned in ["Across: ", "Down: ", "Across}", "Down}", "Across + ", "Down + "] {
+    expect text.contains(pinned)
+  }
+
+  expect text.contains("[") and text.contains("Ñ")
+}
+
+fn has_split_word(sample: Sample, clue: SampleClue) -> Bool {
+  clue.gaps.get(sample.letters_of(clue.runs[..1]).char_count()) == :nothing
+}
