@@ -58,3 +58,23 @@ pub fn lengths(clue: SampleClue, space: Str = ",", hyphen: Str = "-") -> Text {
 pub fn text_with_lengths(sample: Sample, item: Listed) -> Text {
   text(sample, item) + if item.is_pointer() { "" } else { " ({lengths(item.clue)})" }
 }
+
+// Returns `show` of each square's letters and its number, by rows.
+pub fn grid<T>(sample: Sample, show: fn(Str, Int?) -> T) -> List<List<T>> {
+  List.filled_by(sample.squares.size, row => List.filled_by(sample.squares[row].size, column => {
+    starting = sample.runs.first_where(run => run.squares[0] == (row, column))
+    show(sample.squares[row][column], starting?.number)
+  }))
+}
+
+// The entries that a pointer or a clue's text leads to, each once.
+pub fn referred_to(item: Listed) -> List<Run> {
+  if item.is_pointer() { return copy item.clue.runs[..1] }
+  var found = List<Run>()
+  for part in item.clue.parts {
+    :mention(runs) = part else continue
+    found.extend(runs.filter(run => not found.has(run)))
+  }
+
+  found
+}

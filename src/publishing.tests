@@ -45,3 +45,9 @@ test "a damaged manuscript is queried or published, and never crashes" (edits: [
 test "the manuscript that gets damaged starts out whole" {
   expect setting.set(manuscript.read(every_feature)).answers.size == 3
 }
+
+test "every edition has the title, the author, the note and the copyright" {
+  text = "Title: Pets\nAuthor: Ada\nCopyright: 2027 Daily\nNote: Go on\nGrid:\nAB\nClues:\nAB: x"
+  edition = each(Edition.all).render(setting.set(manuscript.read(text)))
+  expect edition.contains(each("Pets", "Ada", "2027 Daily", "Go on"))
+}

@@ -1,4 +1,4 @@
-import ./printout
+import ./printout { Square }
 import /src/helpers
 import /src/manuscript
 import /src/model
@@ -39,4 +39,10 @@ test "the page has the model's clues" (seed: u64) {
   })
 
   expect printout.items(render(helpers.crossword_for(sample).puzzle)) == expected
+}
+
+test "the page has the model's grid, with numbers and no letters" (seed: u64) {
+  sample = samples.make(seed)
+  expect printout.grid(render(helpers.crossword_for(sample).puzzle))
+    == model.grid(sample, (letters, number) => Square { is_black: letters == "", number })
 }

@@ -55,6 +55,45 @@ test "the file has the model's clues" (seed: u64) {
       expect html.unescape(clue.at("clue").text()) == model.text(sample, item)
       expect clue.at("enumeration").opt_text()
         == if item.is_pointer() { none } else { model.lengths(item.clue) }
+      expect names_in(clue.at("continued"))
+        == if item.is_pointer() { [] } else { item.clue.runs[1..].map(run => run.name()) }
+      expect names_in(clue.at("references")) == model.referred_to(item).map(run => run.name())
     }
+  }
+}
+
+fn names_in(links: json.Node) -> List<Text> {
+  if not links.has_value() { return [] }
+  links.items().list().map(link => "{link.at("number").int()} {link.at("direction").text()}")
+}
+
+test "the file has the model's grid and solution" (seed: u64) {
+  sample = samples.make(seed)
+  file = json.parse(render(helpers.crossword_for(sample)))
+  expect file.at("dimensions").at("height").int() == sample.squares.size
+  expect file.at("dimensions").at("width").int() == sample.squares[0].size
+
+  (block, empty) = (file.at("block"), file.at("empty"))
+  marks = model.grid(sample, (letters, number) => {
+    if number is some(shown) {
+      "{shown}"
+    } else if letters == "" {
+      block.json()
+    } else {
+      empty.json()
+    }
+  })
+
+  expect file.at("puzzle").json() == "[{marks.map(row => "[{row.join(",")}]").join(",")}]"
+  expect file.at("solution").decode<List<List<Text>>>()
+    == sample.squares.map(row => row.map(letters => if letters == "" {
+      block.text()
+    } else {
+      letters
+    }))
+
+  // A player mustn't take a square's letters for one of these marks.
+  for mark in [block, empty] {
+    expect not sample.squares.flatten().has(mark.json().replace(`"`, ""))
   }
 }

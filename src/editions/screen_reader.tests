@@ -1,6 +1,6 @@
 import /src/helpers
 import /src/model { Listed }
-import /src/samples { Sample }
+import /src/samples { Run, Sample }
 
 test "the text has the clues, and then the grid in words" {
   crossword = helpers.crossword_of("CAT/O#O/WIN", `CAT: Pet?/COW: Not {CAT}/WIN-TON: Author`)
@@ -61,4 +61,28 @@ test "the text has the model's clues" (seed: u64) {
     items = model.listed(sample).filter(item => item.run.way == way)
     expect section(text, "{way} clues") == items.map(item => expected_clue(sample, item))
   }
+}
+
+fn expected_whereabouts(sample: Sample, run: Run) -> Text {
+  (row, column) = run.squares[0]
+  var line =
+    "{run.name()} starts at row {row + 1}, column {column + 1}, and has {run.squares.size} squares."
+  for index, square in run.squares {
+    for other in sample.runs {
+      if other != run and other.squares.find(square) is some(step) {
+        line += " Square {index + 1} is square {step + 1} of {other.name()}."
+      }
+    }
+  }
+
+  line
+}
+
+test "the text has the model's grid and crossings" (seed: u64) {
+  sample = samples.make(seed)
+  text = render(helpers.crossword_for(sample).puzzle)
+  (height, width) = (sample.squares.size, sample.squares[0].size)
+  expect text.contains("has {height.with_noun("row")} and {width.with_noun("column")},")
+  expect section(text, "Where the entries are")
+    == model.listed(sample).map(item => expected_whereabouts(sample, item.run))
 }

@@ -1,4 +1,4 @@
-import ./printout
+import ./printout { Square }
 import /src/helpers
 import /src/model
 import /src/samples
@@ -26,4 +26,10 @@ test "the solution has the model's answers" (seed: u64) {
   })
 
   expect printout.items(render(helpers.crossword_for(sample))) == expected
+}
+
+test "the solution has the model's grid, with numbers and letters" (seed: u64) {
+  sample = samples.make(seed)
+  expect printout.grid(render(helpers.crossword_for(sample)))
+    == model.grid(sample, (letters, number) => Square { is_black: letters == "", number, letters })
 }
