@@ -1,6 +1,7 @@
 import ./helpers
 import ./letters
 import ./manuscript
+import ./samples
 import ./setting
 
 test "the solver's editions are the same whatever the answers are" {
@@ -8,6 +9,22 @@ test "the solver's editions are the same whatever the answers are" {
   second = helpers.crossword_of("B[EA]D/I#O/GET", `BEAD: a/BIG: b {BEAD}/GETDOT: c`)
   edition = each(Edition.newspaper, Edition.screen_reader)
   expect edition.render(first) == edition.render(second)
+}
+
+test "the solver's editions are the same however the grid is filled" (seed: u64, fill_seed: u64) {
+  sample = samples.make(seed)
+  refilled = sample.refilled(fill_seed)
+  (first, second) = (helpers.crossword_for(sample), helpers.crossword_for(refilled))
+  for edition in [Edition.newspaper, :screen_reader] {
+    expect edition.render(first) == edition.render(second)
+  }
+
+  // The other editions show that the letters did change.
+  if sample.squares != refilled.squares {
+    for edition in [Edition.solution, :online] {
+      expect edition.render(first) != edition.render(second)
+    }
+  }
 }
 
 const every_feature = `

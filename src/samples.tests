@@ -48,6 +48,24 @@ pub fn make(seed: u64) -> Sample {
   }
 }
 
+// The same puzzle with other answers. Each square holds as many letters as before.
+pub fn Sample.refilled(self, seed: u64) -> Sample {
+  var rng = random.new(seed), other = self
+  alphabet = pick(edit rng, alphabets)
+  for edit row in other.squares {
+    for edit held in row { held = make_letters(edit rng, alphabet, held.char_count()) }
+  }
+
+  // An apostrophe would be a hint too.
+  for edit clue in other.clues {
+    clue.gaps = clue.gaps.map(gap => if gap is :apostrophe { :nothing } else { gap })
+  }
+
+  // The clues may have come in the order of their answers.
+  rng.shuffle(edit other.clues)
+  other
+}
+
 fn pick<T: Copy>(edit rng: Rng, choices: [T]) -> T { copy choices[rng.below(choices.size)] }
 
 fn make_squares(edit rng: Rng) -> List<List<Text>> {
