@@ -78,3 +78,19 @@ pub fn referred_to(item: Listed) -> List<Run> {
 
   found
 }
+
+// Returns the indexes of the clues whose answers still have a choice, once each answer that has
+// only one place has taken it. `is_pinned` has an item for each clue.
+pub fn undecided(sample: Sample, is_pinned: [Bool]) -> List<Int> {
+  var left = List.filled_by(sample.clues.size, index => index)
+  loop {
+    free = left.flat_map(index => sample.clues[index].runs)
+    still_left = left.filter(index => {
+      not is_pinned[index]
+        and sample.places_for(sample.letters_of(sample.clues[index].runs), free).size > 1
+    })
+
+    if still_left == left { return left }
+    left = still_left
+  }
+}

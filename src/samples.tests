@@ -191,15 +191,34 @@ fn typed_square(held: Str) -> Text {
   }
 }
 
-pub fn Sample.clue_line(self, clue: SampleClue) -> Text {
-  has_choice = @places_for(@letters_of(clue.runs), @runs).size > 1
-  pin = if has_choice { pin_for(clue.runs) } else { "" }
-  parts = clue.parts.map(part => match part {
-    :phrase(phrase) => " {phrase.typed}"
-    :mention(runs) => " \{{@letters_of(runs)}{if @is_unclear(runs) { pin_for(runs) } else { "" }}}"
-  })
+// The line of the manuscript that has the clue at this index.
+pub fn Sample.line_of(self, index: Int) -> Int { @squares.size + 3 + index }
 
-  "{unicode.lower(@written(clue))}{pin}: {clue.tag}{parts.join("")}"
+pub fn Sample.has_choice(self, clue: SampleClue) -> Bool {
+  @places_for(@letters_of(clue.runs), @runs).size > 1
+}
+
+// `pins_answer` and `pins_mentions` say whether to settle the choices that there are.
+pub fn Sample.clue_line(
+  self,
+  clue: SampleClue,
+  pins_answer: Bool = true,
+  pins_mentions: Bool = true,
+) -> Text {
+  var line = unicode.lower(@written(clue))
+  if pins_answer and @has_choice(clue) { line += pin_for(clue.runs) }
+  line += ": {clue.tag}"
+  for part in clue.parts {
+    line += match part {
+      :phrase(phrase) => " {phrase.typed}"
+      :mention(runs) => {
+        pin = if pins_mentions and @is_unclear(runs) { pin_for(runs) } else { "" }
+        " \{{@letters_of(runs)}{pin}}"
+      }
+    }
+  }
+
+  line
 }
 
 fn pin_for(runs: [Run]) -> Text { " @ {runs.map(run => run.name()).join(" + ")}" }

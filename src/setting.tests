@@ -1,4 +1,7 @@
+import random
 import ./helpers { printed_clues }
+import ./model
+import ./samples { Sample }
 
 // Its entries are CAT at 1 Across, COW at 1 Down, TON at 2 Down and WIN at 3 Across.
 const ring = "CAT/O#O/WIN"
@@ -26,4 +29,74 @@ test "lengths count letters and not squares" {
   expect printed_clues("[HEART]Y/H#", "HEARTY: Warm/HEARTH: Fireside")
     == ["1. Warm (6)", "1. Fireside (6)"]
   expect printed_clues("A[TE]AM", "A-TEAM: Elite") == ["1. Elite (1-4)"]
+}
+
+fn set_with(sample: Sample, clue_lines: [Text]) -> Crossword {
+  set(manuscript.read(sample.manuscript_with(clue_lines)))
+}
+
+// Returns the lines of the queries that say these words.
+fn lines_saying(queries: [Query], words: Str) -> List<Int> {
+  queries.filter(each => each.message.contains(words)).map(each => each.line)
+}
+
+fn queries_with(sample: Sample, clue_lines: [Text]) -> List<Query> {
+  _ = set_with(sample, clue_lines) catch failure { return failure.all }
+  []
+}
+
+test "without its pin, an answer is queried just if it has a choice" (seed: u64, pin_seed: u64) {
+  sample = samples.make(seed)
+  var rng = random.new(pin_seed)
+  is_pinned = sample.clues.map(_ => rng.chance(0.3))
+  lines = List.filled_by(
+    is_pinned.size,
+    index => sample.clue_line(sample.clues[index], pins_answer: is_pinned[index]),
+  )
+
+  undecided = model.undecided(sample, is_pinned).map(index => sample.line_of(index))
+  if undecided.is_empty() {
+    expect set_with(sample, lines).puzzle == helpers.crossword_for(sample).puzzle
+  } else {
+    queries = queries_with(sample, lines)
+    expect queries.size == undecided.size
+    expect lines_saying(queries, "fits more than one place") == undecided
+  }
+}
+
+test "without its pin, a mention is queried just if it has a choice" (seed: u64) {
+  sample = samples.make(seed)
+  var unclear = List<Int>()
+  for index, clue in sample.clues {
+    for part in clue.parts {
+      if part is :mention(runs) and sample.is_unclear(runs) { unclear.push(sample.line_of(index)) }
+    }
+  }
+
+  queries =
+    queries_with(sample, sample.clues.map(clue => sample.clue_line(clue, pins_mentions: false)))
+  expect queries.size == unclear.size
+  expect lines_saying(queries, "could be") == unclear
+}
+
+test "a clue that's left out, given twice or given wrong lengths is queried" (seed: u64) {
+  sample = samples.make(seed)
+  lines = sample.clues.map(clue => sample.clue_line(clue))
+  (clue, line, others) = (sample.clues[0], lines[0], copy lines[1..])
+
+  missing = queries_with(sample, others)
+  expect missing.size == clue.runs.size
+  for run in clue.runs {
+    expect missing.any(
+      each => each.message.contains(" at {run.name()} (") and each.message.ends_with("has no clue")
+    )
+  }
+
+  repeated = queries_with(sample, lines + [line])
+  expect repeated.map(each => each.line) == [sample.line_of(lines.size)]
+  expect repeated[0].message.contains("needs {clue.runs[0].name()}")
+
+  expect queries_with(sample, others + ["{line} ({model.lengths(clue)})"]).is_empty()
+  wrong = queries_with(sample, others + ["{line} (1{model.lengths(clue)})"])
+  expect lines_saying(wrong, "the clue says") == [sample.line_of(others.size)]
 }
