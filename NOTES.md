@@ -36,6 +36,8 @@
   they run different ways.
 - Lengths that a setter typed at the end of a clue are printed once if they're right. A number of
   four digits there is taken for a year. A bare number in a clue is never taken for a reference.
+- A mention that touches a digit or another mention is queried, since 1 and 2 would read as 12. A
+  backslash before the digit lets it through.
 - Nothing tells the solver that a square holds several letters, unless the editor adds a `Note:`.
 - Queries come in rounds: lines that can't be read, then where the answers go, then references.
 - In the screen-reader text, a row of underscores is the word "blank".

@@ -13,6 +13,7 @@ pub fn read(line: Line) -> Draft {
   found = target.read(label, line)
   var pieces = wording.read(text, line)
   typed_numbers.refuse_references(pieces, line)
+  typed_numbers.refuse_joined_numbers(pieces, line)
   typed_numbers.remove_lengths(edit pieces, found.answer, line)
   if pieces == [:words("")] {
     fail line.query("the clue for {found.answer.written} is blank")

@@ -26,6 +26,25 @@ pub fn refuse_references(pieces: [Piece], line: Line) {
   }
 }
 
+// Fails if a mention touches a digit or another mention, since 1 and 2 would be printed as 12.
+pub fn refuse_joined_numbers(pieces: [Piece], line: Line) {
+  printed = pieces.filter(piece => piece != :words(""))
+  for index in 1..printed.size {
+    if would_join(printed[index - 1], printed[index]) {
+      fail line.query("a mention would run into the number beside it; put a space between them")
+    }
+  }
+}
+
+fn would_join(first: Piece, second: Piece) -> Bool {
+  match (first, second) {
+    (:mention(_), :mention(_)) => true
+    (:mention(_), :words(after)) => after.bytes.first() is some('0'..='9')
+    (:words(before), :mention(_)) => before.bytes.last() is some('0'..='9')
+    else => false
+  }
+}
+
 fn typed_reference(words: Str) -> Text? {
   var start = 0
   while words[start..].find_in(digits) is some(offset) {

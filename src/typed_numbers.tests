@@ -33,3 +33,10 @@ test "other numbers are left alone" {
 test "a backslash keeps what would be queried" {
   expect printed(`\10 down, {ICE} \Down \(2)`) == "1, 2. 10 down, 1 Down (2) (3,5)"
 }
+
+test "a mention can't run into another number" {
+  expect queried(each(`{ICE}{CREAM}`, `Like 1{ICE}`, `{ICE}0s`))
+    == ["4: a mention would run into the number beside it; put a space between them"]
+  expect printed(`{ICE} {CREAM}-{ICE}s, 2 {ICE} 3`) == "1, 2. 1 2-1s, 2 1 3 (3,5)"
+  expect printed(`{ICE}\0`) == "1, 2. 10 (3,5)"
+}
