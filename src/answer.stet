@@ -43,8 +43,11 @@ pub fn read(text: Str, line: Line) -> Answer {
   Answer { written, letters: found, words }
 }
 
+// A word processor may turn a hyphen into any of these.
+pub fn is_hyphen(char: Char) -> Bool { char is '-' | '‐' | '‑' | '–' }
+
 fn joint_for(char: Char) -> Joint? {
-  if char is '-' | '‐' | '‑' | '–' { return :hyphen }
+  if is_hyphen(char) { return :hyphen }
   if char.is_space() or char is ',' | '/' | '—' { :space } else { none }
 }
 

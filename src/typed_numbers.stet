@@ -2,12 +2,12 @@
 // could be wrong.
 import unicode
 import ./answer { Answer }
+import ./letters
 import ./query { Line }
 import ./wording { Piece }
 
 const digits = ascii_set("0123456789")
 const separators = ascii_set(", -")
-const gaps = ascii_set(" -")
 
 // Fails if the clue has "14 Across" or "See 14", or adds its own direction to a mention.
 pub fn refuse_references(pieces: [Piece], line: Line) {
@@ -60,7 +60,8 @@ fn typed_reference(words: Str) -> Text? {
 }
 
 fn first_word(text: Str) -> Str {
-  unicode.split_prefix_where(text.trim_start_chars(gaps), unicode.is_letter).0
+  (_, rest) = unicode.split_prefix_where(text, char => char == ' ' or answer.is_hyphen(char))
+  unicode.split_prefix_where(rest, unicode.is_letter).0
 }
 
 // Removes lengths from the end of a clue, since they're added later, or fails if they're wrong.
@@ -68,7 +69,8 @@ pub fn remove_lengths(edit pieces: List<Piece>, clued: Answer, line: Line) {
   some(:words(words)) = pieces.last() else return
   (before, some(ending)) = words.cut_last('(') else return
   typed = ending.strip_suffix(")") else return
-  lengths = typed.replace("–", "-")  // A word processor turns a hyphen between digits into a dash.
+  lengths =
+    letters.spell(typed.char_list().map(char => if answer.is_hyphen(char) { '-' } else { char }))
   if not looks_like_lengths(lengths) { return }
 
   actual = answer.enumeration(clued.words)

@@ -40,3 +40,13 @@ test "a mention can't run into another number" {
   expect printed(`{ICE} {CREAM}-{ICE}s, 2 {ICE} 3`) == "1, 2. 1 2-1s, 2 1 3 (3,5)"
   expect printed(`{ICE}\0`) == "1, 2. 10 (3,5)"
 }
+
+test "any kind of hyphen is noticed in typed lengths and references" {
+  hyphen = each("-", "\u{2010}", "\u{2011}", "\u{2013}")
+  expect printed_clues("ICE#CREAM", "ICE{hyphen}CREAM: Dessert (3{hyphen}5)")[0]
+    == "1, 2. Dessert (3-5)"
+  expect queried("Dessert (3{hyphen}4)") is [lengths] and lengths.starts_with("4: the clue says")
+  expect queried("Like 14{hyphen}Across") is [number] and number.starts_with("4: 14 Across won't")
+  expect queried("Like \{ICE}{hyphen}Down") is [way]
+    and way.starts_with("4: a mention gets its own")
+}
