@@ -18,12 +18,20 @@ pub type Answer {
   pub readonly words: List<Word>,
 }
   claim @letters.size > 0 and @words.sum(word => word.length) == @letters.size
+  claim are_words(@words)
+
+// No word is empty, and no two lengths are printed with nothing between them.
+spec fn are_words(words: [Word]) -> Bool {
+  every index, word in words { word.length > 0 and (word.joint is :start) == (index == 0) }
+}
 
 // Reads an answer that's written on `line`, such as JACK-IN-THE-BOX.
 pub fn read(text: Str, line: Line) -> Answer {
   written = letters.capitals(text)
   var found = Letters(), words = List<Word>(), pending: Joint? = :start
   for char in written.chars {
+    invariant (pending == :start) == words.is_empty() and are_words(words)
+
     if letters.is_letter(char) {
       found.push(char)
       if pending.take() is some(joint) {
@@ -69,7 +77,17 @@ fn without_accent(letter: Char) -> Char {
   base
 }
 
+pub spec fn printed_lengths(words: [Word]) -> [u8] {
+  words.flat_map(word => match word.joint {
+    :start => signed_decimal(word.length)
+    :space => ",".bytes + signed_decimal(word.length)
+    :hyphen => "-".bytes + signed_decimal(word.length)
+  })
+}
+
 // Returns the lengths as they're printed, such as 3,5 or 4-2-3-3.
 pub fn enumeration(words: [Word]) -> Text {
+  claim result.bytes == printed_lengths(words)
+
   words.map(word => "{word.joint.mark}{word.length}").join("")
 }

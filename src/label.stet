@@ -22,6 +22,37 @@ spec fn starts_both(layout: Layout, number: Int) -> Bool {
     and any entry in layout.entries { entry.number == number and entry.direction is :down }
 }
 
+// Whether one of these entries has a number that starts both directions, or they run different
+// ways.
+spec fn need_directions(layout: Layout, ids: [EntryId]) -> Bool {
+  any id in ids {
+    layout.entries.get(id) is some(entry)
+      and (starts_both(layout, entry.number)
+        or any other in ids { layout.entries.get(other)?.direction != entry.direction })
+  }
+}
+
+// What's printed for an entry, with its direction or without.
+spec fn printed(layout: Layout, id: EntryId, has_direction: Bool) -> [u8] {
+  entry = layout.entries.get(id) else return []
+  if not has_direction { return signed_decimal(entry.number) }
+  signed_decimal(entry.number)
+    + if entry.direction is :across { " Across".bytes } else { " Down".bytes }
+}
+
+spec fn printed_labels(layout: Layout, ids: [EntryId]) -> [[u8]] {
+  ids.map(id => printed(layout, id, need_directions(layout, ids)))
+}
+
+pub spec fn printed_reference(layout: Layout, ids: [EntryId]) -> [u8] {
+  printed_labels(layout, ids).join(", ".bytes)
+}
+
+pub spec fn printed_heading(layout: Layout, ids: [EntryId]) -> [u8] {
+  first = ids.first() else return []
+  ([printed(layout, first, false)] + printed_labels(layout, ids)[1..]).join(", ".bytes)
+}
+
 // Labels the entries of one answer. Either all have a direction or none has, since "1, 14 Down"
 // could be read as two Down entries.
 pub fn labels(layout: Layout, ids: [EntryId]) -> List<Label> {
@@ -34,6 +65,11 @@ pub fn labels(layout: Layout, ids: [EntryId]) -> List<Label> {
   // Each label leads a solver to its own entry, and to no other.
   claim every index, label in result {
     every id, entry in layout.entries { could_mean(label, entry) == (id == ids[index]) }
+  }
+
+  // The claims above are about the same labels that are printed.
+  claim every index, label in result {
+    label.text().bytes == printed(layout, ids[index], need_directions(layout, ids))
   }
 
   needs_directions = ids.any(id => {
@@ -53,6 +89,8 @@ fn shares_number(layout: Layout, entry: Entry) -> Bool {
 
 // How a clue's text or a pointer refers to these entries, as in "14" or "1 Across, 14 Down".
 pub fn reference(layout: Layout, ids: [EntryId]) -> Text {
+  claim result.bytes == printed_reference(layout, ids)
+
   labels(layout, ids).map(label => label.text()).join(", ")
 }
 
@@ -60,6 +98,7 @@ pub fn reference(layout: Layout, ids: [EntryId]) -> Text {
 // entry's direction, so that one needs only its number.
 pub fn heading(layout: Layout, ids: [EntryId]) -> Text {
   require not ids.is_empty()
+  claim result.bytes == printed_heading(layout, ids)
 
   all = labels(layout, ids)
   (["{all[0].number}"] + all[1..].map(label => label.text())).join(", ")

@@ -45,12 +45,29 @@ pub fn Puzzle.new(
 // One line of a list of clues. A pointer has no lengths.
 pub data Item { id: EntryId, heading: Text, text: Text, lengths: Text? }
 
+// Whether the item has the heading, the text and the lengths that belong at its entry.
+spec fn Puzzle.is_printed_in(self, item: Item) -> Bool {
+  match @listings.get(item.id) {
+    some(:clue(clue)) => item.heading.bytes == label.printed_heading(@layout, clue.place)
+      and item.text == clue.text
+      and item.lengths is some(lengths)
+      and lengths.bytes == answer.printed_lengths(clue.words)
+    some(:pointer(to)) => item.heading.bytes == label.printed_heading(@layout, [item.id])
+      and item.text.bytes == "See ".bytes + label.printed_reference(@layout, [to])
+      and item.lengths is none
+    none => false
+  }
+}
+
 pub fn Puzzle.items(self, direction: Direction) -> List<Item> {
   // The list has one line for each entry in this direction, and no others.
   claim every item in result { item.id < @layout.entries.size }
   claim every id, entry in @layout.entries {
     result.count(item => item.id == id) == if entry.direction == direction { 1 } else { 0 }
   }
+
+  claim every index in 1..result.size { result[index - 1].id < result[index].id }
+  claim every item in result { @is_printed_in(item) }
 
   var items = List<Item>()
   for id, entry in @layout.entries {
@@ -61,6 +78,8 @@ pub fn Puzzle.items(self, direction: Direction) -> List<Item> {
 }
 
 fn Puzzle.item(self, id: EntryId) -> Item {
+  claim result.id == id and @is_printed_in(result)
+
   match @listings[id] {
     :clue(clue) => Item {
       id,
@@ -78,5 +97,11 @@ fn Puzzle.item(self, id: EntryId) -> Item {
 }
 
 pub fn Item.text_with_lengths(self) -> Text {
+  claim if @lengths is some(lengths) {
+    result == @text + " (" + lengths + ")"
+  } else {
+    result == @text
+  }
+
   if @lengths is some(lengths) { "{@text} ({lengths})" } else { @text }
 }
