@@ -25,7 +25,7 @@ pub fn match_up(filled: Grid, drafts: [Draft]) -> Plan {
 
   claim if succeeds {
     every index, place in result.places {
-      place is some(ids) and drafts[index].target.is_at(filled, ids)
+      place is some(ids) and ids.size > 0 and drafts[index].target.is_at(filled, ids)
     }
   }
 
@@ -47,7 +47,7 @@ pub fn match_up(filled: Grid, drafts: [Draft]) -> Plan {
 
 spec fn stand_for(filled: Grid, drafts: [Draft], answers: [Wanted]) -> Bool {
   answers.size == drafts.size and every index, wanted in answers {
-    every place: Place {
+    wanted.letters.size > 0 and every place: Place {
       placing.suits(filled.fills, wanted, place) == drafts[index].target.is_at(filled, place)
     }
   }

@@ -1,28 +1,26 @@
 // Finds the entries that a clue means when it mentions an answer.
 import ./grid { Grid }
-import ./placing { Plan }
 import ./query { Query }
 import ./search { Place, fits }
 import ./target { Target }
 
-// A clue may mention any one entry, or the whole of a linked answer.
-pub fn mentionable_places(plan: Plan) -> List<Place> {
-  linked = plan.places.filter_map(place => place).filter(place => place.size > 1)
-  List.filled_by(plan.owners.size, id => Place.filled(1, id)) + linked
+// A clue may mention any one entry, or the whole of a linked answer. With a pin, it may mention any
+// entries at all. `answers` has the place of each answer.
+spec fn could_mean(mention: Target, filled: Grid, answers: [Place], place: Place) -> Bool {
+  mention.is_at(filled, place)
+    and (mention.pin is not none or place.size == 1 or answers.has(place))
+}
+
+// Whether the mention could mean this place, and no other.
+pub spec fn means(mention: Target, filled: Grid, answers: [Place], place: Place) -> Bool {
+  could_mean(mention, filled, answers, place) and every other: Place {
+    if could_mean(mention, filled, answers, other) { other == place }
+  }
 }
 
 // `line` is the clue's, for a query.
-pub fn locate(mention: Target, filled: Grid, mentionable: [Place], line: Int) -> Place {
-  // The entries hold the answer that was mentioned, and with no pin, no others do.
-  claim if succeeds {
-    fits(filled.fills, mention.answer.letters_for(filled.alphabet), result)
-  }
-
-  claim if succeeds and mention.pin is none {
-    every place in mentionable {
-      if fits(filled.fills, mention.answer.letters_for(filled.alphabet), place) { place == result }
-    }
-  }
+pub fn locate(mention: Target, filled: Grid, answers: [Place], line: Int) -> Place {
+  claim if succeeds { means(mention, filled, answers, result) }
 
   letters = mention.answer.letters_for(filled.alphabet)
   subject = "the clue mentions {mention.answer.written}, which"
@@ -31,7 +29,7 @@ pub fn locate(mention: Target, filled: Grid, mentionable: [Place], line: Int) ->
     fail Query { line, message: "{subject} {filled.why_not_at(pin)}" }
   }
 
-  match mentionable.filter(place => search.spells(filled.fills, letters, place)) {
+  match places_spelling(letters, filled, answers) {
     [only] => only
     [] => fail Query { line, message: "{subject} isn't an answer or an entry" }
     several => {
@@ -40,4 +38,19 @@ pub fn locate(mention: Target, filled: Grid, mentionable: [Place], line: Int) ->
       fail Query { line, message: "{subject} could be {places}; say which, as in \{{example}}" }
     }
   }
+}
+
+// Returns the single entries that have these letters, and then the linked answers that do.
+fn places_spelling(letters: [Char], filled: Grid, answers: [Place]) -> List<Place> {
+  claim every place: Place {
+    result.has(place)
+      == (fits(filled.fills, letters, place) and (place.size == 1 or answers.has(place)))
+  }
+
+  var places = List<Place>()
+  for id, fill in filled.fills {
+    if fill == letters { places.push([id]) }
+  }
+
+  places + answers.filter(place => place.size != 1 and search.spells(filled.fills, letters, place))
 }

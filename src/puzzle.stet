@@ -6,9 +6,26 @@ import ./layout { Direction, EntryId, Layout }
 import ./manuscript { Details }
 import ./search { Place }
 
-// A clue is printed at the first entry of its place. `mentioned` has the entries that its text
-// refers to.
-pub data Clue { place: Place, text: Text, words: List<Word>, mentioned: List<EntryId> }
+// Part of a clue's text: the setter's own words, or the entries that a mention means.
+pub type Part = words(Text) | reference(Place)
+
+// A clue is printed at the first entry of its place.
+pub data Clue { place: Place, parts: List<Part>, words: List<Word> }
+
+// Returns the entries that the clue's text refers to, each once.
+pub fn Clue.mentioned(self) -> List<EntryId> {
+  claim every id: EntryId {
+    result.has(id) == any part in @parts { part is :reference(place) and place.has(id) }
+  }
+
+  var ids = List<EntryId>()
+  for part in @parts {
+    :reference(place) = part else continue
+    for id in place { ids.push_unique(id) }
+  }
+
+  ids
+}
 
 pub type Listing = clue(Clue) | pointer(to: EntryId)
 
@@ -49,7 +66,7 @@ pub data Item { id: EntryId, heading: Text, text: Text, lengths: Text? }
 spec fn Puzzle.is_printed_in(self, item: Item) -> Bool {
   match @listings.get(item.id) {
     some(:clue(clue)) => item.heading.bytes == label.printed_heading(@layout, clue.place)
-      and item.text == clue.text
+      and item.text.bytes == printed_text(@layout, clue.parts)
       and item.lengths is some(lengths)
       and lengths.bytes == answer.printed_lengths(clue.words)
     some(:pointer(to)) => item.heading.bytes == label.printed_heading(@layout, [item.id])
@@ -84,7 +101,7 @@ fn Puzzle.item(self, id: EntryId) -> Item {
     :clue(clue) => Item {
       id,
       heading: label.heading(@layout, clue.place),
-      text: clue.text,
+      text: text_of(@layout, clue.parts),
       lengths: answer.enumeration(clue.words),
     }
     :pointer(to) => Item {
@@ -94,6 +111,27 @@ fn Puzzle.item(self, id: EntryId) -> Item {
       lengths: none,
     }
   }
+}
+
+spec fn printed_text(blank: Layout, parts: [Part]) -> [u8] {
+  parts.flat_map(part => match part {
+    :words(words) => words.bytes
+    :reference(place) => label.printed_reference(blank, place)
+  })
+}
+
+fn text_of(blank: Layout, parts: [Part]) -> Text {
+  claim result.bytes == printed_text(blank, parts)
+
+  var text = ""
+  for part in parts {
+    match part {
+      :words(words) => text += words
+      :reference(place) => text += label.reference(blank, place)
+    }
+  }
+
+  text
 }
 
 pub fn Item.text_with_lengths(self) -> Text {

@@ -1,15 +1,14 @@
 // Turns a manuscript into a finished puzzle and its solution.
 import ./draft { Draft }
 import ./grid { Grid }
-import ./label
 import ./layout { EntryId }
 import ./manuscript { Manuscript }
 import ./matching
 import ./mentions
-import ./placing { Plan }
-import ./puzzle { Clue, Listing, Puzzle }
+import ./puzzle { Clue, Listing, Part, Puzzle }
 import ./query { Query }
 import ./search { Place }
+import ./wording { Piece }
 
 // `answers` has, for each entry, the whole answer that it's part of, as the setter wrote it.
 pub data Crossword { puzzle: Puzzle, filled: Grid, answers: List<Text> }
@@ -17,7 +16,9 @@ pub data Crossword { puzzle: Puzzle, filled: Grid, answers: List<Text> }
 // Fails with the queries for the editor, if there are any.
 pub fn set(source: Manuscript) -> Crossword {
   claim if succeeds {
-    result.puzzle.layout == source.grid.layout and result.filled == source.grid
+    result.puzzle.layout == source.grid.layout
+      and result.filled == source.grid
+      and result.puzzle.details == source.details
   }
 
   // The lengths after each clue add up to the number of letters in its entries.
@@ -53,8 +54,35 @@ pub fn set(source: Manuscript) -> Crossword {
     }
   }
 
+  // The answers can be placed, so the claims about every reading do say something.
+  claim if succeeds {
+    any places: List<Place> { matching.is_reading(source.grid, source.drafts, places) }
+  }
+
+  // Each setter's clue is at its own answer, with its own wording. The solution has that answer.
+  claim if succeeds {
+    every places: List<Place> {
+      if matching.is_reading(source.grid, source.drafts, places) {
+        every index, each in source.drafts {
+          places[index].first() is some(first)
+            and result.puzzle.listings.get(first) is some(:clue(clue))
+            and is_set_from(clue, each, source.grid, places)
+            and every id in places[index] { result.answers.get(id) == each.target.answer.written }
+        }
+      }
+    }
+  }
+
   plan = matching.match_up(source.grid, source.drafts)
-  clues = write_clues(source, plan)
+  placed = List.filled_by(source.drafts.size, index => plan.place_of(index))
+  prove matching.is_reading(source.grid, source.drafts, placed)
+  prove every places: List<Place> {
+    if matching.is_reading(source.grid, source.drafts, places) { places == placed }
+  }
+
+  prove every place in placed { place.size > 0 }
+
+  clues = write_clues(source, placed)
   listings = List.filled_by(plan.owners.size, id => listing_for(id, clues[plan.owner_of(id)]))
   Crossword {
     puzzle: Puzzle(source.details, source.grid.layout, listings),
@@ -66,55 +94,75 @@ pub fn set(source: Manuscript) -> Crossword {
   }
 }
 
-// Returns a clue for each draft.
-fn write_clues(source: Manuscript, plan: Plan) -> List<Clue> {
+// Whether the clue has the draft's lengths and its wording, piece for piece, with each mention
+// replaced by the only place that it could mean. `places` has the place of each answer.
+spec fn is_set_from(clue: Clue, source: Draft, filled: Grid, places: [Place]) -> Bool {
+  clue.words == source.target.answer.words and stand_for(clue.parts, source.pieces, filled, places)
+}
+
+spec fn stand_for(parts: [Part], pieces: [Piece], filled: Grid, places: [Place]) -> Bool {
+  parts.size == pieces.size and every index, piece in pieces {
+    match piece {
+      :words(typed) | :escaped(typed) => parts[index] is :words(words) and words == typed
+      :mention(mention) =>
+        parts[index] is :reference(place) and mentions.means(mention, filled, places, place)
+    }
+  }
+}
+
+// Returns a clue for each draft. `places` has each draft's place.
+fn write_clues(source: Manuscript, places: [Place]) -> List<Clue> {
   claim if succeeds { result.size == source.drafts.size }
   claim if succeeds {
     every index, clue in result {
-      plan.places[index] == clue.place and clue.words == source.drafts[index].target.answer.words
+      clue.place == places[index] and is_set_from(clue, source.drafts[index], source.grid, places)
     }
   }
 
-  mentionable = mentions.mentionable_places(plan)
   var clues = List<Clue>(), queries = List<Query>()
   for index, each in source.drafts {
-    (text, mentioned) = write_text(each, source.grid, mentionable, edit queries)
-    clues.push(Clue {
-      place: plan.place_of(index),
-      text,
-      words: each.target.answer.words,
-      mentioned,
-    })
+    invariant clues.size == index
+    invariant if queries.is_empty() {
+      every done, clue in clues {
+        clue.place == places[done] and is_set_from(clue, source.drafts[done], source.grid, places)
+      }
+    }
+
+    parts = write_parts(each, source.grid, places, edit queries)
+    clues.push(Clue { place: places[index], parts, words: each.target.answer.words })
   }
 
   query.fail_if_any(queries)
   clues
 }
 
-// Returns the clue's text with a number for each mention, and the entries that it mentions.
-fn write_text(
+// Adds a query for each mention that doesn't mean just one place.
+fn write_parts(
   source: Draft,
   filled: Grid,
-  mentionable: [Place],
+  places: [Place],
   edit queries: List<Query>,
-) -> (Text, List<EntryId>) {
-  var text = "", mentioned = List<EntryId>()
+) -> List<Part> {
+  claim if queries.is_empty() {
+    (old queries).is_empty() and stand_for(result, source.pieces, filled, places)
+  }
+
+  var parts = List<Part>()
   for piece in source.pieces {
     match piece {
-      :words(words) | :escaped(words) => text += words
+      :words(words) | :escaped(words) => parts.push(:words(words))
       :mention(mention) => {
-        place = mentions.locate(mention, filled, mentionable, source.line) catch problem {
+        place = mentions.locate(mention, filled, places, source.line) catch problem {
           queries.push(problem)
           continue
         }
 
-        text += label.reference(filled.layout, place)
-        for id in place { mentioned.push_unique(id) }
+        parts.push(:reference(place))
       }
     }
   }
 
-  (text, mentioned)
+  parts
 }
 
 // `clue` is the one that covers this entry.

@@ -83,7 +83,7 @@ fn ipuz_clue(shown: Puzzle, item: Item) -> IpuzClue {
       clue: text,
       enumeration: item.lengths,
       continued: clue_numbers(shown.layout, clue.place[1..]),
-      references: clue_numbers(shown.layout, clue.mentioned),
+      references: clue_numbers(shown.layout, clue.mentioned()),
     }
   }
 }
