@@ -20,7 +20,16 @@ pub type Grid {
   lines: List<Int>,
 }
   claim @fills.size == @layout.entries.size
-  claim every id, entry in @layout.entries { @fills[id] == letters_in(@squares, entry.squares) }
+  claim every id, entry in @layout.entries { @fills[id] == held_at(@squares, entry.squares) }
+  claim @layout.is_of(whites_of(@squares))
+
+spec fn held_at(squares: [List<Square>], positions: [Position]) -> [Char] {
+  positions.flat_map(at => squares.get(at.row)?.get(at.column) else [])
+}
+
+pub spec fn whites_of(squares: [List<Square>]) -> [List<Bool>] {
+  squares.map(row => row.map(square => square.size > 0))
+}
 
 // Reads one row from each line. There has to be at least one.
 pub fn read(lines: [Line]) -> Grid {
@@ -58,6 +67,8 @@ pub fn Grid.why_not_at(self, pin: [EntryId]) -> Text {
 }
 
 fn letters_in(squares: [List<Square>], positions: [Position]) -> Fill {
+  claim result == held_at(squares, positions)
+
   positions.flat_map(at => squares[at.row][at.column])
 }
 
