@@ -77,6 +77,13 @@ fn without_accent(letter: Char) -> Char {
   base
 }
 
+// Whether a solver would be told the same about both answers.
+pub spec fn look_alike(a: [Word], b: [Word]) -> Bool {
+  a.size == b.size and every index, word in a {
+    word.joint == b[index].joint and word.length == b[index].length
+  }
+}
+
 pub spec fn printed_lengths(words: [Word]) -> [u8] {
   words.flat_map(word => match word.joint {
     :start => signed_decimal(word.length)

@@ -24,6 +24,13 @@ fn Edition.render(self, crossword: Crossword) -> Text {
   }
 }
 
+// The solver's editions are made from the puzzle alone, which setting.answers_are_hidden is about.
+pub proof fn solver_sees_only_the_puzzle(edition: Edition, a: Crossword, b: Crossword) {
+  require edition is :newspaper | :screen_reader
+  require identical(a.puzzle, b.puzzle)
+  claim if edition.render(a) returns first and edition.render(b) returns second { first == second }
+}
+
 // All the old editions are removed before any new one is saved. So if this is cut short, some may
 // be missing, but a new page is never left beside an old solution.
 pub fn replace_editions(crossword: Crossword, folder: Path) {

@@ -1,4 +1,6 @@
 // Turns a manuscript into a finished puzzle and its solution.
+part proofs/hidden_answers
+
 import ./draft { Draft }
 import ./grid { Grid }
 import ./layout { EntryId }
@@ -68,6 +70,17 @@ pub fn set(source: Manuscript) -> Crossword {
             and result.puzzle.listings.get(first) is some(:clue(clue))
             and is_set_from(clue, each, source.grid, places)
             and every id in places[index] { result.answers.get(id) == each.target.answer.written }
+        }
+      }
+    }
+  }
+
+  // There are no other clues, since those answers take every entry.
+  claim if succeeds {
+    every places: List<Place> {
+      if matching.is_reading(source.grid, source.drafts, places) {
+        every id in 0..result.puzzle.listings.size {
+          any place in places { place.has(id) }
         }
       }
     }
