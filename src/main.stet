@@ -12,6 +12,20 @@ import ./setting { Crossword }
 claim before io.save(_, _, _) { setting.set returned _ }
 claim before io.remove(_, _) { setting.set returned _ }
 
+// There's no other way to change a file.
+claim never uses files except [files.read, io.make_folders, io.lock, io.remove, io.save]
+claim never uses io.remove except [publishing.replace_editions]
+claim never uses io.save except [publishing.replace_editions]
+
+// What's published is the crossword that was set, from a manuscript that was read with no query.
+claim before publishing.replace_editions(crossword, _) {
+  last setting.set returned accepted and identical(accepted, crossword)
+}
+
+claim before setting.set(source) {
+  last manuscript.read returned read and identical(read, source)
+}
+
 // Numbers a filled crossword and its clues, and publishes its editions.
 data Options { command: Command }
 

@@ -34,6 +34,25 @@ pub proof fn solver_sees_only_the_puzzle(edition: Edition, a: Crossword, b: Cros
 // All the old editions are removed before any new one is saved. So if this is cut short, some may
 // be missing, but a new page is never left beside an old solution.
 pub fn replace_editions(crossword: Crossword, folder: Path) {
+  claim before io.save(_, _, _) {
+    every edition in Edition.all {
+      any io.remove(path, _) returned _ { path == edition.path_in(folder) }
+    }
+  }
+
+  // Each file gets its own edition of this one crossword, and none is left out.
+  claim before io.save(path, contents, _) {
+    any edition in Edition.all {
+      path == edition.path_in(folder) and contents == edition.render(crossword).bytes
+    }
+  }
+
+  claim if succeeds {
+    every edition in Edition.all {
+      any io.save(path, _, _) returned _ { path == edition.path_in(folder) }
+    }
+  }
+
   rendered = Edition.all.map(edition => (edition, edition.render(crossword)))
   io.make_folders(folder)
   _lock = io.lock("{folder}/")
