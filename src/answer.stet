@@ -68,6 +68,9 @@ fn is_silent(char: Char) -> Bool {
 // never uses is dropped, so CAFÉ fits CAFE, while a Spanish grid keeps Ñ apart from N.
 pub fn Answer.letters_for(self, alphabet: Set<Char>) -> Letters {
   claim result.size == @letters.size
+  claim every index, letter in @letters {
+    if alphabet.has(letter) { result[index] == letter }
+  }
 
   @letters.map(letter => if alphabet.has(letter) { letter } else { without_accent(letter) })
 }

@@ -27,6 +27,10 @@ test "an accent is kept only if the grid uses it" {
   expect letters.spell(answer_of("café año").letters_for(alphabet)) == "CAFEAÑO"
 }
 
+test "a letter that the grid lacks loses its accent, and nothing else" {
+  expect letters.spell(answer_of("zø7 한 ǖ").letters_for(Set())) == "ZØ7한U"
+}
+
 type WordLength = Int where 1 <= it <= 12
 
 test "each word is counted" (first: WordLength, rest: List<(Bool, WordLength)>) {

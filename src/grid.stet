@@ -21,6 +21,9 @@ pub type Grid {
 }
   claim @fills.size == @layout.entries.size
   claim every id, entry in @layout.entries { @fills[id] == held_at(@squares, entry.squares) }
+  claim every fill in @fills {
+    every letter in fill { @alphabet.has(letter) }
+  }
   claim @layout.is_of(whites_of(@squares))
 
 spec fn held_at(squares: [List<Square>], positions: [Position]) -> [Char] {
