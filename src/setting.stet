@@ -88,6 +88,8 @@ pub fn set(source: Manuscript) -> Crossword {
 
   plan = matching.match_up(source.grid, source.drafts)
   placed = List.filled_by(source.drafts.size, index => plan.place_of(index))
+
+  // This is the one and only reading.
   prove matching.is_reading(source.grid, source.drafts, placed)
   prove every places: List<Place> {
     if matching.is_reading(source.grid, source.drafts, places) { places == placed }

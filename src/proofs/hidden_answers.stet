@@ -31,19 +31,16 @@ pub proof fn answers_are_hidden(
 
   if set(a) returns first and set(b) returns second {
     (x, y) = (first.puzzle.listings, second.puzzle.listings)
+
+    // Each answer's clue is the same in both.
     prove every index, place in places { identical(x.get(place[0]), y.get(place[0])) } by {
       if x[place[0]] is :clue(one) and y[place[0]] is :clue(other) {
         same_parts(one.parts, wordings[index], a.drafts[index].pieces, a.grid, places)
         same_parts(other.parts, wordings[index], b.drafts[index].pieces, b.grid, places)
-        prove identical(one.words, other.words)
-        prove one.place == place and other.place == place
       }
     }
 
-    prove every place in places {
-      every id in place { identical(x.get(id), y.get(id)) }
-    }
-
+    // Every other entry has a pointer to one of those clues.
     prove x.size == y.size
     prove every id in 0..x.size { identical(x[id], y[id]) }
   }
