@@ -65,24 +65,44 @@ It's a UTF-8 text file. `Title:`, `Author:`, `Copyright:` and `Note:` are option
 
 ## What's proved, and what's only tested
 
-These are proved of every crossword that's accepted, before it's written out as editions:
+The proofs start from a manuscript that has been read, and stop at each clue's heading, text and
+lengths. These are proved of every crossword that's accepted:
 
+- The entries are the grid's runs of two or more white squares, with none missed. Each has its
+  number in its first square, and a number and a direction name at most one entry.
 - Every entry has exactly one clue, or a pointer to the one clue that covers it.
-- A clue's entries spell its answer, and its word lengths add up to the letters in those entries.
+- Each setter's clue stands at entries that spell its answer, and has that setter's own wording.
+- The lengths that are written for a clue are its answer's, and add up to the letters in its entries.
 - No answer is guessed. There's no other way to place all the answers in separate entries, given
   any places that were named after `@`.
-- The entries that are found for a reference spell what it mentions. The label that's made for an
-  entry says Across or Down if its number starts both, and can't be taken for another entry.
+- A mention becomes the numbers of entries that spell it. They're the ones named after `@`, or else
+  the only entry or whole linked answer that does.
+- The numbers in a clue, a heading or a pointer are those entries' own. Each says Across or Down if
+  its number starts both, and names no other entry. The exception is a heading's first number, which
+  is bare because it's in its direction's list.
+- Two manuscripts that differ only in their answers get the same newspaper page and the same
+  screen-reader text. That is, they have the same title and other details, blank grid, places, word
+  lengths, wording and references. A setter's own words can still give an answer away.
 
-It's also proved that no edition is saved or removed unless the crossword was accepted.
+These are proved of publishing:
+
+- No edition is saved or removed unless the crossword was accepted. All that's ever saved is that
+  crossword's editions, each in its own file.
+- All four old editions are removed before any new one is saved, and if publishing succeeds, all
+  four were saved.
 
 These are only tested:
 
-- Reading the manuscript, splitting an answer into words, and finding and numbering the entries.
+- Reading the manuscript: its squares, an answer's words, a clue's wording and mentions, and the
+  names after `@`. So is dropping an accent, and noticing numbers that were typed by hand or that
+  would run into a mention.
+- That the numbers count up from 1 in reading order.
 - That a good manuscript is accepted, and what the queries say.
-- Putting the clues, lengths and labels into each edition, which is compared with a plain model on
-  generated crosswords.
-- That the newspaper page and the screen-reader text don't depend on the letters in the grid.
+- Laying out each edition, and so that the editions agree. On generated crosswords, each is read
+  back and compared with a plain model: the clues and answers, both drawn grids, the ipuz grid,
+  solution and links, and the screen reader's continuations, spoken lengths and crossings. Those
+  crosswords have up to 7 by 7 squares, with repeated entries, pins, hyphens, words that are split
+  across entries, squares of several letters and mentions of linked answers.
 - That a crash, a failing disk or a second run never leaves old and new editions side by side.
 
 The editions haven't been tried in a browser, an ipuz player or a screen reader.
