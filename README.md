@@ -72,7 +72,7 @@ lengths. These are proved of every crossword that's accepted:
   number in its first square, and a number and a direction name at most one entry.
 - Every entry has exactly one clue, or a pointer to the one clue that covers it.
 - Each setter's clue stands at entries that spell its answer, and has that setter's own wording.
-- The lengths that are written for a clue are its answer's, and add up to the letters in its entries.
+- The lengths after a clue are its answer's, and add up to the letters in its entries.
 - No answer is guessed. There's no other way to place all the answers in separate entries, given
   any places that were named after `@`.
 - A mention becomes the numbers of entries that spell it. They're the ones named after `@`, or else
@@ -87,7 +87,7 @@ lengths. These are proved of every crossword that's accepted:
 These are proved of publishing:
 
 - No edition is saved or removed unless the crossword was accepted. All that's ever saved is that
-  crossword's editions, each in its own file.
+  crossword's editions, each under the file name that's listed for it.
 - All four old editions are removed before any new one is saved, and if publishing succeeds, all
   four were saved.
 
@@ -96,7 +96,7 @@ These are only tested:
 - Reading the manuscript: its squares, an answer's words, a clue's wording and mentions, and the
   names after `@`. So is dropping an accent, and noticing numbers that were typed by hand or that
   would run into a mention.
-- That the numbers count up from 1 in reading order.
+- That the numbers count up from 1 in reading order, and that no other square has one.
 - That a good manuscript is accepted, and what the queries say.
 - Laying out each edition, and so that the editions agree. On generated crosswords, each is read
   back and compared with a plain model: the clues and answers, both drawn grids, the ipuz grid,
