@@ -49,3 +49,12 @@ test "a control character is queried" {
   expect queries_of("Grid:\nA\tB\nClues:\nAB: \u{1b}[2J")
     == ["4: this line has a control character, which can't be printed"]
 }
+
+fn with_note(note: Str) -> Text { "Note: {note}\nGrid:\nCAT\nClues:\nCAT: Pet" }
+
+test "a mention or a typed reference in the note is queried" {
+  expect queries_of(with_note(`Start with {CAT}`))
+    == [`1: only a clue can mention {CAT}; reword this, or write \ and its number`]
+  expect queries_of(with_note("Start with 14 Across"))
+    == [`1: 14 Across won't follow the grid; reword this, or put \ before the number to keep it`]
+}
