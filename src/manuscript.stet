@@ -9,7 +9,7 @@ pub data Details { title: Text, author: Text?, copyright: Text?, note: Text? }
 
 pub data Manuscript { details: Details, grid: Grid, drafts: List<Draft> }
 
-type DetailName = title | author | copyright | note
+pub type DetailName = title | author | copyright | note
 
 // Fails with a query for each line that can't be read.
 pub fn read(text: Str) -> Manuscript {

@@ -1,7 +1,8 @@
+import html
 import ./helpers
 import ./letters
-import ./manuscript
-import ./samples
+import ./manuscript { DetailName }
+import ./samples { Phrase, Sample }
 import ./setting
 
 test "the solver's editions are the same whatever the answers are" {
@@ -25,6 +26,31 @@ test "the solver's editions are the same however the grid is filled" (seed: u64,
       expect edition.render(first) != edition.render(second)
     }
   }
+}
+
+// Returns what the solver gets if this line is added to the manuscript, or none if it's queried.
+fn solver_editions(sample: Sample, detail_line: Str) -> List<Text>? {
+  crossword = setting.set(manuscript.read("{detail_line}\n{sample.manuscript()}")) catch _ {
+    return none
+  }
+
+  [Edition.newspaper, :screen_reader].map(edition => edition.render(crossword))
+}
+
+test "a mention in any detail gives nothing away" (seed: u64, fill_seed: u64, name: DetailName) {
+  sample = samples.make(seed)
+  runs = sample.clues[0].runs
+  [first, second] = [sample, sample.refilled(fill_seed)].map(
+    filled => solver_editions(filled, "{name.name}: Try \{{filled.letters_of(runs)}} first")
+  ) else panic("there are two fills")
+  expect first == second
+}
+
+test "every detail is printed as a clue would be" (seed: u64, name: DetailName, phrase: Phrase) {
+  sample = samples.make(seed)
+  editions = solver_editions(sample, "{name.name}: <{phrase.typed}>") else panic("it was queried")
+  expect html.unescape(editions[0]).contains("<{phrase.printed}>")
+  expect solver_editions(sample, "{name.name}: Try {sample.runs[0].name()} first") is none
 }
 
 const every_feature = `
