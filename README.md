@@ -48,6 +48,8 @@ It's a UTF-8 text file. `Title:`, `Author:`, `Copyright:` and `Note:` are option
   in `STEAM ORGAN @ 1 Across + 4 Across: Calliope`, or in a reference, `{STEAM @ 1A}`.
 - **Numbers typed by hand,** such as 14 Across or wrong lengths, are queried. To print such a thing
   as it is, put a backslash before it: `\10 down`, `\(2)`. That goes for `\{`, `\}` and `\\` too.
+- **The title, author, copyright and note** can't mention an answer. Braces and typed references
+  there are queried, unless they have a backslash.
 
 `check` prints this for it:
 

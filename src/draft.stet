@@ -12,7 +12,7 @@ pub fn read(line: Line) -> Draft {
     line.text.cut(':') else fail line.query("write each clue on one line, as ANSWER: clue")
   found = target.read(label, line)
   var pieces = wording.read(text, line)
-  typed_numbers.refuse_references(pieces, line)
+  typed_numbers.refuse_references(pieces, line, remedy: `write the {ANSWER}`)
   typed_numbers.refuse_joined_numbers(pieces, line)
   typed_numbers.remove_lengths(edit pieces, found.answer, line)
   if pieces == [:words("")] {

@@ -3,6 +3,8 @@ import unicode
 import ./draft { Draft }
 import ./grid { Grid }
 import ./query { Line, Queries, Query }
+import ./typed_numbers
+import ./wording
 
 // What's printed around the puzzle.
 pub data Details { title: Text, author: Text?, copyright: Text?, note: Text? }
@@ -58,7 +60,10 @@ fn read_details(lines: [Line], edit queries: List<Query>) -> Details {
     if DetailName.from_name(unicode.trim(label).lower_ascii()) is some(name)
         and value is some(text) {
       if given.has(name) { queries.push(line.query("the {name.name} is given twice")) }
-      given[name] = unicode.words(text).join(" ")
+      given[name] = read_detail(text, line) catch problem {
+        queries.push(problem)
+        ""
+      }
     } else {
       queries.push(line.query("expected Title:, Author:, Copyright:, Note: or Grid:"))
     }
@@ -71,4 +76,21 @@ fn read_details(lines: [Line], edit queries: List<Query>) -> Details {
     copyright: given.get(:copyright),
     note: given.get(:note),
   }
+}
+
+// A detail is read as a clue is, but it can't have a mention.
+fn read_detail(text: Str, line: Line) -> Text {
+  pieces = wording.read(text, line)
+  var printed = ""
+  for piece in pieces {
+    match piece {
+      :words(words) | :escaped(words) => printed += words
+      :mention(mention) => fail line.query(
+        "only a clue can mention \{{mention.answer.written}}; reword this, or write \\ and its number"
+      )
+    }
+  }
+
+  typed_numbers.refuse_references(pieces, line, remedy: "reword this")
+  printed
 }

@@ -33,7 +33,7 @@ test "a mention that fits two places is queried, until it's pinned" {
 }
 
 test "braces have to pair up, unless they're escaped" {
-  expect queries_of("SET", `SET: {SET`) == [`4: a { in this clue has no }`]
-  expect queries_of("SET", `SET: SET}`) == [`4: a } in this clue has no {`]
+  expect queries_of("SET", `SET: {SET`) == [`4: a { on this line has no }`]
+  expect queries_of("SET", `SET: SET}`) == [`4: a } on this line has no {`]
   expect printed_clues("SET", `SET: \{a,  b\} \ \\{SET}`) == [`1. {a, b} \ \1 (3)`]
 }

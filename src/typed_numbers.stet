@@ -9,13 +9,14 @@ import ./wording { Piece }
 const digits = ascii_set("0123456789")
 const separators = ascii_set(", -")
 
-// Fails if the clue has "14 Across" or "See 14", or adds its own direction to a mention.
-pub fn refuse_references(pieces: [Piece], line: Line) {
+// Fails if the text has "14 Across" or "See 14", or adds its own direction to a mention. `remedy`
+// is what the editor can do in place of typing a number.
+pub fn refuse_references(pieces: [Piece], line: Line, remedy: Str) {
   for index, piece in pieces {
     :words(words) = piece else continue
     if typed_reference(words) is some(typed) {
       fail line.query(
-        "{typed} won't follow the grid; write the \{ANSWER}, or put \\ before the number to keep it"
+        "{typed} won't follow the grid; {remedy}, or put \\ before the number to keep it"
       )
     }
 

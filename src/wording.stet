@@ -1,4 +1,4 @@
-// The text of a clue, in which an answer in braces stands for that answer's number.
+// The text of a clue or a detail, in which an answer in braces stands for that answer's number.
 import unicode
 import ./query { Line }
 import ./target { Target }
@@ -16,12 +16,12 @@ pub fn read(text: Str, line: Line) -> List<Piece> {
       pieces.push(:escaped(escaped))
       rest = rest[escaped.size..]
     } else if char == '{' {
-      (inside, some(after)) = rest.cut('}') else fail line.query("a \{ in this clue has no }")
+      (inside, some(after)) = rest.cut('}') else fail line.query("a \{ on this line has no }")
       pieces.push(:words(replace(edit words, "")))
       pieces.push(:mention(target.read(inside, line)))
       rest = after
     } else if char == '}' {
-      fail line.query("a } in this clue has no \{")
+      fail line.query("a } on this line has no \{")
     } else {
       words.push_char(char)
     }
