@@ -1,6 +1,5 @@
 // Finds references and lengths that a setter typed by hand. They don't come from the grid, so they
 // could be wrong.
-import unicode
 import ./answer { Answer }
 import ./letters
 import ./query { Line }
@@ -20,7 +19,7 @@ pub fn refuse_references(pieces: [Piece], line: Line, remedy: Str) {
       )
     }
 
-    word = first_word(words)
+    word = wording.leading_direction(words) else continue
     if index > 0 and pieces[index - 1] is :mention(_) and word is "Across" | "Down" {
       fail line.query("a mention gets its own direction; drop {word}, or write \\{word} to keep it")
     }
@@ -51,18 +50,12 @@ fn typed_reference(words: Str) -> Text? {
   while words[start..].find_in(digits) is some(offset) {
     start += offset
     end = words.skip(start, digits)
-    word = first_word(words[end..])
-    if word.lower_ascii() is "across" | "down" | "ac" | "dn" { return "{words[start..end]} {word}" }
+    if wording.leading_direction(words[end..]) is some(word) { return "{words[start..end]} {word}" }
     if words[..start].ends_with("See ") { return "See {words[start..end]}" }
     start = end
   }
 
   none
-}
-
-fn first_word(text: Str) -> Str {
-  (_, rest) = unicode.split_prefix_where(text, char => char == ' ' or answer.is_hyphen(char))
-  unicode.split_prefix_where(rest, unicode.is_letter).0
 }
 
 // Removes lengths from the end of a clue, since they're added later, or fails if they're wrong.

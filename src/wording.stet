@@ -1,5 +1,6 @@
 // The text of a clue or a detail, in which an answer in braces stands for that answer's number.
 import unicode
+import ./answer
 import ./query { Line }
 import ./target { Target }
 
@@ -11,7 +12,7 @@ pub fn read(text: Str, line: Line) -> List<Piece> {
   tidy = unicode.words(text).join(" ")
   var pieces = List<Piece>(), words = "", rest = tidy[..]
   while rest.next_char() is some(char) {
-    if char == '\\' and escapable_start(rest) is some(escaped) {
+    if char == '\\' and escapable_start(pieces, words, rest) is some(escaped) {
       pieces.push(:words(replace(edit words, "")))
       pieces.push(:escaped(escaped))
       rest = rest[escaped.size..]
@@ -31,10 +32,32 @@ pub fn read(text: Str, line: Line) -> List<Piece> {
   pieces
 }
 
-// Before anything else, a backslash is just a backslash.
-fn escapable_start(text: Str) -> Str? {
-  (number, _) = unicode.split_prefix_where(text, char => char.is_digit())
+// Returns what a backslash keeps, if it comes after `pieces` and `words`, and before `rest`. Before
+// anything else, a backslash is just a backslash.
+fn escapable_start(pieces: [Piece], words: Str, rest: Str) -> Text? {
+  (number, _) = unicode.split_prefix_where(rest, char => char.is_digit())
   if not number.is_empty() { return number }
-  start = ["\{", "}", "(", "\\", "Across", "Down"].first_where(each => text.starts_with(each))
-  text[..(try start).size]
+  if rest.bytes.first() is some('{' | '}' | '(' | '\\') { return rest[..1] }
+
+  (before, gap) = unicode.split_suffix_where(words, is_gap)
+  previous: Piece = if before.is_empty() { try pieces.last() } else { :words(before) }
+  direction = try leading_direction(gap + rest)
+  if previous.ends_in_number() and rest.starts_with(direction) { direction } else { none }
 }
+
+fn Piece.ends_in_number(self) -> Bool {
+  match self {
+    :words(text) | :escaped(text) => text.bytes.last() is some('0'..='9')
+    :mention(_) => true
+  }
+}
+
+// Returns the word that a solver would take for the direction of a number just before this text.
+pub fn leading_direction(text: Str) -> Text? {
+  (_, rest) = unicode.split_prefix_where(text, is_gap)
+  (word, _) = unicode.split_prefix_where(rest, unicode.is_letter)
+  if word.lower_ascii() is "across" | "down" | "ac" | "dn" { word } else { none }
+}
+
+// What may come between a number and its direction.
+fn is_gap(char: Char) -> Bool { char == ' ' or answer.is_hyphen(char) }
