@@ -50,3 +50,11 @@ test "any kind of hyphen is noticed in typed lengths and references" {
   expect queried("Like \{ICE}{hyphen}Down") is [way]
     and way.starts_with("4: a mention gets its own")
 }
+
+test "a reference is queried in a setter's shorthand too" {
+  advice = `won't follow the grid; write the {ANSWER}, or put \ before the number to keep it`
+  expect queried("Like 14a") == ["4: 14 a {advice}"]
+  expect queried("Dessert, see 14") == ["4: see 14 {advice}"]
+  expect queried(`Like {ICE} down`)
+    == [`4: a mention gets its own direction; drop down, or write \down to keep it`]
+}
