@@ -58,3 +58,38 @@ test "a reference is queried in a setter's shorthand too" {
   expect queried(`Like {ICE} down`)
     == [`4: a mention gets its own direction; drop down, or write \down to keep it`]
 }
+
+// Chooses a way to write a direction after a number: what comes between them, and the word.
+fn each_direction() -> (Text, Text) {
+  match each(0..3) {
+    0 => ("", each("a", "d", "A", "D"))
+    1 => (each("-", "\u{2011}"), each("A", "D"))
+    else => (
+      each("", " ", "-", " – ", "—", "\u{2212}", " ("),
+      each("Across", "across", "ACROSS", "acr", "Ac", "Down", "down", "DOWN", "dn"),
+    )
+  }
+}
+
+test "a direction is queried however it's written, until it has the backslash that's advised" {
+  (gap, word) = each_direction()
+  after = each("", ".", "'s twin", "-like")
+  expect queried("Like 14{gap}{word}{after}") is [typed] and typed.starts_with("4: 14 {word} won't")
+  expect printed("Like \\14{gap}{word}{after}") == "1, 2. Like 14{gap}{word}{after} (3,5)"
+
+  expect queried("Like \{ICE}{gap}{word}{after}")
+    == ["4: a mention gets its own direction; drop {word}, or write \\{word} to keep it"]
+  expect printed("Like \{ICE}{gap}\\{word}{after}") == "1, 2. Like 1{gap}{word}{after} (3,5)"
+}
+
+test "a number after See is queried however it's written" {
+  (before, see) = (each("", "Dessert, ", "Dessert ("), each("See", "see", "SEE"))
+  expect queried("{before}{see}{each(" ", "")}14") is [typed]
+    and typed.starts_with("4: {see} 14 won't")
+  expect printed("{before}{see} \\14") == "1, 2. {before}{see} 14 (3,5)"
+}
+
+test "words that only resemble a reference are left alone" {
+  clue = each("R2D2", "R2-D2", "5-a-side", "3 a day", "2 A levels", "4 acres", "Oversee 12", "3Ds")
+  expect printed(clue) == "1, 2. {clue} (3,5)"
+}
