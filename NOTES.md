@@ -5,6 +5,12 @@
 - **Is a place that another answer needs still a place?** CARPET may be an entry of its own, and
   also be spelled by the entries CAR and PET. If CAR and PET have their own clues, only one place
   is left for CARPET, so it goes there with no query. If either could be free, it's queried.
+- **How suspicious should I be of a typed number?** "3D", "3-D" and "Put {IT} down" are queried,
+  since they read as references, and each needs a backslash. A bare number, as in "With 14, a
+  dessert" or "Clue 14", is printed as typed, though it may be a stale reference. Querying those
+  would mean a backslash on nearly every number.
+- **Should a note be able to mention an answer?** It's queried, so a note that names an entry has a
+  typed number, which doesn't follow the grid. A mention there could become a number, as in a clue.
 - **Which formats?** The spec names none. The newspaper page and the solution are HTML pages to
   print, the file for online play is ipuz, and the input is the text file that README.md describes.
 
@@ -35,7 +41,9 @@
 - A reference to a linked answer lists all its entries. All get a direction if one needs it, or if
   they run different ways.
 - Lengths that a setter typed at the end of a clue are printed once if they're right. A number of
-  four digits there is taken for a year. A bare number in a clue is never taken for a reference.
+  four digits there is taken for a year.
+- A typed number is taken for a reference if it follows "see", or has a direction: Across, Acr, Ac,
+  Down or Dn in any case, or as in 14a, 14D and 14-D. A direction after a mention is queried too.
 - A mention that touches a digit or another mention is queried, since 1 and 2 would read as 12. A
   backslash before the digit lets it through.
 - Nothing tells the solver that a square holds several letters, unless the editor adds a `Note:`.

@@ -1,5 +1,6 @@
 // Finds references and lengths that a setter typed by hand. They don't come from the grid, so they
 // could be wrong.
+import unicode
 import ./answer { Answer }
 import ./letters
 import ./query { Line }
@@ -20,7 +21,7 @@ pub fn refuse_references(pieces: [Piece], line: Line, remedy: Str) {
     }
 
     word = wording.leading_direction(words) else continue
-    if index > 0 and pieces[index - 1] is :mention(_) and word is "Across" | "Down" {
+    if index > 0 and pieces[index - 1] is :mention(_) {
       fail line.query("a mention gets its own direction; drop {word}, or write \\{word} to keep it")
     }
   }
@@ -51,7 +52,8 @@ fn typed_reference(words: Str) -> Text? {
     start += offset
     end = words.skip(start, digits)
     if wording.leading_direction(words[end..]) is some(word) { return "{words[start..end]} {word}" }
-    if words[..start].ends_with("See ") { return "See {words[start..end]}" }
+    (_, previous) = unicode.split_suffix_where(words[..start].trim_end(), unicode.is_letter)
+    if previous.equals_no_case_ascii("see") { return "{previous} {words[start..end]}" }
     start = end
   }
 

@@ -1,6 +1,7 @@
 // The text of a clue or a detail, in which an answer in braces stands for that answer's number.
 import unicode
 import ./answer
+import ./letters
 import ./query { Line }
 import ./target { Target }
 
@@ -54,10 +55,17 @@ fn Piece.ends_in_number(self) -> Bool {
 
 // Returns the word that a solver would take for the direction of a number just before this text.
 pub fn leading_direction(text: Str) -> Text? {
-  (_, rest) = unicode.split_prefix_where(text, is_gap)
-  (word, _) = unicode.split_prefix_where(rest, unicode.is_letter)
-  if word.lower_ascii() is "across" | "down" | "ac" | "dn" { word } else { none }
+  (gap, rest) = unicode.split_prefix_where(text, is_gap)
+  (word, _) = unicode.split_prefix_where(rest, letters.is_letter)
+  is_direction = match word.lower_ascii() {
+    "across" | "acr" | "ac" | "down" | "dn" => true
+    // As in 14a or 14-A, but not in "3 a day" or "5-a-side".
+    "a" | "d" => gap.is_empty() or (word is "A" | "D" and gap.chars.all(answer.is_hyphen))
+    else => false
+  }
+
+  if is_direction { word } else { none }
 }
 
 // What may come between a number and its direction.
-fn is_gap(char: Char) -> Bool { char == ' ' or answer.is_hyphen(char) }
+fn is_gap(char: Char) -> Bool { char is ' ' | '(' or letters.is_dash(char) }
