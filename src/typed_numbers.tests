@@ -93,3 +93,8 @@ test "words that only resemble a reference are left alone" {
   clue = each("R2D2", "R2-D2", "5-a-side", "3 a day", "2 A levels", "4 acres", "Oversee 12", "3Ds")
   expect printed(clue) == "1, 2. {clue} (3,5)"
 }
+
+test "wrong lengths are queried even if a full stop follows them" {
+  expect queried("Dessert (3,4).")
+    == [`4: the clue says (3,4), but ICE CREAM is (3,5); write \(3,4) to keep it`]
+}
