@@ -98,3 +98,35 @@ test "wrong lengths are queried even if a full stop follows them" {
   expect queried("Dessert (3,4).")
     == [`4: the clue says (3,4), but ICE CREAM is (3,5); write \(3,4) to keep it`]
 }
+
+// Chooses what may come after the lengths in a clue: as it's typed, and as it's printed.
+fn each_ending() -> (Text, Text) {
+  ending = each(".", "?", "*", " (anag.)", " [Times]", ", perhaps", " (see \{ICE})", ` \(2)`)
+  (copy ending, ending.replace(`{ICE}`, "1").replace(`\`, ""))
+}
+
+test "lengths are queried wherever and however they're typed, until they have a backslash" {
+  inside = each(
+    each("7", " 7 ", "7 letters", "7, two words", "7, 2 wds.", "7, hyphenated"),
+    "3{each(",", ", ", " ", "-", "—", ".", "/", ";", "'", "’")}4",
+  )
+  lengths = each("({inside})", "[{inside}]")
+  (typed, shown) = each(("", ""), each_ending())
+  expect queried("Dessert {lengths}{typed}")
+    == ["4: the clue says {lengths}, but ICE CREAM is (3,5); write \\{lengths} to keep it"]
+  expect printed("Dessert \\{lengths}{typed}") == "1, 2. Dessert {lengths}{shown} (3,5)"
+}
+
+test "the right lengths aren't printed twice, and don't hide wrong ones" {
+  (typed, _) = each_ending()
+  expect queried("Dessert (3,5){typed}")
+    == [`4: a clue gets its own lengths; drop (3,5), or write \(3,5) to keep it`]
+  expect queried("Dessert (3,4) (3,5)")
+    == [`4: the clue says (3,4), but ICE CREAM is (3,5); write \(3,4) to keep it`]
+}
+
+test "brackets that don't hold lengths are left alone" {
+  inside = each("1914-18", "'84", "50%", "$5", "2 wds.", "1,000 lbs", "anag.", "", "10:30")
+  clue = each("Dessert ({inside})", "[{inside}], perhaps", "({inside}")
+  expect printed(clue) == "1, 2. {clue} (3,5)"
+}
