@@ -6,9 +6,9 @@
   also be spelled by the entries CAR and PET. If CAR and PET have their own clues, only one place
   is left for CARPET, so it goes there with no query. If either could be free, it's queried.
 - **How suspicious should I be of a typed number?** "3D", "3-D" and "Put {IT} down" are queried,
-  since they read as references, and each needs a backslash. A bare number, as in "With 14, a
-  dessert" or "Clue 14", is printed as typed, though it may be a stale reference. Querying those
-  would mean a backslash on nearly every number.
+  since they read as references, and so is "501(c)(3) org.", which reads as lengths. Each needs a
+  backslash. A bare number, as in "With 14, a dessert" or "Dessert, 7 letters", is printed as typed,
+  though it may be wrong. Querying those would mean a backslash on nearly every number.
 - **Should a note be able to mention an answer?** It's queried, so a note that names an entry has a
   typed number, which doesn't follow the grid. A mention there could become a number, as in a clue.
 - **Which formats?** The spec names none. The newspaper page and the solution are HTML pages to
@@ -40,8 +40,9 @@
 - A reference or a pointer to a number that starts only one entry is the bare number, as in See 2.
 - A reference to a linked answer lists all its entries. All get a direction if one needs it, or if
   they run different ways.
-- Lengths that a setter typed at the end of a clue are printed once if they're right. A number of
-  four digits there is taken for a year.
+- Lengths that a setter typed in round brackets at the very end of a clue are printed once if
+  they're right. Any others in round or square brackets are queried, as are (8 letters) and
+  (8, two words). A number of four digits, or one such as '84, is taken for a year.
 - A typed number is taken for a reference if it follows "see", or has a direction: Across, Acr, Ac,
   Down or Dn in any case, or as in 14a, 14D and 14-D. A direction after a mention is queried too.
 - A mention that touches a digit or another mention is queried, since 1 and 2 would read as 12. A

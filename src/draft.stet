@@ -14,7 +14,8 @@ pub fn read(line: Line) -> Draft {
   var pieces = wording.read(text, line)
   typed_numbers.refuse_references(pieces, line, remedy: `write the {ANSWER}`)
   typed_numbers.refuse_joined_numbers(pieces, line)
-  typed_numbers.remove_lengths(edit pieces, found.answer, line)
+  typed_numbers.remove_lengths(edit pieces, found.answer)
+  typed_numbers.refuse_lengths(pieces, found.answer, line)
   if pieces == [:words("")] {
     fail line.query("the clue for {found.answer.written} is blank")
   }

@@ -7,7 +7,6 @@ import ./query { Line }
 import ./wording { Piece }
 
 const digits = ascii_set("0123456789")
-const separators = ascii_set(", -")
 
 // Fails if the text has "14 Across" or "See 14", or adds its own direction to a mention. `remedy`
 // is what the editor can do in place of typing a number.
@@ -60,27 +59,67 @@ fn typed_reference(words: Str) -> Text? {
   none
 }
 
-// Removes lengths from the end of a clue, since they're added later, or fails if they're wrong.
-pub fn remove_lengths(edit pieces: List<Piece>, clued: Answer, line: Line) {
+// Removes the right lengths from the very end of a clue, since they're added later. Anywhere else
+// they could be part of the wording, so they're left for refuse_lengths.
+pub fn remove_lengths(edit pieces: List<Piece>, clued: Answer) {
   some(:words(words)) = pieces.last() else return
   (before, some(ending)) = words.cut_last('(') else return
   typed = ending.strip_suffix(")") else return
-  lengths =
-    letters.spell(typed.char_list().map(char => if answer.is_hyphen(char) { '-' } else { char }))
-  if not looks_like_lengths(lengths) { return }
-
-  actual = answer.enumeration(clued.words)
-  if lengths.replace(" ", "") != actual {
-    fail line.query(
-      "the clue says ({typed}), but {clued.written} is ({actual}); write \\({typed}) to keep it"
-    )
-  }
-
-  pieces[pieces.size - 1] = :words(before.trim_end())
+  if are_lengths_of(typed, clued) { pieces[pieces.size - 1] = :words(before.trim_end()) }
 }
 
-// A number of four digits is a year, as in "Orwell novel (1949)".
+// Fails if the clue has anything in brackets that a solver could take for its lengths.
+pub fn refuse_lengths(pieces: [Piece], clued: Answer, line: Line) {
+  for piece in pieces {
+    :words(words) = piece else continue
+    for typed in bracketed_parts(words) {
+      inside = typed[1..typed.size - 1]
+      if are_lengths_of(inside, clued) {
+        fail line.query("a clue gets its own lengths; drop {typed}, or write \\{typed} to keep it")
+      }
+
+      if looks_like_lengths(inside) {
+        actual = answer.enumeration(clued.words)
+        fail line.query(
+          "the clue says {typed}, but {clued.written} is ({actual}); write \\{typed} to keep it"
+        )
+      }
+    }
+  }
+}
+
+// Returns each innermost pair of round or square brackets, with what's between them.
+fn bracketed_parts(words: Str) -> List<Str> {
+  var parts = List<Str>(), opened: Int? = none
+  for at, byte in words.bytes {
+    if byte is '(' | '[' {
+      opened = at
+    } else if byte is ')' | ']' and opened.take() is some(start) {
+      parts.push(words[start..=at])
+    }
+  }
+
+  parts
+}
+
+fn are_lengths_of(typed: Str, clued: Answer) -> Bool {
+  marks = typed.char_list().map(char => if answer.is_hyphen(char) { '-' } else { char })
+  letters.spell(marks).replace(" ", "") == answer.enumeration(clued.words)
+}
+
+// Accepts "3,5", "8 letters" and "8, two words". A year, such as 1949 or '49, isn't a length.
 fn looks_like_lengths(text: Str) -> Bool {
-  numbers = text.split_in(separators).filter(part => not part.is_empty())
-  not numbers.is_empty() and numbers.all(part => part.size < 4 and part.to_u64() is not none)
+  (figures, remark) = unicode.split_prefix_where(text, char => char.is_digit() or separates(char))
+  numbers = unicode.split_where(figures, separates).filter(part => not part.is_empty())
+  has_year =
+    numbers.any(number => number.size >= 4) or text.starts_with("'") or text.starts_with("’")
+  said = remark.lower_ascii()
+  is_about_lengths = said.is_empty()
+    or said.starts_with("letter")
+    or (figures.has(',') and ["word", "wd", "hyph"].any(word => said.contains(word)))
+  not numbers.is_empty() and not has_year and is_about_lengths
+}
+
+fn separates(char: Char) -> Bool {
+  char is ' ' | ',' | ';' | '.' | '/' | '\'' | '’' or letters.is_dash(char)
 }

@@ -1,8 +1,20 @@
-import ./helpers { printed_clues, queries_of }
+import ./helpers { printed_clues }
+import ./manuscript
+import ./setting { Crossword }
 
-fn printed(clue: Str) -> Text { printed_clues("ICE#CREAM", "ICE CREAM: {clue}")[0] }
+// Unlike in helpers.crossword_of, the clue may have a slash.
+fn crossword_with(clue: Str) -> Crossword {
+  setting.set(manuscript.read("Grid:\nICE#CREAM\nClues:\nICE CREAM: {clue}"))
+}
 
-fn queried(clue: Str) -> List<Text> { queries_of("ICE#CREAM", "ICE CREAM: {clue}") }
+fn printed(clue: Str) -> Text {
+  item = crossword_with(clue).puzzle.items(:across)[0]
+  "{item.heading}. {item.text_with_lengths()}"
+}
+
+fn queried(clue: Str) -> List<Text> {
+  helpers.queries_from(() => { _ = crossword_with(clue) })
+}
 
 test "lengths that are right aren't printed twice" {
   expect printed(each("Dessert (3,5)", "Dessert(3, 5)")) == "1, 2. Dessert (3,5)"

@@ -38,7 +38,7 @@ pub fn read(text: Str, line: Line) -> List<Piece> {
 fn escapable_start(pieces: [Piece], words: Str, rest: Str) -> Text? {
   (number, _) = unicode.split_prefix_where(rest, char => char.is_digit())
   if not number.is_empty() { return number }
-  if rest.bytes.first() is some('{' | '}' | '(' | '\\') { return rest[..1] }
+  if rest.bytes.first() is some('{' | '}' | '(' | '[' | '\\') { return rest[..1] }
 
   (before, gap) = unicode.split_suffix_where(words, is_gap)
   previous: Piece = if before.is_empty() { try pieces.last() } else { :words(before) }
