@@ -142,3 +142,9 @@ test "brackets that don't hold lengths are left alone" {
   clue = each("Dessert ({inside})", "[{inside}], perhaps", "({inside}")
   expect printed(clue) == "1, 2. {clue} (3,5)"
 }
+
+test "a character that can't be seen doesn't hide a typed reference or a blank clue" {
+  expect queried("Like 14\u{2060}-\u{2060}Across") is [typed]
+    and typed.starts_with("4: 14 Across won't")
+  expect queried("\u{200b}") == ["4: the clue for ICE CREAM is blank"]
+}
