@@ -47,6 +47,7 @@
   Down or Dn in any case, or as in 14a, 14D and 14-D. A direction after a mention is queried too.
 - A mention that touches a digit or another mention is queried, since 1 and 2 would read as 12. A
   backslash before the digit lets it through.
+- An invisible character in a clue, such as a soft hyphen, is printed, but can't avert a query.
 - Nothing tells the solver that a square holds several letters, unless the editor adds a `Note:`.
 - Queries come in rounds: lines that can't be read, then where the answers go, then references.
 - In the screen-reader text, a row of underscores is the word "blank".

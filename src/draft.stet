@@ -12,11 +12,13 @@ pub fn read(line: Line) -> Draft {
     line.text.cut(':') else fail line.query("write each clue on one line, as ANSWER: clue")
   found = target.read(label, line)
   var pieces = wording.read(text, line)
-  typed_numbers.refuse_references(pieces, line, remedy: `write the {ANSWER}`)
-  typed_numbers.refuse_joined_numbers(pieces, line)
   typed_numbers.remove_lengths(edit pieces, found.answer)
-  typed_numbers.refuse_lengths(pieces, found.answer, line)
-  if pieces == [:words("")] {
+
+  seen = wording.as_seen(pieces)
+  typed_numbers.refuse_references(seen, line, remedy: `write the {ANSWER}`)
+  typed_numbers.refuse_joined_numbers(seen, line)
+  typed_numbers.refuse_lengths(seen, found.answer, line)
+  if seen is [:words(words)] and words.is_blank() {
     fail line.query("the clue for {found.answer.written} is blank")
   }
 

@@ -91,6 +91,6 @@ fn read_detail(text: Str, line: Line) -> Text {
     }
   }
 
-  typed_numbers.refuse_references(pieces, line, remedy: "reword this")
+  typed_numbers.refuse_references(wording.as_seen(pieces), line, remedy: "reword this")
   printed
 }

@@ -33,6 +33,16 @@ pub fn read(text: Str, line: Line) -> List<Piece> {
   pieces
 }
 
+// Returns the pieces as a solver sees them, which is what has to be checked. Pasted text often has
+// invisible characters. They're still printed, since emoji and some scripts need them.
+pub fn as_seen(pieces: [Piece]) -> List<Piece> {
+  pieces.map(piece => if piece is :words(words) { :words(visible(words)) } else { copy piece })
+}
+
+fn visible(text: Str) -> Text {
+  unicode.split_where(text, unicode.is_default_ignorable).join("")
+}
+
 // Returns what a backslash keeps, if it comes after `pieces` and `words`, and before `rest`. Before
 // anything else, a backslash is just a backslash.
 fn escapable_start(pieces: [Piece], words: Str, rest: Str) -> Text? {
@@ -40,7 +50,7 @@ fn escapable_start(pieces: [Piece], words: Str, rest: Str) -> Text? {
   if not number.is_empty() { return number }
   if rest.bytes.first() is some('{' | '}' | '(' | '[' | '\\') { return rest[..1] }
 
-  (before, gap) = unicode.split_suffix_where(words, is_gap)
+  (before, gap) = unicode.split_suffix_where(visible(words), is_gap)
   previous: Piece = if before.is_empty() { try pieces.last() } else { :words(before) }
   direction = try leading_direction(gap + rest)
   if previous.ends_in_number() and rest.starts_with(direction) { direction } else { none }
