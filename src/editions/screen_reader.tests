@@ -1,6 +1,8 @@
 import /src/helpers
+import /src/manuscript
 import /src/model { Listed }
 import /src/samples { Run, Sample }
+import /src/setting
 
 test "the text has the clues, and then the grid in words" {
   crossword = helpers.crossword_of("CAT/O#O/WIN", `CAT: Pet?/COW: Not {CAT}/WIN-TON: Author`)
@@ -33,6 +35,14 @@ test "lengths count letters, and the grid's description counts squares" {
 }
 
 expect spoken_blanks("___ and mouse, or tom__, _nip") == "blank and mouse, or tom blank, blank nip"
+
+fn text_with(details: Str) -> Text {
+  render(setting.set(manuscript.read("{details}\nGrid:\nAB\nClues:\nAB: Sailor")).puzzle)
+}
+
+test "a blank in the note is read out" {
+  expect text_with("Note: Three answers fit ___ BALL").lines()[1] == "Three answers fit blank BALL"
+}
 
 fn expected_clue(sample: Sample, item: Listed) -> Text {
   if item.is_pointer() { return "{item.run.name()}. {model.text(sample, item)}." }
