@@ -1,7 +1,7 @@
 import /src/helpers
 import /src/manuscript
 import /src/model { Listed }
-import /src/samples { Run, Sample }
+import /src/samples { Phrase, Run, Sample }
 import /src/setting
 
 test "the text has the clues, and then the grid in words" {
@@ -42,6 +42,14 @@ fn text_with(details: Str) -> Text {
 
 test "a blank in the note is read out" {
   expect text_with("Note: Three answers fit ___ BALL").lines()[1] == "Three answers fit blank BALL"
+}
+
+test "the title and the note are read out as a clue is, and names as they're printed" {
+  phrase = each(Phrase.all)
+  details = ["Title", "Author", "Note", "Copyright"].map(name => "{name}: {phrase.typed}")
+  lines = text_with(details.join("\n")).lines().map(line => copy line)
+  expect lines[..3] == [copy phrase.spoken, "By {phrase.printed}", copy phrase.spoken]
+  expect lines.last() == phrase.printed
 }
 
 fn expected_clue(sample: Sample, item: Listed) -> Text {
