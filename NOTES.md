@@ -11,6 +11,11 @@
   though it may be wrong. Querying those would mean a backslash on nearly every number.
 - **Should a note be able to mention an answer?** It's queried, so a note that names an entry has a
   typed number, which doesn't follow the grid. A mention there could become a number, as in a clue.
+- **Does an ellipsis or a full stop end a word?** Not unless a space follows, so that U.S.A. is (3).
+  But WAIT...WHAT is then (8), and not (4,4). A comma always does, so 1,000 is (1,3).
+- **Should an edition keep its permissions when it's published again?** The old files are removed
+  first, so a solution.html that was made private becomes readable as any new file is. To keep
+  editions private today, restrict their folder.
 - **Which formats?** The spec names none. The newspaper page and the solution are HTML pages to
   print, the file for online play is ipuz, and the input is the text file that README.md describes.
 
@@ -29,9 +34,11 @@
 
 - An entry is two or more white squares. A white square that's in no entry is queried. The grid has
   to be a rectangle, but needn't be symmetrical or connected.
-- A square holds letters or digits, of any alphabet. Symbols, and marks that don't combine with
-  their letter into one character, are queried.
-- Case is ignored. An answer's accent is ignored unless the grid has that accented letter somewhere.
+- A square holds letters of any alphabet, or the digits 0 to 9. Symbols, and marks that don't combine
+  with their letter into one character, are queried.
+- Case is ignored, but ß counts as SS and the capital ẞ as a letter of its own.
+- An answer's accent is ignored unless the grid has that accented letter somewhere. Ł, Ø and Œ are
+  letters of their own.
 - In an answer, commas and slashes separate words. Apostrophes, full stops and the like are skipped,
   so O'CLOCK is (6).
 - A linked answer takes whole entries in any order, each once, and may split in the middle of a word.
@@ -53,4 +60,5 @@
 - In the screen-reader text, a row of underscores in a clue, the title or the note is "blank".
 - A run that raises queries leaves the earlier editions as they were. One that's cut short while it
   writes may leave some editions missing, until it's run again.
-- `publish` refuses a folder in which an edition would replace the manuscript.
+- `publish` refuses a folder in which an edition would replace the manuscript. It stops with an
+  error at an edition that's a link to a file outside the folder.

@@ -47,7 +47,8 @@ It's a UTF-8 text file. `Title:`, `Author:`, `Copyright:` and `Note:` are option
 - **Settling a query.** If an answer fits two places, the query lists them. Say which after `@`, as
   in `STEAM ORGAN @ 1 Across + 4 Across: Calliope`, or in a reference, `{STEAM @ 1A}`.
 - **Numbers typed by hand,** such as 14 Across or wrong lengths, are queried. To print such a thing
-  as it is, put a backslash before it: `\10 down`, `\(2)`, `\[2]`. So with `\{`, `\}` and `\\`.
+  as it is, put a backslash before it: `\10 down`, `\3D`, `{STEAM} \down`, `\(2)`, `\[2]`. That goes
+  for `\{`, `\}` and `\\` too.
 - **The title, author, copyright and note** can't mention an answer. Braces and typed references
   there are queried, unless they have a backslash.
 
@@ -68,7 +69,8 @@ It's a UTF-8 text file. `Title:`, `Author:`, `Copyright:` and `Note:` are option
 ## What's proved, and what's only tested
 
 The proofs start from a manuscript that has been read, and stop at each clue's heading, text and
-lengths. These are proved of every crossword that's accepted:
+lengths. They cover the numbers that the program writes, and not any that a setter typed. These are
+proved of every crossword that's accepted:
 
 - The entries are the grid's runs of two or more white squares, with none missed. Each has its
   number in its first square, and a number and a direction name at most one entry.
@@ -97,7 +99,7 @@ These are only tested:
 
 - Reading the manuscript: its squares, an answer's words, a clue's wording and mentions, and the
   names after `@`. So is dropping an accent, and noticing numbers that were typed by hand or that
-  would run into a mention.
+  would run into a mention, and querying a mention in the title, the note or another detail.
 - That the numbers count up from 1 in reading order, and that no other square has one.
 - That a good manuscript is accepted, and what the queries say.
 - Laying out each edition, and so that the editions agree. On generated crosswords, each is read
