@@ -54,3 +54,9 @@ test "an answer isn't called missing if the search of the whole grid gave up" {
   expect queries_of("XX#".repeat(30), "{first} @ {pin}: x/{second}: y")
     == ["5: {second} doesn't fit the entries that the other answers leave"]
 }
+
+test "an entry isn't said to have no clue because the search stopped before it" {
+  queries = queries_of("ERA#".repeat(6), "ERA: x/".repeat(6))
+  expect queries.filter(each => each.ends_with("has no clue")) == []
+  expect queries.size == 6
+}
