@@ -60,3 +60,25 @@ test "an entry isn't said to have no clue because the search stopped before it" 
   expect queries.filter(each => each.ends_with("has no clue")) == []
   expect queries.size == 6
 }
+
+// So few words that the search for an answer usually stops early.
+table Syllable | text: Str {
+  ha           | "HA"
+  ho           | "HO"
+  haha         | "HAHA"
+}
+
+// Each item is an entry, and whether it continues the answer before it.
+test "however many places the answers fit, just the entry that was left out has no clue" (
+  entries: [(Syllable, Bool); 12],
+) {
+  var clues = ""
+  for index, (syllable, continues) in entries {
+    if index > 0 and not continues { clues += ": x/" }
+    clues += syllable.text
+  }
+
+  row = "ODD#" + entries.map(((syllable, _)) => syllable.text).join("#")
+  expect queries_of(row, "{clues}: x").filter(each => each.ends_with("has no clue"))
+    == ["2: ODD at 1 Across (row 1, column 1) has no clue"]
+}
