@@ -57,6 +57,7 @@
 - An invisible character in a clue, such as a soft hyphen, is printed, but can't avert a query.
 - Nothing tells the solver that a square holds several letters, unless the editor adds a `Note:`.
 - Queries come in rounds: lines that can't be read, then where the answers go, then references.
+- An entry that a queried answer may take isn't said to have no clue until that query is settled.
 - In the screen-reader text, a row of underscores in a clue, the title or the note is "blank".
 - A run that raises queries leaves the earlier editions as they were. One that's cut short while it
   writes may leave some editions missing, until it's run again.

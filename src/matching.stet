@@ -3,6 +3,7 @@ import ./answer { Answer }
 import ./draft { Draft }
 import ./grid { Grid }
 import ./layout { EntryId }
+import ./letters
 import ./placing { Plan, Wanted }
 import ./query { Query }
 import ./search { Found, Place }
@@ -73,12 +74,13 @@ fn wanted_answers(filled: Grid, drafts: [Draft]) -> List<Wanted> {
 }
 
 fn leftover_queries(filled: Grid, drafts: [Draft], answers: [Wanted], plan: Plan) -> List<Query> {
-  var queries = List<Query>(), candidates = Set<EntryId>()
+  var queries = List<Query>(), candidates = Set<EntryId>(), half_searched = List<Text>()
   is_free = plan.free_entries()
   for index, unplaced in drafts {
     if plan.places[index] is not none { continue }
     found = placing.options(filled.fills, answers[index], is_free)
     candidates.extend(found.places.flatten())
+    if not found.is_complete { half_searched.push(letters.spell(answers[index].letters)) }
     reason = if found.is_complete and found.places.is_empty() {
       why_no_place(filled, drafts, answers[index], plan)
     } else {
@@ -91,12 +93,14 @@ fn leftover_queries(filled: Grid, drafts: [Draft], answers: [Wanted], plan: Plan
     })
   }
 
-  // An entry that a queried answer may take isn't queried as well.
+  // An entry that a queried answer may take isn't queried as well. If the search for an answer
+  // stopped early, that's any entry that spells part of it.
   for id, entry in filled.layout.entries {
-    if is_free[id] and not candidates.has(id) {
-      message = "{filled.spell([id])} at {filled.describe([id])} has no clue"
-      queries.push(filled.query_at(entry.squares[0], message))
-    }
+    if not is_free[id] or candidates.has(id) { continue }
+    fill = filled.spell([id])
+    if half_searched.any(whole => whole.contains(fill)) { continue }
+    message = "{fill} at {filled.describe([id])} has no clue"
+    queries.push(filled.query_at(entry.squares[0], message))
   }
 
   queries
