@@ -141,3 +141,90 @@ test "two runs at once leave the editions of just one" with scenarios {
     check_concurrent("publish pets --out out", "publish beasts --out out")
   })
 }
+
+const fairground_grid = "Grid:\nS T E A M\nC # A # [OUR]\nO R G A N\nU # L # E\nT R E N D\n"
+
+const fairground = fairground_grid + """
+  Clues:
+  STEAM: Vapor
+  ORGAN: Heart, for one
+  EAGLE: Bird
+  SCOUT: Spy
+  MOURNED: Grieved
+  TREND: Fad
+  """
+
+fn expect_sheet(text: Str, sheet: Str) {
+  write_file("p.txt", text)
+  expect run_command("check p.txt") == CommandResult { stdout: sheet }
+}
+
+fn expect_query(text: Str, report: Str) {
+  write_file("p.txt", text)
+  for command in ["check p.txt", "publish p.txt --out editions"] {
+    expect run_command(command)
+      == CommandResult { exit_code: 1, stderr: "{report}\n1 query to settle\n" }
+  }
+}
+
+test "check prints the note, with a number and a direction for each mention" with scenarios {
+  text = """
+    Title: Fairground
+    Note: Start with \{STEAM ORGAN}; end with \{TREND} or \{EAGLE}.
+    {fairground_grid}Clues:
+    STEAM ORGAN: Calliope
+    EAGLE: Bird
+    SCOUT: Spy
+    MOURNED: Grieved
+    TREND: Fad, unlike \{EAGLE}
+    """
+  sheet = """
+    Fairground
+    Start with 1 Across, 4 Across; end with 5 Across or 2 Down.
+
+    Across
+    1, 4 Across. Calliope (5,5) = STEAM ORGAN
+    4. See 1 Across
+    5. Fad, unlike 2 (5) = TREND
+
+    Down
+    1. Spy (5) = SCOUT
+    2. Bird (5) = EAGLE
+    3. Grieved (7) = MOURNED
+
+    """
+  with_tool(() => expect_sheet(text, sheet))
+}
+
+test "a mention in the note that fits two places is queried, until it's pinned" with scenarios {
+  cats = "Grid:\nCAT#CAT\nClues:\nCAT @ 1A: Pet\nCAT @ 2A: Jazz fan\n"
+  places = "1 Across (row 1, column 1) or 2 Across (row 1, column 5)"
+  with_tool(() => {
+    expect_query(
+      "Note: Start with \{CAT}\n{cats}",
+      "line 1: the note mentions CAT, which could be {places}; say which, as in \{CAT @ 1 Across}",
+    )
+    expect_sheet(
+      "Note: Start with \{CAT @ 2A}\n{cats}",
+      "Crossword\nStart with 2 Across\n\nAcross\n1. Pet (3) = CAT\n2. Jazz fan (3) = CAT\n",
+    )
+  })
+}
+
+test "a direction after a mention in the note is queried" with scenarios {
+  with_tool(
+    () => expect_query(
+      "Note: Write \{TREND} down first\n{fairground}",
+      `line 1: a mention gets its own direction; drop down, or write \down to keep it`,
+    )
+  )
+}
+
+test "a mention in the title is queried" with scenarios {
+  with_tool(
+    () => expect_query(
+      "Title: All about \{TREND}\n{fairground}",
+      `line 1: only a clue or the note can mention {TREND}; reword this, or write \ and its number`,
+    )
+  )
+}
