@@ -1,4 +1,6 @@
 import ./helpers { printed_clues, queries_of }
+import ./manuscript
+import ./setting
 
 test "a mention becomes a number, with its direction if the number starts both" {
   clues = `CAT: Pet for {cow}?/COW: {CAT}'s friend/TON: Weight/WIN: Get a {TON} or {TON}`
@@ -36,4 +38,44 @@ test "braces have to pair up, unless they're escaped" {
   expect queries_of("SET", `SET: {SET`) == [`4: a { on this line has no }`]
   expect queries_of("SET", `SET: SET}`) == [`4: a } on this line has no {`]
   expect printed_clues("SET", `SET: \{a,  b\} \ \\{SET}`) == [`1. {a, b} \ \1 (3)`]
+}
+
+// Good and bad mentions, and what may stand beside one.
+const fragments: List<Text> = [
+  `{ICE}`,
+  `{ICE CREAM}`,
+  `{CREAM ERA @ 2A + 4A}`,
+  `{ERA @ 3A}`,
+  `{ERA}`,
+  `{COW}`,
+  `{CREAM ICE}`,
+  `{ICE @ 2A}`,
+  `{ICE @ 9D}`,
+  `{ICE @ top}`,
+  `{R&B}`,
+  `{}`,
+  `{`,
+  `}`,
+  " ",
+  "-",
+  "\u{200b}",
+  "1",
+  `\1`,
+  "a",
+  " down",
+  ` \down`,
+  "see ",
+]
+
+test "the note is queried just as a clue with its wording is, and in the same round" {
+  text = "Try {each(fragments)}{each(fragments)}{each("", `{ICE}`)}"
+  clues = "ICE CREAM: {text}\nERA @ 3A: Age\nERA @ 4A: Period"
+  queries = helpers.queries_from(() => {
+    _ = setting.set(manuscript.read("\nNote: {text}\nGrid:\nICE#CREAM#ERA#ERA\nClues:\n{clues}"))
+  })
+
+  at_clue = queries.filter_map(query => query.strip_prefix("6: "))
+  expect queries
+    == at_clue.map(query => "2: {query.replace("the clue", "the note")}")
+      + at_clue.map(query => "6: {query}")
 }

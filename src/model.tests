@@ -1,5 +1,5 @@
 // What's printed for a sample crossword, worked out from the words of SPEC.md and NOTES.md alone.
-import ./samples { Phrase, Run, Sample, SampleClue }
+import ./samples { Part, Phrase, Run, Sample, SampleClue }
 
 // What stands at one entry in a list of clues. `clue` is the one that covers the entry.
 pub data Listed { run: Run, clue: SampleClue }
@@ -38,6 +38,16 @@ pub fn wording(sample: Sample, clue: SampleClue, say: fn(Phrase) -> Text) -> Tex
   })
 
   clue.tag + parts.join("")
+}
+
+// Each of the note's parts comes after a space, and each of its numbers has a direction.
+pub fn note(parts: [Part], say: fn(Phrase) -> Text) -> Text {
+  said = parts.map(part => match part {
+    :phrase(phrase) => " {say(phrase)}"
+    :mention(runs) => " {runs.map(run => run.name()).join(", ")}"
+  })
+
+  said.join("")
 }
 
 // Counts the letters of each word, and puts `space` or `hyphen` between the counts.

@@ -1,7 +1,10 @@
 import html
+import json
+import ./editions/proof_sheet
 import ./helpers
 import ./letters
 import ./manuscript { DetailName }
+import ./model
 import ./samples { Phrase, Sample }
 import ./setting
 
@@ -39,11 +42,31 @@ fn solver_editions(sample: Sample, detail_line: Str) -> List<Text>? {
 
 test "a mention in any detail gives nothing away" (seed: u64, fill_seed: u64, name: DetailName) {
   sample = samples.make(seed)
-  runs = sample.clues[0].runs
+  parts = sample.make_note(seed) + [:mention(sample.clues[0].runs)]
   [first, second] = [sample, sample.refilled(fill_seed)].map(
-    filled => solver_editions(filled, "{name.name}: Try \{{filled.letters_of(runs)}} first")
+    filled => solver_editions(filled, "{name.name}: Try{filled.typed(parts)} first")
   ) else panic("there are two fills")
   expect first == second
+  expect (first is none) == (name != :note)
+}
+
+test "every edition, and check, has the model's note" (seed: u64, note_seed: u64) {
+  sample = samples.make(seed)
+  parts = sample.make_note(note_seed)
+  crossword = setting.set(manuscript.read("Note: Try{sample.typed(parts)}\n{sample.manuscript()}"))
+  printed = "Try" + model.note(parts, phrase => phrase.printed)
+
+  expect proof_sheet.render(crossword).lines()[1] == printed
+  expect note_on(Edition.newspaper.render(crossword)) == printed
+  expect note_on(Edition.solution.render(crossword)) == printed
+  expect html.unescape(json.parse(Edition.online.render(crossword)).at("intro").text()) == printed
+  expect Edition.screen_reader.render(crossword).lines()[1]
+    == "Try" + model.note(parts, phrase => phrase.spoken)
+}
+
+fn note_on(page: Str) -> Text? {
+  rest = try page.cut_text("<p class='note'>").1
+  html.unescape(rest.cut('<').0)
 }
 
 test "every detail is printed as a clue would be" (seed: u64, name: DetailName, phrase: Phrase) {

@@ -131,15 +131,23 @@ fn Sample.add_answers(edit self, edit rng: Rng) {
 
 fn Sample.add_wording(edit self, edit rng: Rng) {
   answers = @clues.map(clue => copy clue.runs)
-  for edit clue in @clues {
-    for _ in 0..rng.below(4) {
-      clue.parts.push(match rng.below(3) {
-        0 => :phrase(pick(edit rng, Phrase.all))
-        1 => :mention([pick(edit rng, @runs)])
-        else => :mention(pick(edit rng, answers))
-      })
-    }
-  }
+  for edit clue in @clues { clue.parts = make_parts(edit rng, @runs, answers) }
+}
+
+fn make_parts(edit rng: Rng, runs: [Run], answers: [List<Run>]) -> List<Part> {
+  List.filled_by(rng.below(4), _ => match rng.below(3) {
+    0 => Part.phrase(pick(edit rng, Phrase.all))
+    1 => Part.mention([pick(edit rng, runs)])
+    else => Part.mention(pick(edit rng, answers))
+  })
+}
+
+// Makes up a note. It's worded as a clue is, and then mentions any one to three entries.
+pub fn Sample.make_note(self, seed: u64) -> List<Part> {
+  var rng = random.new(seed), runs = copy @runs
+  rng.shuffle(edit runs)
+  runs.truncate(rng.between(1, 3))
+  make_parts(edit rng, @runs, @clues.map(clue => copy clue.runs)) + [Part.mention(runs)]
 }
 
 pub fn Run.name(self) -> Text { "{@number} {@way}" }
@@ -168,11 +176,11 @@ pub fn Sample.places_for(self, letters: Str, free: [Run]) -> List<List<Run>> {
   places
 }
 
-// Whether a mention of these runs could be taken for another entry or another linked answer.
+// Whether these runs' letters aren't enough to lead to them, among the entries and linked answers.
 pub fn Sample.is_unclear(self, mentioned: [Run]) -> Bool {
   linked = @clues.map(clue => copy clue.runs).filter(runs => runs.size > 1)
   candidates = @runs.map(run => List.filled(1, run)) + linked
-  candidates.count(runs => @letters_of(runs) == @letters_of(mentioned)) > 1
+  candidates.filter(runs => @letters_of(runs) == @letters_of(mentioned)) != [copy mentioned]
 }
 
 // A manuscript that raises no query. It says where an answer goes only if there's a choice.
@@ -207,8 +215,13 @@ pub fn Sample.clue_line(
 ) -> Text {
   var line = unicode.lower(@written(clue))
   if pins_answer and @has_choice(clue) { line += pin_for(clue.runs) }
-  line += ": {clue.tag}"
-  for part in clue.parts {
+  "{line}: {clue.tag}{@typed(clue.parts, pins_mentions)}"
+}
+
+// The parts as a setter types them, each after a space.
+pub fn Sample.typed(self, parts: [Part], pins_mentions: Bool = true) -> Text {
+  var line = ""
+  for part in parts {
     line += match part {
       :phrase(phrase) => " {phrase.typed}"
       :mention(runs) => {
