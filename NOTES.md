@@ -9,8 +9,6 @@
   since they read as references, and so is "501(c)(3) org.", which reads as lengths. Each needs a
   backslash. A bare number, as in "With 14, a dessert" or "Dessert, 7 letters", is printed as typed,
   though it may be wrong. Querying those would mean a backslash on nearly every number.
-- **Should a note be able to mention an answer?** It's queried, so a note that names an entry has a
-  typed number, which doesn't follow the grid. A mention there could become a number, as in a clue.
 - **Does an ellipsis or a full stop end a word?** Not unless a space follows, so that U.S.A. is (3).
   But WAIT...WHAT is then (8), and not (4,4). A comma always does, so 1,000 is (1,3).
 - **Should an edition keep its permissions when it's published again?** The old files are removed
@@ -28,7 +26,10 @@
 4. An answer that fits two places is queried, and never guessed.
 5. Nothing is published while a query is open.
 6. The editions that I publish together agree with each other.
-7. The newspaper page and the screen-reader text don't give the answers away.
+7. The newspaper page and the screen-reader text don't give the answers away. A mention in the note
+   never puts its answer there.
+8. A reference in the note leads to the entries that the setter meant, and reads the same in every
+   edition.
 
 ## Other rules
 
@@ -44,9 +45,11 @@
 - A linked answer takes whole entries in any order, each once, and may split in the middle of a word.
   Its clue stands at the entry where the answer begins.
 - If the search for an answer takes over 10,000 steps, the editor is asked to name its entries.
-- A reference or a pointer to a number that starts only one entry is the bare number, as in See 2.
-- A reference to a linked answer lists all its entries. All get a direction if one needs it, or if
-  they run different ways.
+- In a clue or a pointer, a number that starts only one entry is bare, as in See 2.
+- A reference to a linked answer lists all its entries. In a clue, all get a direction if one needs
+  it, or if they run different ways.
+- Whatever gets a mention queried in a clue gets it queried in the note, at the note's line and in
+  the same round.
 - Lengths that a setter typed in round brackets at the very end of a clue are printed once if
   they're right. Any others in round or square brackets are queried, as are (8 letters) and
   (8, two words). A number of four digits, or one such as '84, is taken for a year.

@@ -7,7 +7,8 @@ everything, adds word lengths and pointers such as See 14 Across, and publishes 
     ./crossword check examples/fairground.txt
     ./crossword publish examples/fairground.txt --out editions
 
-`check` prints the numbered clues beside their answers. `publish` writes these files:
+`check` prints the title, any note, and the numbered clues beside their answers. `publish` writes
+these files:
 
 | File | Edition |
 |-|-|
@@ -25,7 +26,7 @@ It's a UTF-8 text file. `Title:`, `Author:`, `Copyright:` and `Note:` are option
 
     Title: Fairground
     Author: A. Setter
-    Note: One square holds three letters.
+    Note: One square of {MOURNED} holds three letters.
 
     Grid:
     S T E A M
@@ -49,12 +50,15 @@ It's a UTF-8 text file. `Title:`, `Author:`, `Copyright:` and `Note:` are option
 - **Numbers typed by hand,** such as 14 Across or wrong lengths, are queried. To print such a thing
   as it is, put a backslash before it: `\10 down`, `\3D`, `{STEAM} \down`, `\(2)`, `\[2]`. That goes
   for `\{`, `\}` and `\\` too.
-- **The title, author, copyright and note** can't mention an answer. Braces and typed references
+- **The note** may mention an answer just as a clue may. It stands outside the lists of clues, so
+  each of its numbers says Across or Down.
+- **The title, author and copyright** can't mention an answer. Braces and typed references
   there are queried, unless they have a backslash.
 
 `check` prints this for it:
 
     Fairground
+    One square of 3 Down holds three letters.
 
     Across
     1, 4 Across. Calliope (5,5) = STEAM ORGAN
@@ -68,9 +72,9 @@ It's a UTF-8 text file. `Title:`, `Author:`, `Copyright:` and `Note:` are option
 
 ## What's proved, and what's only tested
 
-The proofs start from a manuscript that has been read, and stop at each clue's heading, text and
-lengths. They cover the numbers that the program writes, and not any that a setter typed. These are
-proved of every crossword that's accepted:
+The proofs start from a manuscript that has been read, and stop at the note's text and each clue's
+heading, text and lengths. They cover the numbers that the program writes, and not any that a setter
+typed. These are proved of every crossword that's accepted:
 
 - The entries are the grid's runs of two or more white squares, with none missed. Each has its
   number in its first square, and a number and a direction name at most one entry.
@@ -79,14 +83,17 @@ proved of every crossword that's accepted:
 - The lengths after a clue are its answer's, and add up to the letters in its entries.
 - No answer is guessed. There's no other way to place all the answers in separate entries, given
   any places that were named after `@`.
-- A mention becomes the numbers of entries that spell it. They're the ones named after `@`, or else
-  the only entry or whole linked answer that does.
+- A mention, in a clue or the note, becomes the numbers of entries that spell it. They're the ones
+  named after `@`, or else the only entry or whole linked answer that does.
+- The note has the setter's own wording. Each of its numbers is its entry's own, and says Across or
+  Down.
 - The numbers in a clue, a heading or a pointer are those entries' own. Each says Across or Down if
   its number starts both, and names no other entry. The exception is a heading's first number, which
   is bare because it's in its direction's list.
 - Two manuscripts that differ only in their answers get the same newspaper page and the same
-  screen-reader text. That is, they have the same title and other details, blank grid, places, word
-  lengths, wording and references. A setter's own words can still give an answer away.
+  screen-reader text. That is, they have the same title, author, copyright, blank grid, places and
+  word lengths, and their clues and notes have the same wording and references. A setter's own words
+  can still give an answer away.
 
 These are proved of publishing:
 
@@ -97,16 +104,16 @@ These are proved of publishing:
 
 These are only tested:
 
-- Reading the manuscript: its squares, an answer's words, a clue's wording and mentions, and the
-  names after `@`. So is dropping an accent, and noticing numbers that were typed by hand or that
-  would run into a mention, and querying a mention in the title, the note or another detail.
+- Reading the manuscript: its squares, an answer's words, the wording and mentions of a clue or the
+  note, and the names after `@`. So is dropping an accent, and noticing numbers that were typed by
+  hand or that would run into a mention, and querying a mention in the title, author or copyright.
 - That the numbers count up from 1 in reading order, and that no other square has one.
 - That a good manuscript is accepted, and what the queries say.
 - Laying out each edition, and so that the editions agree. On generated crosswords, each is read
-  back and compared with a plain model: the clues and answers, both drawn grids, the ipuz grid,
-  solution and links, and the screen reader's continuations, spoken lengths and crossings. Those
-  crosswords have up to 7 by 7 squares, with repeated entries, pins, hyphens, words that are split
-  across entries, squares of several letters and mentions of linked answers.
+  back and compared with a plain model: the note, the clues and answers, both drawn grids, the ipuz
+  grid, solution and links, and the screen reader's continuations, spoken lengths and crossings.
+  Those crosswords have up to 7 by 7 squares, with repeated entries, pins, hyphens, words that are
+  split across entries, squares of several letters and mentions of linked answers.
 - That a crash, a failing disk or a second run never leaves old and new editions side by side.
 
 The editions haven't been tried in a browser, an ipuz player or a screen reader.

@@ -1,6 +1,6 @@
 Title: Fairground
 Author: A. Setter
-Note: One square holds three letters.
+Note: One square of {MOURNED} holds three letters.
 
 Grid:
 S T E A M

@@ -15,8 +15,7 @@ pub fn read(line: Line) -> Draft {
   typed_numbers.remove_lengths(edit pieces, found.answer)
 
   seen = wording.as_seen(pieces)
-  typed_numbers.refuse_references(seen, line, remedy: `write the {ANSWER}`)
-  typed_numbers.refuse_joined_numbers(seen, line)
+  typed_numbers.refuse_doubtful_references(seen, line)
   typed_numbers.refuse_lengths(seen, found.answer, line)
   if seen is [:words(words)] and words.is_blank() {
     fail line.query("the clue for {found.answer.written} is blank")

@@ -1,5 +1,8 @@
-// How a clue or a pointer names other entries. Every edition prints these same words.
+// How a clue, a pointer or the note names other entries. Every edition prints these same words.
 import ./layout { Direction, Entry, EntryId, Layout }
+
+// Where a reference is printed. A pointer or a heading counts as a clue.
+pub type Context = clue | note
 
 // "14 Across", or just "14".
 pub data Label { number: Int, direction: Direction? }
@@ -40,26 +43,26 @@ spec fn printed(layout: Layout, id: EntryId, has_direction: Bool) -> [u8] {
     + if entry.direction is :across { " Across".bytes } else { " Down".bytes }
 }
 
-spec fn printed_labels(layout: Layout, ids: [EntryId]) -> [[u8]] {
-  ids.map(id => printed(layout, id, need_directions(layout, ids)))
+spec fn printed_labels(layout: Layout, ids: [EntryId], context: Context) -> [[u8]] {
+  ids.map(id => printed(layout, id, context is :note or need_directions(layout, ids)))
 }
 
-pub spec fn printed_reference(layout: Layout, ids: [EntryId]) -> [u8] {
-  printed_labels(layout, ids).join(", ".bytes)
+pub spec fn printed_reference(layout: Layout, ids: [EntryId], context: Context) -> [u8] {
+  printed_labels(layout, ids, context).join(", ".bytes)
 }
 
 pub spec fn printed_heading(layout: Layout, ids: [EntryId]) -> [u8] {
   first = ids.first() else return []
-  ([printed(layout, first, false)] + printed_labels(layout, ids)[1..]).join(", ".bytes)
+  ([printed(layout, first, false)] + printed_labels(layout, ids, :clue)[1..]).join(", ".bytes)
 }
 
 // Labels the entries of one answer. Either all have a direction or none has, since "1, 14 Down"
-// could be read as two Down entries.
-pub fn labels(layout: Layout, ids: [EntryId]) -> List<Label> {
+// could be read as two Down entries. The note is outside the lists of clues, so there all have one.
+pub fn labels(layout: Layout, ids: [EntryId], context: Context) -> List<Label> {
   require ids.all(id => id < layout.entries.size)
   claim result.size == ids.size
   claim every label in result {
-    if starts_both(layout, label.number) { label.direction is not none }
+    if context is :note or starts_both(layout, label.number) { label.direction is not none }
   }
 
   // Each label leads a solver to its own entry, and to no other.
@@ -69,10 +72,11 @@ pub fn labels(layout: Layout, ids: [EntryId]) -> List<Label> {
 
   // The claims above are about the same labels that are printed.
   claim every index, label in result {
-    label.text().bytes == printed(layout, ids[index], need_directions(layout, ids))
+    label.text().bytes
+      == printed(layout, ids[index], context is :note or need_directions(layout, ids))
   }
 
-  needs_directions = ids.any(id => {
+  needs_directions = context is :note or ids.any(id => {
     entry = layout.entries[id]
     shares_number(layout, entry) or entry.direction != layout.entries[ids[0]].direction
   })
@@ -87,11 +91,11 @@ fn shares_number(layout: Layout, entry: Entry) -> Bool {
   layout.entries.any(other => other.number == entry.number and other.direction != entry.direction)
 }
 
-// How a clue's text or a pointer refers to these entries, as in "14" or "1 Across, 14 Down".
-pub fn reference(layout: Layout, ids: [EntryId]) -> Text {
-  claim result.bytes == printed_reference(layout, ids)
+// How a text or a pointer refers to these entries, as in "14" or "1 Across, 14 Down".
+pub fn reference(layout: Layout, ids: [EntryId], context: Context) -> Text {
+  claim result.bytes == printed_reference(layout, ids, context)
 
-  labels(layout, ids).map(label => label.text()).join(", ")
+  labels(layout, ids, context).map(label => label.text()).join(", ")
 }
 
 // What stands before a clue, as in "1" or "1, 14 Down". The clue is in the list for its first
@@ -100,6 +104,6 @@ pub fn heading(layout: Layout, ids: [EntryId]) -> Text {
   require not ids.is_empty()
   claim result.bytes == printed_heading(layout, ids)
 
-  all = labels(layout, ids)
+  all = labels(layout, ids, :clue)
   (["{all[0].number}"] + all[1..].map(label => label.text())).join(", ")
 }

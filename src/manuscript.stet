@@ -4,12 +4,15 @@ import ./draft { Draft }
 import ./grid { Grid }
 import ./query { Line, Queries, Query }
 import ./typed_numbers
-import ./wording
+import ./wording { Piece }
 
-// What's printed around the puzzle.
-pub data Details { title: Text, author: Text?, copyright: Text?, note: Text? }
+// What's printed around the puzzle, and doesn't depend on the grid.
+pub data Details { title: Text, author: Text?, copyright: Text? }
 
-pub data Manuscript { details: Details, grid: Grid, drafts: List<Draft> }
+// The note as the setter sent it. It may mention answers, as a clue may.
+pub data Note { line: Int, pieces: List<Piece> }
+
+pub data Manuscript { details: Details, note: Note?, grid: Grid, drafts: List<Draft> }
 
 pub type DetailName = title | author | copyright | note
 
@@ -20,7 +23,7 @@ pub fn read(text: Str) -> Manuscript {
   (detail_lines, grid_lines, clue_lines) = sections(lines)
 
   var queries = List<Query>()
-  details = read_details(detail_lines, edit queries)
+  (details, note) = read_details(detail_lines, edit queries)
   drafts = clue_lines.filter_map(line => some(draft.read(line)) catch problem {
     queries.push(problem)
     none
@@ -29,7 +32,7 @@ pub fn read(text: Str) -> Manuscript {
   filled = grid.read(grid_lines) catch Queries(failure) { fail query.sorted(queries + failure.all) }
 
   query.fail_if_any(queries)
-  Manuscript { details, grid: filled, drafts }
+  Manuscript { details, note, grid: filled, drafts }
 }
 
 fn control_query(line: Line) -> Query? {
@@ -53,16 +56,21 @@ fn is_heading(line: Line, heading: Str) -> Bool {
   unicode.trim(line.text).equals_no_case_ascii(heading)
 }
 
-fn read_details(lines: [Line], edit queries: List<Query>) -> Details {
-  var given = Map<DetailName, Text>()
+fn read_details(lines: [Line], edit queries: List<Query>) -> (Details, Note?) {
+  var named = Set<DetailName>(), given = Map<DetailName, Text>(), note: Note? = none
   for line in lines {
     (label, value) = line.text.cut(':')
     if DetailName.from_name(unicode.trim(label).lower_ascii()) is some(name)
         and value is some(text) {
-      if given.has(name) { queries.push(line.query("the {name.name} is given twice")) }
-      given[name] = read_detail(text, line) catch problem {
+      if not named.add(name) { queries.push(line.query("the {name.name} is given twice")) }
+      {
+        if name is :note {
+          note = read_note(text, line)
+        } else {
+          given[name] = read_detail(text, line)
+        }
+      } catch problem {
         queries.push(problem)
-        ""
       }
     } else {
       queries.push(line.query("expected Title:, Author:, Copyright:, Note: or Grid:"))
@@ -70,24 +78,33 @@ fn read_details(lines: [Line], edit queries: List<Query>) -> Details {
   }
 
   given.retain((_, text) => not text.is_empty())
-  Details {
+  details = Details {
     title: given.get(:title) else "Crossword",
     author: given.get(:author),
     copyright: given.get(:copyright),
-    note: given.get(:note),
   }
+
+  (details, note)
 }
 
-// A detail is read as a clue is, but it can't have a mention.
+// Returns none for an empty note.
+fn read_note(text: Str, line: Line) -> Note? {
+  pieces = wording.read(text, line)
+  typed_numbers.refuse_doubtful_references(wording.as_seen(pieces), line)
+  if pieces == [:words("")] { none } else { Note { line: line.number, pieces } }
+}
+
+// The title, the author and the copyright are read as the note is, but can't have a mention.
 fn read_detail(text: Str, line: Line) -> Text {
   pieces = wording.read(text, line)
   var printed = ""
   for piece in pieces {
     match piece {
       :words(words) | :escaped(words) => printed += words
-      :mention(mention) => fail line.query(
-        "only a clue can mention \{{mention.answer.written}}; reword this, or write \\ and its number"
-      )
+      :mention(mention) => {
+        advice = `reword this, or write \ and its number`
+        fail line.query("only a clue or the note can mention \{{mention.answer.written}}; {advice}")
+      }
     }
   }
 

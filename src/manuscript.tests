@@ -16,8 +16,8 @@ test "details, the grid and the clues are read" {
     grid: Network, as in: national ___
     """)
 
-  expect found.details
-    == Details { title: "No. 1: Pets", author: "Ada", copyright: none, note: none }
+  expect found.details == Details { title: "No. 1: Pets", author: "Ada", copyright: none }
+  expect found.note is none
   expect found.grid.layout.width() == 4
   expect found.drafts.map(each => (each.line, each.target.answer.written, each.pieces))
     == [(8, "GRID", [:words("Network, as in: national ___")])]
@@ -50,11 +50,24 @@ test "a control character is queried" {
     == ["4: this line has a control character, which can't be printed"]
 }
 
-fn with_note(note: Str) -> Text { "Note: {note}\nGrid:\nCAT\nClues:\nCAT: Pet" }
+fn with_details(details: Str) -> Text { "{details}\nGrid:\nCAT\nClues:\nCAT: Pet" }
 
-test "a mention or a typed reference in the note is queried" {
-  expect queries_of(with_note(`Start with {CAT}`))
-    == [`1: only a clue can mention {CAT}; reword this, or write \ and its number`]
-  expect queries_of(with_note("Start with 14 Across"))
+test "a mention or a typed reference in the title, the author or the copyright is queried" {
+  name = each("Title", "Author", "Copyright")
+  expect queries_of(with_details("{name}: Start with \{CAT}"))
+    == [`1: only a clue or the note can mention {CAT}; reword this, or write \ and its number`]
+  expect queries_of(with_details("{name}: Start with 14 Across"))
     == [`1: 14 Across won't follow the grid; reword this, or put \ before the number to keep it`]
+}
+
+test "a typed reference in the note is queried, and a mention is advised" {
+  advice = `write the {ANSWER}, or put \ before the number to keep it`
+  expect queries_of(with_details("Note: Start with 14 Across"))
+    == ["1: 14 Across won't follow the grid; {advice}"]
+}
+
+test "an empty note is left out, and a second one is queried" {
+  expect read(with_details("Note:  ")).note is none
+  expect queries_of(with_details("Note:{each("", " A", " }")}\nNote: B")).last()
+    == "2: the note is given twice"
 }

@@ -1,10 +1,11 @@
-// Finds the entries that a clue means when it mentions an answer.
+// Finds the entries that a clue or the note means when it mentions an answer.
 import ./grid { Grid }
+import ./label { Context }
 import ./query { Query }
 import ./search { Place, fits }
 import ./target { Target }
 
-// A clue may mention any one entry, or the whole of a linked answer. With a pin, it may mention any
+// A mention may be of any one entry, or the whole of a linked answer. With a pin, it may be of any
 // entries at all. `answers` has the place of each answer.
 spec fn could_mean(mention: Target, filled: Grid, answers: [Place], place: Place) -> Bool {
   mention.is_at(filled, place)
@@ -18,12 +19,18 @@ pub spec fn means(mention: Target, filled: Grid, answers: [Place], place: Place)
   }
 }
 
-// `line` is the clue's, for a query.
-pub fn locate(mention: Target, filled: Grid, answers: [Place], line: Int) -> Place {
+// `line` and `context` say where the mention is, for a query.
+pub fn locate(
+  mention: Target,
+  filled: Grid,
+  answers: [Place],
+  line: Int,
+  context: Context,
+) -> Place {
   claim if succeeds { means(mention, filled, answers, result) }
 
   letters = mention.answer.letters_for(filled.alphabet)
-  subject = "the clue mentions {mention.answer.written}, which"
+  subject = "the {context.name} mentions {mention.answer.written}, which"
   if mention.pinned_place(filled.layout, line) is some(pin) {
     if search.spells(filled.fills, letters, pin) { return pin }
     fail Query { line, message: "{subject} {filled.why_not_at(pin)}" }

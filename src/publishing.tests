@@ -78,6 +78,7 @@ test "every detail is printed as a clue would be" (seed: u64, name: DetailName, 
 
 const every_feature = `
   Title: T
+  Note: Try {ICE}
   Grid:
   É[RA]#ICE
   [RA].####

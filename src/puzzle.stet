@@ -1,12 +1,13 @@
 // The puzzle as a solver gets it. It holds no answers, so an edition that's made from it alone
 // can't give one away.
 import ./answer { Word }
-import ./label
+import ./label { Context }
 import ./layout { Direction, EntryId, Layout }
 import ./manuscript { Details }
 import ./search { Place }
 
-// Part of a clue's text: the setter's own words, or the entries that a mention means.
+// Part of a clue's text or of the note: the setter's own words, or the entries that a mention
+// means.
 pub type Part = words(Text) | reference(Place)
 
 // A clue is printed at the first entry of its place.
@@ -32,6 +33,7 @@ pub type Listing = clue(Clue) | pointer(to: EntryId)
 // `listings` has an item for each of the layout's entries.
 pub type Puzzle {
   pub readonly details: Details,
+  pub readonly note: List<Part>?,
   pub readonly layout: Layout,
   pub readonly listings: List<Listing>,
 }
@@ -51,12 +53,24 @@ pub spec fn is_linked(listings: [Listing]) -> Bool {
 
 pub fn Puzzle.new(
   take details: Details,
+  take note: List<Part>?,
   take layout: Layout,
   take listings: List<Listing>,
 ) -> Puzzle {
   proved require listings.size == layout.entries.size and is_linked(listings)
 
-  Puzzle { details, layout, listings }
+  Puzzle { details, note, layout, listings }
+}
+
+// The note as every edition prints it.
+pub fn Puzzle.note_text(self) -> Text? {
+  claim if @note is some(parts) {
+    result is some(text) and text.bytes == printed_text(@layout, parts, :note)
+  } else {
+    result is none
+  }
+
+  text_of(@layout, try @note, :note)
 }
 
 // One line of a list of clues. A pointer has no lengths.
@@ -66,11 +80,11 @@ pub data Item { id: EntryId, heading: Text, text: Text, lengths: Text? }
 spec fn Puzzle.is_printed_in(self, item: Item) -> Bool {
   match @listings.get(item.id) {
     some(:clue(clue)) => item.heading.bytes == label.printed_heading(@layout, clue.place)
-      and item.text.bytes == printed_text(@layout, clue.parts)
+      and item.text.bytes == printed_text(@layout, clue.parts, :clue)
       and item.lengths is some(lengths)
       and lengths.bytes == answer.printed_lengths(clue.words)
     some(:pointer(to)) => item.heading.bytes == label.printed_heading(@layout, [item.id])
-      and item.text.bytes == "See ".bytes + label.printed_reference(@layout, [to])
+      and item.text.bytes == "See ".bytes + label.printed_reference(@layout, [to], :clue)
       and item.lengths is none
     none => false
   }
@@ -101,33 +115,33 @@ fn Puzzle.item(self, id: EntryId) -> Item {
     :clue(clue) => Item {
       id,
       heading: label.heading(@layout, clue.place),
-      text: text_of(@layout, clue.parts),
+      text: text_of(@layout, clue.parts, :clue),
       lengths: answer.enumeration(clue.words),
     }
     :pointer(to) => Item {
       id,
       heading: label.heading(@layout, [id]),
-      text: "See {label.reference(@layout, [to])}",
+      text: "See {label.reference(@layout, [to], :clue)}",
       lengths: none,
     }
   }
 }
 
-spec fn printed_text(blank: Layout, parts: [Part]) -> [u8] {
+spec fn printed_text(blank: Layout, parts: [Part], context: Context) -> [u8] {
   parts.flat_map(part => match part {
     :words(words) => words.bytes
-    :reference(place) => label.printed_reference(blank, place)
+    :reference(place) => label.printed_reference(blank, place, context)
   })
 }
 
-fn text_of(blank: Layout, parts: [Part]) -> Text {
-  claim result.bytes == printed_text(blank, parts)
+fn text_of(blank: Layout, parts: [Part], context: Context) -> Text {
+  claim result.bytes == printed_text(blank, parts, context)
 
   var text = ""
   for part in parts {
     match part {
       :words(words) => text += words
-      :reference(place) => text += label.reference(blank, place)
+      :reference(place) => text += label.reference(blank, place, context)
     }
   }
 

@@ -3,6 +3,7 @@ part proofs/hidden_answers
 
 import ./draft { Draft }
 import ./grid { Grid }
+import ./label { Context }
 import ./layout { EntryId }
 import ./manuscript { Manuscript }
 import ./matching
@@ -75,6 +76,15 @@ pub fn set(source: Manuscript) -> Crossword {
     }
   }
 
+  // The note has the setter's own wording, and its references are to the entries that were meant.
+  claim if succeeds {
+    every places: List<Place> {
+      if matching.is_reading(source.grid, source.drafts, places) {
+        is_note_of(result.puzzle.note, source, places)
+      }
+    }
+  }
+
   // There are no other clues, since those answers take every entry.
   claim if succeeds {
     every places: List<Place> {
@@ -97,10 +107,14 @@ pub fn set(source: Manuscript) -> Crossword {
 
   prove every place in placed { place.size > 0 }
 
-  clues = write_clues(source, placed)
+  var queries = List<Query>()
+  note = write_note(source, placed, edit queries)
+  clues = write_clues(source, placed, edit queries)
+  query.fail_if_any(queries)
+
   listings = List.filled_by(plan.owners.size, id => listing_for(id, clues[plan.owner_of(id)]))
   Crossword {
-    puzzle: Puzzle(source.details, source.grid.layout, listings),
+    puzzle: Puzzle(source.details, note, source.grid.layout, listings),
     filled: source.grid,
     answers: List.filled_by(
       plan.owners.size,
@@ -115,6 +129,12 @@ spec fn is_set_from(clue: Clue, source: Draft, filled: Grid, places: [Place]) ->
   clue.words == source.target.answer.words and stand_for(clue.parts, source.pieces, filled, places)
 }
 
+// The same for the note, which the puzzle has just if the manuscript does.
+spec fn is_note_of(note: List<Part>?, source: Manuscript, places: [Place]) -> Bool {
+  typed = source.note else return note is none
+  note is some(parts) and stand_for(parts, typed.pieces, source.grid, places)
+}
+
 spec fn stand_for(parts: [Part], pieces: [Piece], filled: Grid, places: [Place]) -> Bool {
   parts.size == pieces.size and every index, piece in pieces {
     match piece {
@@ -125,49 +145,57 @@ spec fn stand_for(parts: [Part], pieces: [Piece], filled: Grid, places: [Place])
   }
 }
 
+fn write_note(source: Manuscript, places: [Place], edit queries: List<Query>) -> List<Part>? {
+  claim if queries.is_empty() { is_note_of(result, source, places) }
+
+  note = try source.note
+  write_parts(note.pieces, note.line, :note, source.grid, places, edit queries)
+}
+
 // Returns a clue for each draft. `places` has each draft's place.
-fn write_clues(source: Manuscript, places: [Place]) -> List<Clue> {
-  claim if succeeds { result.size == source.drafts.size }
-  claim if succeeds {
-    every index, clue in result {
+fn write_clues(source: Manuscript, places: [Place], edit queries: List<Query>) -> List<Clue> {
+  claim result.size == source.drafts.size
+  claim if queries.is_empty() {
+    (old queries).is_empty() and every index, clue in result {
       clue.place == places[index] and is_set_from(clue, source.drafts[index], source.grid, places)
     }
   }
 
-  var clues = List<Clue>(), queries = List<Query>()
+  var clues = List<Clue>()
   for index, each in source.drafts {
     invariant clues.size == index
     invariant if queries.is_empty() {
-      every done, clue in clues {
+      (old queries).is_empty() and every done, clue in clues {
         clue.place == places[done] and is_set_from(clue, source.drafts[done], source.grid, places)
       }
     }
 
-    parts = write_parts(each, source.grid, places, edit queries)
+    parts = write_parts(each.pieces, each.line, :clue, source.grid, places, edit queries)
     clues.push(Clue { place: places[index], parts, words: each.target.answer.words })
   }
 
-  query.fail_if_any(queries)
   clues
 }
 
 // Adds a query for each mention that doesn't mean just one place.
 fn write_parts(
-  source: Draft,
+  pieces: [Piece],
+  line: Int,
+  context: Context,
   filled: Grid,
   places: [Place],
   edit queries: List<Query>,
 ) -> List<Part> {
   claim if queries.is_empty() {
-    (old queries).is_empty() and stand_for(result, source.pieces, filled, places)
+    (old queries).is_empty() and stand_for(result, pieces, filled, places)
   }
 
   var parts = List<Part>()
-  for piece in source.pieces {
+  for piece in pieces {
     match piece {
       :words(words) | :escaped(words) => parts.push(:words(words))
       :mention(mention) => {
-        place = mentions.locate(mention, filled, places, source.line) catch problem {
+        place = mentions.locate(mention, filled, places, line, context) catch problem {
           queries.push(problem)
           continue
         }

@@ -8,6 +8,13 @@ import ./wording { Piece }
 
 const digits = ascii_set("0123456789")
 
+// Fails if a text that may have mentions, which is a clue or the note, could mislead a solver about
+// the entry that it means.
+pub fn refuse_doubtful_references(pieces: [Piece], line: Line) {
+  refuse_references(pieces, line, remedy: `write the {ANSWER}`)
+  refuse_joined_numbers(pieces, line)
+}
+
 // Fails if the text has "14 Across" or "See 14", or adds its own direction to a mention. `remedy`
 // is what the editor can do in place of typing a number.
 pub fn refuse_references(pieces: [Piece], line: Line, remedy: Str) {
@@ -27,7 +34,7 @@ pub fn refuse_references(pieces: [Piece], line: Line, remedy: Str) {
 }
 
 // Fails if a mention touches a digit or another mention, since 1 and 2 would be printed as 12.
-pub fn refuse_joined_numbers(pieces: [Piece], line: Line) {
+fn refuse_joined_numbers(pieces: [Piece], line: Line) {
   printed = pieces.filter(piece => piece != :words(""))
   for index in 1..printed.size {
     if would_join(printed[index - 1], printed[index]) {

@@ -46,7 +46,7 @@ pub fn render(crossword: Crossword) -> Text {
     title: as_html(details.title),
     author: details.author.map(text => as_html(text)),
     copyright: details.copyright.map(text => as_html(text)),
-    intro: details.note.map(text => as_html(text)),
+    intro: shown.note_text().map(text => as_html(text)),
     empty,
     dimensions: Dimensions { width: shown.layout.width(), height: shown.layout.height() },
     puzzle: shown.layout.rows.map(row => row.map(cell => cell_mark(cell, empty))),

@@ -9,7 +9,7 @@ const style: Html = embed "style.html"
 pub fn render(shown: Puzzle, title: Str, picture: Html, describe: fn(Item) -> Html) -> Html {
   details = shown.details
   byline: Html = if details.author is some(author) { "<p>By {author}</p>" } else { "" }
-  note: Html = if details.note is some(text) { "<p class='note'>{text}</p>" } else { "" }
+  note: Html = if shown.note_text() is some(text) { "<p class='note'>{text}</p>" } else { "" }
   footer: Html = if details.copyright is some(text) { "<footer>{text}</footer>" } else { "" }
   lists = Direction.all.map(direction => clue_list(shown, direction, describe))
   """

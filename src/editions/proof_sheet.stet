@@ -4,6 +4,7 @@ import /src/setting { Crossword }
 
 pub fn render(crossword: Crossword) -> Text {
   var sheet = "{crossword.puzzle.details.title}\n"
+  if crossword.puzzle.note_text() is some(note) { sheet += "{note}\n" }
   for direction in Direction.all {
     items = crossword.puzzle.items(direction)
     if not items.is_empty() { sheet += "\n{direction.title}\n" }

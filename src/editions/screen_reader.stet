@@ -19,7 +19,7 @@ pub fn render(shown: Puzzle) -> Text {
 fn introduction(shown: Puzzle) -> List<Text> {
   var lines: List<Text> = [spoken_blanks(shown.details.title)]
   if shown.details.author is some(author) { lines.push("By {author}") }
-  if shown.details.note is some(note) { lines.push(spoken_blanks(note)) }
+  if shown.note_text() is some(note) { lines.push(spoken_blanks(note)) }
   (rows, columns) =
     (shown.layout.height().with_noun("row"), shown.layout.width().with_noun("column"))
   lines.push("The grid has {rows} and {columns}, counted from the top left.")
