@@ -10,6 +10,9 @@ expect lengths_of("JACK-IN-THE-BOX") == "4-2-3-3"
 expect lengths_of("FIVE O'CLOCK") == "4,6"
 expect lengths_of("ST. LOUIS") == "2,5"
 expect lengths_of("U.S.A.") == "3"
+expect lengths_of("ST.LOUIS") == "7"
+expect lengths_of("WAIT...WHAT") == "4,4"
+expect lengths_of("1,000 CUTS") == "4,4"
 expect lengths_of("READY, STEADY - GO!") == "5,6,2"
 expect lengths_of("-ISM-") == "3"
 expect lengths_of("cafe\u{301}") == "4"

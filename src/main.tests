@@ -228,3 +228,38 @@ test "a mention in the title is queried" with scenarios {
     )
   )
 }
+
+test "an ellipsis ends a word, and the comma in a thousand doesn't" with scenarios {
+  text = """
+    Grid:
+    WAITWHAT
+    ########
+    ANDSO#US
+    ########
+    1000CUTS
+    ########
+    123GO###
+    ########
+    STLOUIS#
+    Clues:
+    WAIT...WHAT: Eh? (4,4)
+    …AND…SO…: Therefore
+    U.S.: America
+    1,000 CUTS: Slow way to go
+    1,2,3 GO: Starter's call
+    ST.LOUIS: Arch city
+    """
+  sheet = """
+    Crossword
+
+    Across
+    1. Eh? (4,4) = WAIT...WHAT
+    2. Therefore (3,2) = …AND…SO…
+    3. America (2) = U.S.
+    4. Slow way to go (4,4) = 1,000 CUTS
+    5. Starter's call (1,1,1,2) = 1,2,3 GO
+    6. Arch city (7) = ST.LOUIS
+
+    """
+  with_tool(() => expect_sheet(text, sheet))
+}
