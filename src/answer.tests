@@ -46,3 +46,74 @@ test "each word is counted" (first: WordLength, rest: List<(Bool, WordLength)>) 
 
   expect lengths_of(text) == expected
 }
+
+// What may stand between two letters, and what it puts between their words' lengths, if it ends a
+// word.
+const punctuation: List<(Text, Text?)> = [
+  ("", none),
+  (".", none),
+  ("'", none),
+  ("?!", none),
+  (".'.", none),
+  (".)", none),
+  ("-", "-"),
+  (".-", "-"),
+  (".-.", "-"),
+  (" ", ","),
+  (", ", ","),
+  (" ,", ","),
+  (",,", ","),
+  (".,", ","),
+  (",.", ","),
+  ("/", ","),
+  ("—", ","),
+  (". ", ","),
+  (". . .", ","),
+  ("…", ","),
+  ("..", ","),
+  ("...", ","),
+  ("....", ","),
+  ("….", ","),
+  (" … ", ","),
+  ("...?", ","),
+  ("-...", ","),
+  ("…-", ","),
+]
+
+test "punctuation ends a word or is skipped, wherever it stands" {
+  (typed, mark) = each(punctuation)
+  (first, second) = (each("AB", "12"), each("CDÉ", "345"))
+  (start, end) = each(("", ""), (copy typed, copy typed))
+  expect lengths_of(start + first + typed + second + end)
+    == if mark is some(between) { "2{between}3" } else { "5" }
+}
+
+test "a comma is skipped just between a digit and exactly three digits" {
+  (before, digit_count) = (each("A", "1", "A1", "1A", "1234"), each(0..6))
+  (ending, ending_letters, later_words) = each(
+    ("", 0, ""),
+    ("TH", 2, ""),
+    (".5", 1, ""),
+    (" CUTS", 0, ",4"),
+    (",GO", 0, ",2"),
+    ("-1", 0, "-1"),
+  )
+  after = digit_count + ending_letters
+  if after == 0 { return }
+
+  is_skipped = before is "1" | "A1" | "1234" and digit_count == 3
+  expect lengths_of("{before},{"0".repeat(digit_count)}{ending}")
+    == if is_skipped {
+      "{before.size + after}{later_words}"
+    } else {
+      "{before.size},{after}{later_words}"
+    }
+}
+
+test "each comma in a number is judged by its own neighbors" {
+  expect lengths_of("1,000,000") == "7"
+  expect lengths_of("1,00,000") == "1,5"
+  expect lengths_of("1,000,00") == "4,2"
+  expect lengths_of("1,0'00") == "1,3"
+  expect lengths_of(",000,") == "3"
+}

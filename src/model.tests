@@ -54,8 +54,8 @@ pub fn note(parts: [Part], say: fn(Phrase) -> Text) -> Text {
 pub fn lengths(clue: SampleClue, space: Str = ",", hyphen: Str = "-") -> Text {
   var counted = "", length = 0
   for gap in clue.gaps {
-    if gap is :space | :hyphen {
-      counted += "{length}{if gap is :space { space } else { hyphen }}"
+    if gap is :space | :ellipsis | :full_stops | :hyphen {
+      counted += "{length}{if gap is :hyphen { hyphen } else { space }}"
       length = 0
     }
 

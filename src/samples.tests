@@ -10,7 +10,10 @@ pub data Run { number: Int, way: Text, squares: List<(Int, Int)> }
 pub table Gap | typed: Str {
   nothing     | ""
   apostrophe  | "'"
+  full_stop   | "."
   space       | " "
+  ellipsis    | "…"
+  full_stops  | "..."
   hyphen      | "-"
 }
 
@@ -56,9 +59,13 @@ pub fn Sample.refilled(self, seed: u64) -> Sample {
     for edit held in row { held = make_letters(edit rng, alphabet, held.char_count()) }
   }
 
-  // An apostrophe would be a hint too.
+  // Punctuation would be a hint too.
   for edit clue in other.clues {
-    clue.gaps = clue.gaps.map(gap => if gap is :apostrophe { :nothing } else { gap })
+    clue.gaps = clue.gaps.map(gap => match gap {
+      :nothing | :apostrophe | :full_stop => :nothing
+      :space | :ellipsis | :full_stops => :space
+      :hyphen => :hyphen
+    })
   }
 
   // The clues may have come in the order of their answers.
@@ -256,7 +263,7 @@ test "the samples have every hard case" {
     expect text.contains(pinned)
   }
 
-  expect text.contains("[") and text.contains("Ñ")
+  expect ["[", "Ñ", "…", "..."].all(mark => text.contains(mark))
 }
 
 fn has_split_word(sample: Sample, clue: SampleClue) -> Bool {
