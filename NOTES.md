@@ -9,8 +9,6 @@
   since they read as references, and so is "501(c)(3) org.", which reads as lengths. Each needs a
   backslash. A bare number, as in "With 14, a dessert" or "Dessert, 7 letters", is printed as typed,
   though it may be wrong. Querying those would mean a backslash on nearly every number.
-- **Does an ellipsis or a full stop end a word?** Not unless a space follows, so that U.S.A. is (3).
-  But WAIT...WHAT is then (8), and not (4,4). A comma always does, so 1,000 is (1,3).
 - **Should an edition keep its permissions when it's published again?** The old files are removed
   first, so a solution.html that was made private becomes readable as any new file is. To keep
   editions private today, restrict their folder.
@@ -20,7 +18,7 @@
 ## Rules that must always hold
 
 1. Every entry has exactly one clue, or a pointer to the clue that covers it.
-2. The lengths after a clue match the letters in the grid, however many letters a square holds.
+2. The lengths after a clue add up to the letters in its entries, however many letters a square holds.
 3. A reference leads to the entry that the setter meant, and says Across or Down whenever its
    number starts both.
 4. An answer that fits two places is queried, and never guessed.
@@ -40,8 +38,8 @@
 - Case is ignored, but ß counts as SS and the capital ẞ as a letter of its own.
 - An answer's accent is ignored unless the grid has that accented letter somewhere. Ł, Ø and Œ are
   letters of their own.
-- In an answer, commas and slashes separate words. Apostrophes, full stops and the like are skipped,
-  so O'CLOCK is (6).
+- In an answer, a slash or a long dash ends a word. Apostrophes, quotation marks and the like are
+  skipped, so O'CLOCK is (6).
 - A linked answer takes whole entries in any order, each once, and may split in the middle of a word.
   Its clue stands at the entry where the answer begins.
 - If the search for an answer takes over 10,000 steps, the editor is asked to name its entries.

@@ -44,6 +44,10 @@ It's a UTF-8 text file. `Title:`, `Author:`, `Copyright:` and `Note:` are option
 - **Squares.** `#` or `.` is black, and `[OUR]` is one square. Spaces between squares are optional.
 - **Answers.** Spaces and hyphens give the lengths, as in (5,5) or (4-2-3-3). They count letters, so
   MOURNED is (7). An answer that runs across several entries is written whole, and is found for you.
+- **Punctuation in an answer.** An ellipsis, which is `…` or two or more full stops in a row, ends a
+  word, so WAIT...WHAT is (4,4). So does a comma, unless it has a digit straight before it and
+  exactly three straight after, so 1,000 CUTS is (4,4). A single full stop never ends a word. That
+  makes U.S.A. (3), but it also makes ST.LOUIS (7), so write ST. LOUIS to get (2,5).
 - **References.** `{STEAM}` in a clue becomes its number. It may be any answer or any one entry.
 - **Settling a query.** If an answer fits two places, the query lists them. Say which after `@`, as
   in `STEAM ORGAN @ 1 Across + 4 Across: Calliope`, or in a reference, `{STEAM @ 1A}`.

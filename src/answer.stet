@@ -28,8 +28,9 @@ spec fn are_words(words: [Word]) -> Bool {
 // Reads an answer that's written on `line`, such as JACK-IN-THE-BOX.
 pub fn read(text: Str, line: Line) -> Answer {
   written = letters.capitals(text)
+  chars = written.char_list()
   var found = Letters(), words = List<Word>(), pending: Joint? = :start
-  for char in written.chars {
+  for at, char in chars {
     invariant (pending == :start) == words.is_empty() and are_words(words)
 
     if letters.is_letter(char) {
@@ -39,7 +40,7 @@ pub fn read(text: Str, line: Line) -> Answer {
       } else {
         words[words.size - 1].length += 1
       }
-    } else if joint_for(char) is some(joint) {
+    } else if joint_at(chars, at) is some(joint) {
       // A dash with spaces around it separates words, and doesn't join them.
       if pending is none | some(:hyphen) { pending = joint }
     } else if not is_silent(char) {
@@ -54,14 +55,29 @@ pub fn read(text: Str, line: Line) -> Answer {
 // A word processor may turn a hyphen into any of these.
 pub fn is_hyphen(char: Char) -> Bool { char is '-' | '‐' | '‑' | '–' }
 
-fn joint_for(char: Char) -> Joint? {
+// Returns none unless the character at `at` ends a word.
+fn joint_at(chars: [Char], at: Size) -> Joint? {
+  char = chars[at]
   if is_hyphen(char) { return :hyphen }
-  if char.is_space() or char is ',' | '/' | '—' { :space } else { none }
+  ends_word = match char {
+    '/' | '—' | '…' => true
+    '.' => chars.get(at + 1) == '.'  // Two or more are an ellipsis.
+    ',' => not marks_thousands(chars[..at], chars[at + 1..])
+    else => char.is_space()
+  }
+
+  if ends_word { :space } else { none }
 }
 
-// Punctuation that takes no square and ends no word, as in O'CLOCK.
+// Whether a comma between these is part of a number, as in 1,000.
+fn marks_thousands(before: [Char], after: [Char]) -> Bool {
+  digit_count = after.find_where(char => not char.is_digit()) else after.size
+  before.last() is some('0'..='9') and digit_count == 3
+}
+
+// Punctuation that takes no square, and is skipped where it ends no word, as in O'CLOCK.
 fn is_silent(char: Char) -> Bool {
-  char is '\'' | '‘' | '’' | '"' | '“' | '”' | '.' | '…' | '!' | '?' | '(' | ')'
+  char is '\'' | '‘' | '’' | '"' | '“' | '”' | '.' | ',' | '!' | '?' | '(' | ')'
 }
 
 // Returns the letters to look for in a grid whose letters are `alphabet`. An accent that the grid
