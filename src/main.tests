@@ -263,3 +263,27 @@ test "an ellipsis ends a word, and the comma in a thousand doesn't" with scenari
     """
   with_tool(() => expect_sheet(text, sheet))
 }
+
+test "lengths in full-width brackets are queried, printed once or kept" with scenarios {
+  sheet = """
+    Crossword
+
+    Across
+    1. Vapor (5) = STEAM
+    4. Heart, for one (5) = ORGAN
+    5. Fad (5) = TREND
+
+    Down
+    1. Spy in Form （4） (5) = SCOUT
+    2. Bird (5) = EAGLE
+    3. Grieved (7) = MOURNED
+
+    """
+  with_tool(() => {
+    expect_query(
+      "{fairground} （4）",
+      `line 13: the clue says （4）, but TREND is (5); write \（4） to keep it`,
+    )
+    expect_sheet(fairground.replace("Spy", `Spy in Form \（4）`) + " （5）", sheet)
+  })
+}
