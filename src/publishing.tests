@@ -88,7 +88,7 @@ const every_feature = `
   `
 
 // The characters that mean something in a manuscript, and a few that take several bytes.
-const marks = "\n []\{}()@+,:-#.\\1ADé\u{301}ßﬁ"
+const marks = "\n []\{}()@+,:-#.\\1ADé\u{301}ßﬁ（）…"
 
 test "a damaged manuscript is queried or published, and never crashes" (edits: [(u8, u8?); 2]) {
   var chars = every_feature.char_list()

@@ -16,9 +16,13 @@ fn queried(clue: Str) -> List<Text> {
   helpers.queries_from(() => { _ = crossword_with(clue) })
 }
 
+// Chooses a pair of round brackets, each of which may be full-width, and puts them around the text.
+fn each_round(inside: Str) -> Text { "{each("(", "（")}{inside}{each(")", "）")}" }
+
 test "lengths that are right aren't printed twice" {
-  expect printed(each("Dessert (3,5)", "Dessert(3, 5)")) == "1, 2. Dessert (3,5)"
-  expect queried("(3,5)") == ["4: the clue for ICE CREAM is blank"]
+  lengths = each_round(each("3,5", "3, 5"))
+  expect printed("Dessert{each(" ", "", "\u{3000}")}{lengths}") == "1, 2. Dessert (3,5)"
+  expect queried(lengths) == ["4: the clue for ICE CREAM is blank"]
 }
 
 test "lengths that are wrong are queried" {
@@ -122,7 +126,7 @@ test "lengths are queried wherever and however they're typed, until they have a 
     each("7", " 7 ", "7 letters", "7, two words", "7, 2 wds.", "7, hyphenated"),
     "3{each(",", ", ", " ", "-", "—", ".", "/", ";", "'", "’")}4",
   )
-  lengths = each("({inside})", "[{inside}]")
+  lengths = each(each_round(inside), "[{inside}]")
   (typed, shown) = each(("", ""), each_ending())
   expect queried("Dessert {lengths}{typed}")
     == ["4: the clue says {lengths}, but ICE CREAM is (3,5); write \\{lengths} to keep it"]
@@ -131,15 +135,25 @@ test "lengths are queried wherever and however they're typed, until they have a 
 
 test "the right lengths aren't printed twice, and don't hide wrong ones" {
   (typed, _) = each_ending()
-  expect queried("Dessert (3,5){typed}")
-    == [`4: a clue gets its own lengths; drop (3,5), or write \(3,5) to keep it`]
-  expect queried("Dessert (3,4) (3,5)")
-    == [`4: the clue says (3,4), but ICE CREAM is (3,5); write \(3,4) to keep it`]
+  (right, wrong) = (each_round("3,5"), each_round("3,4"))
+  expect queried("Dessert {right}{typed}")
+    == ["4: a clue gets its own lengths; drop {right}, or write \\{right} to keep it"]
+  expect queried("Dessert {wrong} {right}")
+    == ["4: the clue says {wrong}, but ICE CREAM is (3,5); write \\{wrong} to keep it"]
+}
+
+test "the right lengths at the very end are dropped only from round brackets with no backslash" {
+  square = each("[3,5]", "(3,5]", "（3,5]", "[3,5)", "[3,5）")
+  expect queried("Dessert {square}")
+    == ["4: a clue gets its own lengths; drop {square}, or write \\{square} to keep it"]
+
+  round = each_round("3,5")
+  expect printed("Dessert \\{round}") == "1, 2. Dessert {round} (3,5)"
 }
 
 test "brackets that don't hold lengths are left alone" {
   inside = each("1914-18", "'84", "50%", "$5", "2 wds.", "1,000 lbs", "anag.", "", "10:30")
-  clue = each("Dessert ({inside})", "[{inside}], perhaps", "({inside}")
+  clue = each("Dessert {each_round(inside)}", "[{inside}], perhaps", "({inside}", "（{inside}")
   expect printed(clue) == "1, 2. {clue} (3,5)"
 }
 
@@ -169,6 +183,12 @@ test "a doubtful clue is queried wherever it has an invisible character" {
   )
   at = each(0..clue.size + 1)
   expect not queried(clue[..at] + each_invisible() + clue[at..]).is_empty()
+}
+
+test "an invisible character doesn't hide lengths in full-width brackets" {
+  mark = each_invisible()
+  expect queried(each("A （{mark}3,4）", "A （3,4{mark}）", "A （3,4）{mark}")) is [lengths]
+    and lengths.starts_with("4: the clue says （3,4）")
 }
 
 test "a good clue keeps its invisible characters" {
