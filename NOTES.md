@@ -51,6 +51,7 @@
 - Lengths that a setter typed in round brackets at the very end of a clue are printed once if
   they're right. Any others in round or square brackets are queried, as are (8 letters) and
   (8, two words). A number of four digits, or one such as '84, is taken for a year.
+- Around lengths, the full-width （ and ） count as round brackets, even paired with a plain one.
 - A typed number is taken for a reference if it follows "see", or has a direction: Across, Acr, Ac,
   Down or Dn in any case, or as in 14a, 14D and 14-D. A direction after a mention is queried too.
 - A mention that touches a digit or another mention is queried, since 1 and 2 would read as 12. A

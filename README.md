@@ -52,8 +52,8 @@ It's a UTF-8 text file. `Title:`, `Author:`, `Copyright:` and `Note:` are option
 - **Settling a query.** If an answer fits two places, the query lists them. Say which after `@`, as
   in `STEAM ORGAN @ 1 Across + 4 Across: Calliope`, or in a reference, `{STEAM @ 1A}`.
 - **Numbers typed by hand,** such as 14 Across or wrong lengths, are queried. To print such a thing
-  as it is, put a backslash before it: `\10 down`, `\3D`, `{STEAM} \down`, `\(2)`, `\[2]`. That goes
-  for `\{`, `\}` and `\\` too.
+  as it is, put a backslash before it: `\10 down`, `\3D`, `{STEAM} \down`, `\(2)`, `\（2）`, `\[2]`.
+  That goes for `\{`, `\}` and `\\` too.
 - **The note** may mention an answer just as a clue may. It stands outside the lists of clues, so
   each of its numbers says Across or Down.
 - **The title, author and copyright** can't mention an answer. Braces and typed references

@@ -70,17 +70,18 @@ fn typed_reference(words: Str) -> Text? {
 // they could be part of the wording, so they're left for refuse_lengths.
 pub fn remove_lengths(edit pieces: List<Piece>, clued: Answer) {
   some(:words(words)) = pieces.last() else return
-  (before, some(ending)) = words.cut_last('(') else return
-  typed = ending.strip_suffix(")") else return
-  if are_lengths_of(typed, clued) { pieces[pieces.size - 1] = :words(before.trim_end()) }
+  last = bracketed_parts(words).last() else return
+  before = words.strip_suffix(last.typed) else return
+  if last.is_round and are_lengths_of(last.inside, clued) {
+    pieces[pieces.size - 1] = :words(before.trim_end())
+  }
 }
 
 // Fails if the clue has anything in brackets that a solver could take for its lengths.
 pub fn refuse_lengths(pieces: [Piece], clued: Answer, line: Line) {
   for piece in pieces {
     :words(words) = piece else continue
-    for typed in bracketed_parts(words) {
-      inside = typed[1..typed.size - 1]
+    for Bracketed { typed, inside, .. } in bracketed_parts(words) {
       if are_lengths_of(inside, clued) {
         fail line.query("a clue gets its own lengths; drop {typed}, or write \\{typed} to keep it")
       }
@@ -95,14 +96,21 @@ pub fn refuse_lengths(pieces: [Piece], clued: Answer, line: Line) {
   }
 }
 
-// Returns each innermost pair of round or square brackets, with what's between them.
-fn bracketed_parts(words: Str) -> List<Str> {
-  var parts = List<Str>(), opened: Int? = none
-  for at, byte in words.bytes {
-    if byte is '(' | '[' {
-      opened = at
-    } else if byte is ')' | ']' and opened.take() is some(start) {
-      parts.push(words[start..=at])
+// `typed` has the brackets, and `inside` has just what's between them.
+data Bracketed { typed: Str, inside: Str, is_round: Bool }
+
+// Returns each innermost pair of round or square brackets. A round one may be full-width.
+fn bracketed_parts(words: Str) -> List<Bracketed> {
+  var parts = List<Bracketed>(), opened: (Int, Char)? = none
+  for (at, char) in unicode.char_indices(words) {
+    if wording.is_opening_bracket(char) {
+      opened = (at, char)
+    } else if char is ')' | '）' | ']' and opened.take() is some((start, opening)) {
+      parts.push(Bracketed {
+        typed: words[start..at + char.utf8_size()],
+        inside: words[start + opening.utf8_size()..at],
+        is_round: opening != '[' and char != ']',
+      })
     }
   }
 

@@ -48,13 +48,17 @@ fn visible(text: Str) -> Text {
 fn escapable_start(pieces: [Piece], words: Str, rest: Str) -> Text? {
   (number, _) = unicode.split_prefix_where(rest, char => char.is_digit())
   if not number.is_empty() { return number }
-  if rest.bytes.first() is some('{' | '}' | '(' | '[' | '\\') { return rest[..1] }
+  (next, _) = try rest.decode_char(0)
+  if next is '{' | '}' | '\\' or is_opening_bracket(next) { return "{next}" }
 
   (before, gap) = unicode.split_suffix_where(visible(words), is_gap)
   previous: Piece = if before.is_empty() { try pieces.last() } else { :words(before) }
   direction = try leading_direction(gap + rest)
   if previous.ends_in_number() and rest.starts_with(direction) { direction } else { none }
 }
+
+// Whether typed lengths could start with this.
+pub fn is_opening_bracket(char: Char) -> Bool { char is '(' | '（' | '[' }
 
 fn Piece.ends_in_number(self) -> Bool {
   match self {
