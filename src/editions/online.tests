@@ -1,7 +1,9 @@
 import html
 import /src/helpers
+import /src/manuscript
 import /src/model
 import /src/samples
+import /src/setting
 
 test "the file has the grid, the solution, and the links between clues" {
   crossword = helpers.crossword_of(
@@ -39,6 +41,14 @@ test "the file has the grid, the solution, and the links between clues" {
 test "a 0 in the solution isn't the mark for an empty square" {
   file = render(helpers.crossword_of("007", "007: Spy"))
   expect file.contains(`"empty":":"`) and file.contains(`"puzzle":[[1,":",":"]]`)
+}
+
+fn file_with(details: Str) -> Text {
+  render(setting.set(manuscript.read("{details}\nGrid:\nAB\nClues:\nAB: Sailor")))
+}
+
+test "the copyright is plain text" {
+  expect file_with("Copyright: Marks & Co").contains(`"copyright":"Marks & Co"`)
 }
 
 test "the file has the model's clues" (seed: u64) {
