@@ -2,7 +2,7 @@ import html
 import /src/helpers
 import /src/manuscript
 import /src/model
-import /src/samples
+import /src/samples { Phrase }
 import /src/setting
 
 test "the file has the grid, the solution, and the links between clues" {
@@ -49,6 +49,20 @@ fn file_with(details: Str) -> Text {
 
 test "the copyright is plain text" {
   expect file_with("Copyright: Marks & Co").contains(`"copyright":"Marks & Co"`)
+}
+
+test "a player shows each detail as it's printed, taking all but the copyright for HTML" {
+  phrase = each(Phrase.all)
+  mark = each("", "&", "&amp;", "&copy;", "<", ">", "©")
+  details = ["Title", "Author", "Note", "Copyright"].map(name => "{name}: {mark}{phrase.typed}")
+  file = json.parse(file_with(details.join("\n")))
+  printed = "{mark}{phrase.printed}"
+
+  expect file.at("copyright").text() == printed
+  for field in ["title", "author", "intro"] {
+    source = file.at(field).text()
+    expect html.unescape(source) == printed and not source.has('<')
+  }
 }
 
 test "the file has the model's clues" (seed: u64) {
