@@ -61,6 +61,7 @@
 - Queries come in rounds: lines that can't be read, then where the answers go, then references.
 - An entry that a queried answer may take isn't said to have no clue until that query is settled.
 - In the screen-reader text, a row of underscores in a clue, the title or the note is "blank".
+- In the online file, the copyright is plain text. The title, author, note and clues are HTML.
 - A run that raises queries leaves the earlier editions as they were. One that's cut short while it
   writes may leave some editions missing, until it's run again.
 - `publish` refuses a folder in which an edition would replace the manuscript. It stops with an

@@ -45,7 +45,7 @@ pub fn render(crossword: Crossword) -> Text {
   file = Ipuz {
     title: as_html(details.title),
     author: details.author.map(text => as_html(text)),
-    copyright: details.copyright.map(text => as_html(text)),
+    copyright: details.copyright,
     intro: shown.note_text().map(text => as_html(text)),
     empty,
     dimensions: Dimensions { width: shown.layout.width(), height: shown.layout.height() },
@@ -95,8 +95,9 @@ fn clue_numbers(blank: Layout, ids: [EntryId]) -> List<ClueNumber>? {
   entries.map(entry => ClueNumber { direction: entry.direction.title, number: entry.number })
 }
 
-// In ipuz, a text that's shown to the solver is HTML. Html would escape every apostrophe too, which
-// a player that prints the text as it comes would show in many clues.
+// The title, the author, the note and the clues are HTML, while the copyright is plain text. Html
+// would escape every apostrophe too, which a player that prints the text as it comes would show in
+// many clues.
 fn as_html(text: Str) -> Text {
   text.replace("&", "&amp;").replace("<", "&lt;").replace(">", "&gt;")
 }
