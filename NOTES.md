@@ -2,18 +2,9 @@
 
 ## Open questions about the spec
 
-- **Is a place that another answer needs still a place?** CARPET may be an entry of its own, and
-  also be spelled by the entries CAR and PET. If CAR and PET have their own clues, only one place
-  is left for CARPET, so it goes there with no query. If either could be free, it's queried.
-- **How suspicious should I be of a typed number?** "3D", "3-D" and "Put {IT} down" are queried,
-  since they read as references, and so is "501(c)(3) org.", which reads as lengths. Each needs a
-  backslash. A bare number, as in "With 14, a dessert" or "Dessert, 7 letters", is printed as typed,
-  though it may be wrong. Querying those would mean a backslash on nearly every number.
-- **Should an edition keep its permissions when it's published again?** The old files are removed
-  first, so a solution.html that was made private becomes readable as any new file is. To keep
-  editions private today, restrict their folder.
-- **Which formats?** The spec names none. The newspaper page and the solution are HTML pages to
-  print, the file for online play is ipuz, and the input is the text file that README.md describes.
+- **Should other full-width characters be read as plain ones?** Only the brackets around lengths
+  are. So （４） and （3，4）, with a full-width digit or comma, are printed as typed with no query, and
+  so is 14 （Across）.
 
 ## Rules that must always hold
 
@@ -42,6 +33,8 @@
   skipped, so O'CLOCK is (6).
 - A linked answer takes whole entries in any order, each once, and may split in the middle of a word.
   Its clue stands at the entry where the answer begins.
+- An entry that another answer certainly needs isn't a second place. If CAR and PET have their own
+  clues, CARPET goes in its own entry with no query. If both could be free, it's queried.
 - If the search for an answer takes over 10,000 steps, the editor is asked to name its entries.
 - In a clue or a pointer, a number that starts only one entry is bare, as in See 2.
 - A reference to a linked answer lists all its entries. In a clue, all get a direction if one needs
@@ -54,6 +47,10 @@
 - Around lengths, the full-width （ and ） count as round brackets, even paired with a plain one.
 - A typed number is taken for a reference if it follows "see", or has a direction: Across, Acr, Ac,
   Down or Dn in any case, or as in 14a, 14D and 14-D. A direction after a mention is queried too.
+- So "3D", "3-D", "Put {IT} down" and "501(c)(3) org." each need a backslash. A bare number, as in
+  "With 14, a dessert" or "Dessert, 7 letters", is printed as typed.
+- A number after a backslash is printed as typed, even in the note, and isn't checked against the
+  grid.
 - A mention that touches a digit or another mention is queried, since 1 and 2 would read as 12. A
   backslash before the digit lets it through.
 - An invisible character in a clue, such as a soft hyphen, is printed, but can't avert a query.
@@ -61,8 +58,11 @@
 - Queries come in rounds: lines that can't be read, then where the answers go, then references.
 - An entry that a queried answer may take isn't said to have no clue until that query is settled.
 - In the screen-reader text, a row of underscores in a clue, the title or the note is "blank".
+- The newspaper page and the solution are HTML pages to print, the online file is ipuz, and the
+  manuscript is a text file.
 - In the online file, the copyright is plain text. The title, author, note and clues are HTML.
 - A run that raises queries leaves the earlier editions as they were. One that's cut short while it
   writes may leave some editions missing, until it's run again.
+- Each publishing makes new files, with the usual permissions.
 - `publish` refuses a folder in which an edition would replace the manuscript. It stops with an
   error at an edition that's a link to a file outside the folder.

@@ -20,6 +20,9 @@ these files:
 If anything is in doubt, both commands list their queries by line, write nothing and exit with 1.
 They exit with 2 for a wrong command or a file that can't be read, and 3 if output can't be written.
 
+Each publishing makes new files, with the usual permissions, whatever the old ones had. To keep
+editions private, restrict their folder, as with `chmod 700 editions`.
+
 ## The manuscript
 
 It's a UTF-8 text file. `Title:`, `Author:`, `Copyright:` and `Note:` are optional.
