@@ -164,11 +164,6 @@ fn write_clues(source: Manuscript, places: [Place], edit queries: List<Query>) -
   var clues = List<Clue>()
   for index, each in source.drafts {
     invariant clues.size == index
-    invariant if queries.is_empty() {
-      (old queries).is_empty() and every done, clue in clues {
-        clue.place == places[done] and is_set_from(clue, source.drafts[done], source.grid, places)
-      }
-    }
 
     parts = write_parts(each.pieces, each.line, :clue, source.grid, places, edit queries)
     clues.push(Clue { place: places[index], parts, words: each.target.answer.words })

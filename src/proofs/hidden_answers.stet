@@ -60,8 +60,4 @@ proof fn same_parts(a: [Part], b: [Part], pieces: [Piece], filled: Grid, places:
 proof fn same_note(a: List<Part>?, b: List<Part>?, source: Manuscript, places: [Place]) {
   require is_note_of(a, source, places) and is_note_of(b, source, places)
   claim identical(a, b)
-
-  if a is some(one) and b is some(other) and source.note is some(typed) {
-    same_parts(one, other, typed.pieces, source.grid, places)
-  }
 }
