@@ -9,7 +9,7 @@
 ## Rules that must always hold
 
 1. Every entry has exactly one clue, or a pointer to the clue that covers it.
-2. The lengths after a clue add up to the letters in its entries, however many letters a square holds.
+2. The lengths after a clue add up to the letters in its entries, however many a square holds.
 3. A reference leads to the entry that the setter meant, and says Across or Down whenever its
    number starts both.
 4. An answer that fits two places is queried, and never guessed.

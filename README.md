@@ -58,7 +58,7 @@ It's a UTF-8 text file. `Title:`, `Author:`, `Copyright:` and `Note:` are option
   as it is, put a backslash before it: `\10 down`, `\3D`, `{STEAM} \down`, `\(2)`, `\（2）`, `\[2]`.
   That goes for `\{`, `\}` and `\\` too.
 - **The note** may mention an answer just as a clue may. It stands outside the lists of clues, so
-  each of its numbers says Across or Down.
+  each number that it gets says Across or Down.
 - **The title, author and copyright** can't mention an answer. Braces and typed references
   there are queried, unless they have a backslash.
 
@@ -92,8 +92,8 @@ typed. These are proved of every crossword that's accepted:
   any places that were named after `@`.
 - A mention, in a clue or the note, becomes the numbers of entries that spell it. They're the ones
   named after `@`, or else the only entry or whole linked answer that does.
-- The note has the setter's own wording. Each of its numbers is its entry's own, and says Across or
-  Down.
+- The note has the setter's own wording. Each number that it gets for a mention is that entry's own,
+  and says Across or Down.
 - The numbers in a clue, a heading or a pointer are those entries' own. Each says Across or Down if
   its number starts both, and names no other entry. The exception is a heading's first number, which
   is bare because it's in its direction's list.
