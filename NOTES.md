@@ -2,9 +2,7 @@
 
 ## Open questions about the spec
 
-- **Should other full-width characters be read as plain ones?** Only the brackets around lengths
-  are. So （４） and （3，4）, with a full-width digit or comma, are printed as typed with no query, and
-  so is 14 （Across）.
+None.
 
 ## Rules that must always hold
 
@@ -19,11 +17,23 @@
    never puts its answer there.
 8. A reference in the note leads to the entries that the setter meant, and reads the same in every
    edition.
+9. No entry crosses a bar, and every run of two or more white squares between bars, black squares
+   and edges is an entry.
+10. Every edition has just the manuscript's entries, circles and shading, and both pages and the
+    online file have just its bars.
+11. No mark puts a square's letters in the newspaper page or the screen-reader text.
 
 ## Other rules
 
 - An entry is two or more white squares. A white square that's in no entry is queried. The grid has
   to be a rectangle, but needn't be symmetrical or connected.
+- A bar ends an entry as a black square does, so an answer that runs on past one is a linked answer.
+  Circles and shading change no number, clue or query.
+- A mark with no square before it, the same mark twice on a square, a mark on a black square, and
+  round brackets that don't hold just one white square are queried. A row gets one such query at a
+  time.
+- Each bar at the grid's edge or against a black square is queried, with its row and column, once
+  every row can be read and has the same width.
 - A square holds letters of any alphabet, or the digits 0 to 9. Symbols, and marks that don't combine
   with their letter into one character, are queried.
 - Case is ignored, but ß counts as SS and the capital ẞ as a letter of its own.
@@ -44,7 +54,8 @@
 - Lengths that a setter typed in round brackets at the very end of a clue are printed once if
   they're right. Any others in round or square brackets are queried, as are (8 letters) and
   (8, two words). A number of four digits, or one such as '84, is taken for a year.
-- Around lengths, the full-width （ and ） count as round brackets, even paired with a plain one.
+- Around lengths, the full-width （ and ） count as round brackets, even paired with a plain one. No
+  other full-width character is read as a plain one, in a clue or as a mark in the grid.
 - A typed number is taken for a reference if it follows "see", or has a direction: Across, Acr, Ac,
   Down or Dn in any case, or as in 14a, 14D and 14-D. A direction after a mention is queried too.
 - So "3D", "3-D", "Put {IT} down" and "501(c)(3) org." each need a backslash. A bare number, as in
@@ -58,6 +69,15 @@
 - Queries come in rounds: lines that can't be read, then where the answers go, then references.
 - An entry that a queried answer may take isn't said to have no clue until that query is settled.
 - In the screen-reader text, a row of underscores in a clue, the title or the note is "blank".
+- The screen-reader text says whether there are bars, circles or shading, and which squares of each
+  entry are circled or shaded. It then lists those squares in reading order, each by its Across
+  entry if it has one, and else by its Down entry.
+- On both pages, a bar is at least three times as thick as a square's outline, and nothing is painted
+  over it. A circle is a thin ring that fills its square, and shading is light gray.
+- Numbers and letters keep clear of the marks. A ring has a gap for its square's number, and several
+  letters in one square are set smaller if it's circled or the grid has bars.
+- In the online file, a marked square has a style with just those that apply of `barred`, `shapebg`
+  and `highlight`.
 - The newspaper page and the solution are HTML pages to print, the online file is ipuz, and the
   manuscript is a text file.
 - In the online file, the copyright is plain text. The title, author, note and clues are HTML.
