@@ -1,11 +1,13 @@
 // The filled grid, and how it's read from a manuscript.
 import unicode
-import ./layout { EntryId, Layout, Position }
+import ./layout { EntryId, Layout, Marks, Position, Row }
 import ./letters { Letters }
 import ./query { Line, Query }
 
-// A black square holds no letters, and a white one holds one or more.
-type Square = Letters
+// A black square holds no letters and has no marks. A white one holds one or more letters.
+pub data Square { letters: Letters, marks: Marks = Marks {} }
+
+pub fn Square.is_black(self) -> Bool { @letters.is_empty() }
 
 // The letters of an entry.
 pub type Fill = Letters where it.size > 0
@@ -24,14 +26,18 @@ pub type Grid {
   claim every fill in @fills {
     every letter in fill { @alphabet.has(letter) }
   }
-  claim @layout.is_of(whites_of(@squares))
+  claim @layout.is_of(pattern_of(@squares))
 
 spec fn held_at(squares: [List<Square>], positions: [Position]) -> [Char] {
-  positions.flat_map(at => squares.get(at.row)?.get(at.column) else [])
+  positions.flat_map(at => squares.get(at.row)?.get(at.column)?.letters else [])
 }
 
-pub spec fn whites_of(squares: [List<Square>]) -> [List<Bool>] {
-  squares.map(row => row.map(square => square.size > 0))
+pub spec fn pattern_of(squares: [List<Square>]) -> [Row] {
+  squares.map(row => row.map(square => if square.letters.size > 0 {
+    some(square.marks)
+  } else {
+    none
+  }))
 }
 
 // Reads one row from each line. There has to be at least one.
@@ -39,7 +45,12 @@ pub fn read(lines: [Line]) -> Grid {
   require not lines.is_empty()
 
   squares = read_rows(lines)
-  layout = Layout(squares.map(row => row.map(square => not square.is_empty())))
+  layout = Layout(squares.map(row => row.map(square => if square.is_black() {
+    none
+  } else {
+    some(square.marks)
+  })))
+
   fills = layout.entries.map(entry => letters_in(squares, entry.squares))
   alphabet = Set.of(fills.flatten())
   grid = Grid { layout, squares, fills, alphabet, lines: lines.map(line => line.number) }
@@ -72,7 +83,7 @@ pub fn Grid.why_not_at(self, pin: [EntryId]) -> Text {
 fn letters_in(squares: [List<Square>], positions: [Position]) -> Fill {
   claim result == held_at(squares, positions)
 
-  positions.flat_map(at => squares[at.row][at.column])
+  positions.flat_map(at => squares[at.row][at.column].letters)
 }
 
 fn read_rows(lines: [Line]) -> List<List<Square>> {
@@ -111,7 +122,7 @@ fn read_row(line: Line) -> List<Square> {
   while rest.first() is some(char) {
     rest = rest[1..]
     if char is '#' | '.' {
-      row.push([])
+      row.push(Square { letters: [] })
     } else if letters.is_letter(char) {
       row.push(square_of([char]))
     } else if char == '[' {
@@ -131,7 +142,9 @@ fn read_row(line: Line) -> List<Square> {
 }
 
 // Each square is capitalized by itself, since a capital may be two letters, as ß is SS.
-fn square_of(typed: [Char]) -> Square { letters.capitals(letters.spell(typed)).char_list() }
+fn square_of(typed: [Char]) -> Square {
+  Square { letters: letters.capitals(letters.spell(typed)).char_list() }
+}
 
 // Nobody could solve a white square that's in no entry, since no clue leads to it.
 fn Grid.shape_queries(self) -> List<Query> {
@@ -144,8 +157,10 @@ fn Grid.shape_queries(self) -> List<Query> {
   for row, squares in @squares {
     for column, square in squares {
       at = Position { row, column }
-      if not square.is_empty() and not covered.has(at) {
-        queries.push(@query_at(at, "the {letters.spell(square)} at {at.text()} is in no entry"))
+      if not square.is_black() and not covered.has(at) {
+        queries.push(
+          @query_at(at, "the {letters.spell(square.letters)} at {at.text()} is in no entry")
+        )
       }
     }
   }

@@ -1,4 +1,4 @@
-import ./layout { Direction }
+import ./layout { Direction, Layout, Marks }
 import ./manuscript
 import ./query { Queries }
 import ./samples { Sample }
@@ -11,6 +11,18 @@ pub fn queries_from(work: fn() fails Queries) -> List<Text> {
   }
 
   []
+}
+
+// A # is a black square, and the rest are white. A | has a bar on its right, and a _ one beneath
+// it.
+pub fn layout_of(rows: [Str]) -> Layout {
+  Layout(rows.map(row => row.bytes.map(byte => {
+    if byte == '#' {
+      none
+    } else {
+      some(Marks { has_bar_right: byte == '|', has_bar_below: byte == '_' })
+    }
+  })))
 }
 
 // In these tests, a / ends a line. The grid starts on line 2.

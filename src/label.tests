@@ -1,7 +1,8 @@
+import ./helpers
+
 // Its entries are 1 Across, 1 Down, 2 Down, 3 Down, 4 Across and 5 Across.
 fn sample() -> Layout {
-  rows = [".....", ".#.#.", ".....", ".#.#.", "....."]
-  Layout(rows.map(row => row.bytes.map(byte => byte != '#')))
+  helpers.layout_of([".....", ".#.#.", ".....", ".#.#.", "....."])
 }
 
 test "a reference has its direction if its number starts both" {

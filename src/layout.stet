@@ -1,4 +1,4 @@
-// The blank grid: its black squares, its numbers and its entries. It holds no letters.
+// The blank grid: its black squares, its marks, its numbers and its entries. It holds no letters.
 
 pub table Direction | title: Str {
   across            | "Across"
@@ -18,7 +18,23 @@ fn Position.moved(self, direction: Direction, steps: Int) -> Position {
   }
 }
 
-// A run of two or more white squares, which goes as far as it can at both ends.
+// What a setter may add to a white square.
+pub data Marks { has_bar_right: Bool = false, has_bar_below: Bool = false }
+
+// Whether a bar stops an entry that runs this way from going on past the square.
+pub fn Marks.has_bar(self, direction: Direction) -> Bool {
+  match direction {
+    :across => @has_bar_right
+    :down => @has_bar_below
+  }
+}
+
+// One row of a grid before it's numbered. It has each white square's marks, and none for a black
+// square.
+pub type Row = List<Marks?>
+
+// A run of two or more white squares, which goes on at both ends until it meets a bar, a black
+// square or the edge.
 pub data Entry { number: Int, direction: Direction, squares: List<Position> }
 
 // An entry's index in its layout's `entries`.
@@ -26,7 +42,7 @@ pub type EntryId = Size
 
 pub fn Entry.name(self) -> Text { "{@number} {@direction.title}" }
 
-pub type Cell = black | white(number: Int?)
+pub type Cell = black | white(number: Int?, marks: Marks)
 
 // The entries are in the order of their numbers, with Across before Down.
 pub type Layout { pub readonly rows: List<List<Cell>>, pub readonly entries: List<Entry> }
@@ -39,7 +55,8 @@ spec fn show_numbers(rows: [List<Cell>], entries: [Entry]) -> Bool {
   every entry in entries {
     entry.squares.first() is some(at)
       and rows.get(at.row) is some(cells)
-      and cells.get(at.column) == :white(entry.number)
+      and cells.get(at.column) is some(:white(number, _))
+      and number == entry.number
   }
 }
 
@@ -53,25 +70,30 @@ spec fn comes_before(a: Entry, b: Entry) -> Bool {
   a.number < b.number or (a.number == b.number and a.direction is :across and b.direction is :down)
 }
 
-// Numbers the squares that start an entry, in reading order. `whites` is true for a white square.
-pub fn Layout.new(whites: [List<Bool>]) -> Layout {
-  claim result.is_of(whites)
+// Numbers the squares that start an entry, in reading order.
+pub fn Layout.new(pattern: [Row]) -> Layout {
+  claim result.is_of(pattern)
 
   var rows = List<List<Cell>>(), entries = List<Entry>(), number = 1
-  for row, squares in whites {
-    invariant have_colors(rows, whites[..row]) and show_numbers(rows, entries)
-    invariant are_entries_before(whites, entries, row, 0)
+  for row, squares in pattern {
+    invariant have_squares(rows, pattern[..row]) and show_numbers(rows, entries)
+    invariant are_entries_before(pattern, entries, row, 0)
 
     var cells = List<Cell>()
-    for column, is_white in squares {
-      invariant has_colors(cells, squares[..column]) and show_numbers(rows + [cells], entries)
-      invariant are_entries_before(whites, entries, row, column)
+    for column, square in squares {
+      invariant has_squares(cells, squares[..column]) and show_numbers(rows + [cells], entries)
+      invariant are_entries_before(pattern, entries, row, column)
 
-      starting = entries_from(whites, Position { row, column }, number)
+      marks = square else {
+        cells.push(:black)
+        continue
+      }
+
+      starting = entries_from(pattern, Position { row, column }, number)
       if starting.is_empty() {
-        cells.push(if is_white { :white(none) } else { :black })
+        cells.push(:white(none, marks))
       } else {
-        cells.push(:white(number))
+        cells.push(:white(number, marks))
         entries.append(starting)
         number += 1
       }
@@ -91,33 +113,35 @@ pub fn Layout.find(self, number: Int, direction: Direction) -> EntryId? {
   @entries.find_where(entry => entry.number == number and entry.direction == direction)
 }
 
-fn entries_from(whites: [List<Bool>], start: Position, number: Int) -> List<Entry> {
-  claim all_start_at(whites, result, start, number)
+fn entries_from(pattern: [Row], start: Position, number: Int) -> List<Entry> {
+  claim all_start_at(pattern, result, start, number)
   claim every direction: Direction {
-    if starts_entry(whites, start, direction) { has_entry(result, start, direction) }
+    if starts_entry(pattern, start, direction) { has_entry(result, start, direction) }
   }
 
   var entries = List<Entry>()
   for index, direction in Direction.all {
-    invariant all_start_at(whites, entries, start, number)
+    invariant all_start_at(pattern, entries, start, number)
     invariant every done in Direction.all[..index] {
-      if starts_entry(whites, start, done) { has_entry(entries, start, done) }
+      if starts_entry(pattern, start, done) { has_entry(entries, start, done) }
     }
 
-    if is_white_at(whites, start.moved(direction, -1)) { continue }
-    squares = white_run(whites, start, direction)
+    previous = marks_at(pattern, start.moved(direction, -1))
+    if previous is some(marks) and not marks.has_bar(direction) { continue }
+    squares = white_run(pattern, start, direction)
     if squares.size >= 2 { entries.push(Entry { number, direction, squares }) }
   }
 
   entries
 }
 
-fn white_run(whites: [List<Bool>], start: Position, direction: Direction) -> List<Position> {
-  claim is_run(whites, start, direction, result)
+fn white_run(pattern: [Row], start: Position, direction: Direction) -> List<Position> {
+  claim is_run(pattern, start, direction, result)
 
   var squares = List<Position>(), at = start
-  while is_white_at(whites, at) {
+  while marks_at(pattern, at) is some(marks) {
     squares.push(at)
+    if marks.has_bar(direction) { break }
     at = at.moved(direction, 1)
   }
 
@@ -125,39 +149,44 @@ fn white_run(whites: [List<Bool>], start: Position, direction: Direction) -> Lis
 }
 
 // Beyond the edge of the grid, nothing is white.
-fn is_white_at(whites: [List<Bool>], at: Position) -> Bool {
-  whites.get(at.row) is some(row) and row.get(at.column) == true
+fn marks_at(pattern: [Row], at: Position) -> Marks? {
+  row = try pattern.get(at.row)
+  try row.get(at.column)
 }
 
-// Whether the layout has these black and white squares, and its entries are the runs of two or more
-// white ones, with none missed.
-pub spec fn Layout.is_of(self, whites: [List<Bool>]) -> Bool {
-  have_colors(@rows, whites) and are_entries_before(whites, @entries, whites.size, 0)
+// Whether the layout has these squares and marks, and its entries are the runs of two or more white
+// squares between bars, black squares and edges, with none missed.
+pub spec fn Layout.is_of(self, pattern: [Row]) -> Bool {
+  have_squares(@rows, pattern) and are_entries_before(pattern, @entries, pattern.size, 0)
 }
 
-spec fn have_colors(rows: [List<Cell>], whites: [List<Bool>]) -> Bool {
-  rows.size == whites.size and every row, cells in rows { has_colors(cells, whites[row]) }
+spec fn have_squares(rows: [List<Cell>], pattern: [Row]) -> Bool {
+  rows.size == pattern.size and every row, cells in rows { has_squares(cells, pattern[row]) }
 }
 
-spec fn has_colors(cells: [Cell], whites: [Bool]) -> Bool {
-  cells.size == whites.size
-    and every column, cell in cells { (cell is :white(_)) == whites[column] }
+spec fn has_squares(cells: [Cell], squares: [Marks?]) -> Bool {
+  cells.size == squares.size and every column, cell in cells {
+    match cell {
+      :black => squares[column] is none
+      :white(_, marks) => squares[column] == marks
+    }
+  }
 }
 
 // Whether these are all entries, and include each one that starts before this row and column.
-spec fn are_entries_before(whites: [List<Bool>], entries: [Entry], row: Int, column: Int) -> Bool {
-  (every entry in entries { is_entry(whites, entry) })
+spec fn are_entries_before(pattern: [Row], entries: [Entry], row: Int, column: Int) -> Bool {
+  (every entry in entries { is_entry(pattern, entry) })
     and every start: Position, direction: Direction {
       is_before = start.row < row or (start.row == row and start.column < column)
-      if is_before and starts_entry(whites, start, direction) {
+      if is_before and starts_entry(pattern, start, direction) {
         has_entry(entries, start, direction)
       }
     }
 }
 
-spec fn all_start_at(whites: [List<Bool>], entries: [Entry], start: Position, number: Int) -> Bool {
+spec fn all_start_at(pattern: [Row], entries: [Entry], start: Position, number: Int) -> Bool {
   every entry in entries {
-    is_entry(whites, entry) and entry.squares.first() == start and entry.number == number
+    is_entry(pattern, entry) and entry.squares.first() == start and entry.number == number
   }
 }
 
@@ -167,30 +196,48 @@ spec fn has_entry(entries: [Entry], start: Position, direction: Direction) -> Bo
   }
 }
 
-spec fn is_entry(whites: [List<Bool>], entry: Entry) -> Bool {
+spec fn is_entry(pattern: [Row], entry: Entry) -> Bool {
   entry.squares.first() is some(start)
-    and starts_entry(whites, start, entry.direction)
-    and is_run(whites, start, entry.direction, entry.squares)
+    and starts_entry(pattern, start, entry.direction)
+    and is_run(pattern, start, entry.direction, entry.squares)
 }
 
-spec fn starts_entry(whites: [List<Bool>], start: Position, direction: Direction) -> Bool {
-  not is_white_after(whites, start, direction, -1)
-    and is_white_after(whites, start, direction, 0)
-    and is_white_after(whites, start, direction, 1)
+spec fn starts_entry(pattern: [Row], start: Position, direction: Direction) -> Bool {
+  not is_open_after(pattern, start, direction, -1)
+    and is_open_after(pattern, start, direction, 0)
+    and is_white_after(pattern, start, direction, 1)
 }
 
-// Whether these are the squares from `start` up to the first one that isn't white.
-spec fn is_run(whites: [List<Bool>], start: Position, way: Direction, squares: [Position]) -> Bool {
-  not is_white_after(whites, start, way, squares.size) and every steps, at in squares {
-    is_white_after(whites, start, way, steps) and match way {
-      :across => at.row == start.row and at.column == start.column + steps
-      :down => at.row == start.row + steps and at.column == start.column
+// Whether these are the squares from `start` up to the first bar, black square or edge.
+spec fn is_run(pattern: [Row], start: Position, way: Direction, squares: [Position]) -> Bool {
+  is_cut_off = squares.size > 0 and not is_open_after(pattern, start, way, squares.size - 1)
+  (is_cut_off or not is_white_after(pattern, start, way, squares.size))
+    and every steps, at in squares {
+      is_white_after(pattern, start, way, steps)
+        and (steps == squares.size - 1 or is_open_after(pattern, start, way, steps))
+        and match way {
+          :across => at.row == start.row and at.column == start.column + steps
+          :down => at.row == start.row + steps and at.column == start.column
+        }
     }
-  }
 }
 
-spec fn is_white_after(whites: [List<Bool>], start: Position, way: Direction, steps: Int) -> Bool {
+// Whether the square that's this many steps from `start` is white, with no bar on its far side.
+spec fn is_open_after(pattern: [Row], start: Position, way: Direction, steps: Int) -> Bool {
+  marks_after(pattern, start, way, steps) is some(marks)
+    and not (if way is :across { marks.has_bar_right } else { marks.has_bar_below })
+}
+
+spec fn is_white_after(pattern: [Row], start: Position, way: Direction, steps: Int) -> Bool {
+  marks_after(pattern, start, way, steps) is not none
+}
+
+spec fn marks_after(pattern: [Row], start: Position, way: Direction, steps: Int) -> Marks? {
   row = start.row + if way is :down { steps } else { 0 }
   column = start.column + if way is :across { steps } else { 0 }
-  0 <= row < whites.size and 0 <= column < whites[row].size and whites[row][column]
+  if 0 <= row < pattern.size and 0 <= column < pattern[row].size {
+    pattern[row][column]
+  } else {
+    none
+  }
 }

@@ -1,10 +1,11 @@
-fn layout_of(rows: [Str]) -> Layout { Layout(rows.map(row => row.bytes.map(byte => byte != '#'))) }
+import ./helpers { layout_of }
 
 test "a square that starts both directions gets one number" {
   layout = layout_of(["...", ".#.", "..."])
   expect layout.entries.map(entry => entry.name()) == ["1 Across", "1 Down", "2 Down", "3 Across"]
-  expect layout.rows[0] == [:white(1), :white(none), :white(2)]
-  expect layout.rows[1] == [:white(none), :black, :white(none)]
+  plain = Marks {}
+  expect layout.rows[0] == [:white(1, plain), :white(none, plain), :white(2, plain)]
+  expect layout.rows[1] == [:white(none, plain), :black, :white(none, plain)]
 }
 
 test "a single square isn't an entry" {
@@ -12,8 +13,19 @@ test "a single square isn't an entry" {
   expect layout_of([".#.."]).entries.map(entry => entry.name()) == ["1 Across"]
 }
 
-// Finds the entries in another way: by cutting each row and each column at its black squares.
-fn runs_of(whites: [List<Bool>]) -> List<(Direction, List<Position>)> {
+fn sizes_in(rows: [Str]) -> List<Text> {
+  layout_of(rows).entries.map(entry => "{entry.name()}: {entry.squares.size}")
+}
+
+test "a bar ends an entry that runs into it, and the next square may start one" {
+  expect sizes_in([".|..."]) == ["1 Across: 2", "2 Across: 3"]
+  expect sizes_in([".", "_", ".", "."]) == ["1 Down: 2", "2 Down: 2"]
+  expect sizes_in(["|.", "_.", ".."]) == ["1 Down: 2", "2 Down: 3", "3 Across: 2", "4 Across: 2"]
+}
+
+// Finds the entries in another way: by cutting each row and each column at its black squares, and
+// then at its bars.
+fn runs_of(pattern: [Row]) -> List<(Direction, List<Position>)> {
   var runs = List<(Direction, List<Position>)>()
   for direction in Direction.all {
     for line in 0..5 {
@@ -22,8 +34,17 @@ fn runs_of(whites: [List<Bool>]) -> List<(Direction, List<Position>)> {
         :down => Position { row: step, column: line }
       })
 
-      for run in positions.split_where(at => not whites[at.row][at.column]) {
-        if run.size > 1 { runs.push((direction, copy run)) }
+      for whites in positions.split_where(at => pattern[at.row][at.column] is none) {
+        var run = List<Position>()
+        for at in whites {
+          run.push(at)
+          marks = pattern[at.row][at.column] else panic("it's white")
+          is_barred = if direction is :across { marks.has_bar_right } else { marks.has_bar_below }
+          if is_barred or at == whites.last() {
+            if run.size > 1 { runs.push((direction, run)) }
+            run = []
+          }
+        }
       }
     }
   }
@@ -31,10 +52,17 @@ fn runs_of(whites: [List<Bool>]) -> List<(Direction, List<Position>)> {
   runs.sorted_by(((_, run)) => (run[0].row, run[0].column))
 }
 
-test "entries and numbers match a plain model" (blacks: [[Bool; 5]; 5]) {
-  whites = blacks.map(row => row.map(is_black => not is_black))
-  layout = Layout(whites)
-  runs = runs_of(whites)
+test "entries and numbers match a plain model" (squares: [[(Bool, Marks); 5]; 5], has_marks: Bool) {
+  pattern = squares.map(row => row.map(((is_black, marks)) => {
+    if is_black {
+      none
+    } else {
+      some(if has_marks { marks } else { Marks {} })
+    }
+  }))
+
+  layout = Layout(pattern)
+  runs = runs_of(pattern)
   expect layout.entries.map(entry => (entry.direction, entry.squares)) == runs
 
   var starts = runs.map(((_, run)) => run[0])
@@ -43,7 +71,8 @@ test "entries and numbers match a plain model" (blacks: [[Bool; 5]; 5]) {
   for row, cells in layout.rows {
     for column, cell in cells {
       number = starts.find(Position { row, column }).map(index => index + 1)
-      expect cell == if whites[row][column] { :white(number) } else { :black }
+      expect cell
+        == if pattern[row][column] is some(marks) { :white(number, marks) } else { :black }
     }
   }
 }

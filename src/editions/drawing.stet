@@ -13,8 +13,10 @@ pub fn blank_grid(blank: Layout) -> Html { draw(blank, "Blank crossword grid", [
 pub fn filled_grid(filled: Grid) -> Html {
   var contents = List<Html>()
   for row, squares in filled.squares {
-    for column, held in squares {
-      if not held.is_empty() { contents.push(lettering(held, column * side, row * side)) }
+    for column, each in squares {
+      if not each.is_black() {
+        contents.push(lettering(each.letters, column * side, row * side))
+      }
     }
   }
 
@@ -40,7 +42,7 @@ fn square(cell: Cell, x: Int, y: Int) -> Html {
   fill = if cell is :black { "black" } else { "white" }
   outline: Html =
     "<rect x='{x}' y='{y}' width='{side}' height='{side}' fill='{fill}' stroke='black'/>"
-  :white(some(number)) = cell else return "{outline}\n"
+  :white(some(number), _) = cell else return "{outline}\n"
   "{outline}<text x='{x + 2}' y='{y + 11}' font-size='11'>{number}</text>\n"
 }
 

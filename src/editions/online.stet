@@ -50,7 +50,7 @@ pub fn render(crossword: Crossword) -> Text {
     empty,
     dimensions: Dimensions { width: shown.layout.width(), height: shown.layout.height() },
     puzzle: shown.layout.rows.map(row => row.map(cell => cell_mark(cell, empty))),
-    solution: crossword.filled.squares.map(row => row.map(held => solution_mark(held))),
+    solution: crossword.filled.squares.map(row => row.map(square => solution_mark(square.letters))),
     clues: Map.of(Direction.all, direction => (copy direction.title, clue_list(shown, direction))),
   }
 
@@ -60,8 +60,8 @@ pub fn render(crossword: Crossword) -> Text {
 fn cell_mark(cell: Cell, empty: RawJson) -> RawJson {
   match cell {
     :black => json.encode_raw("#")
-    :white(some(number)) => json.encode_raw(number)
-    :white(none) => empty
+    :white(some(number), _) => json.encode_raw(number)
+    :white(none, _) => empty
   }
 }
 
