@@ -1,6 +1,6 @@
 // The filled grid, and how it's read from a manuscript.
 import unicode
-import ./layout { EntryId, Layout, Marks, Position, Row }
+import ./layout { Direction, EntryId, Layout, Marks, Position, Row }
 import ./letters { Letters }
 import ./query { Line, Query }
 
@@ -54,7 +54,7 @@ pub fn read(lines: [Line]) -> Grid {
   fills = layout.entries.map(entry => letters_in(squares, entry.squares))
   alphabet = Set.of(fills.flatten())
   grid = Grid { layout, squares, fills, alphabet, lines: lines.map(line => line.number) }
-  query.fail_if_any(grid.shape_queries())
+  query.fail_if_any(grid.bar_queries() + grid.shape_queries())
   grid
 }
 
@@ -88,8 +88,8 @@ fn letters_in(squares: [List<Square>], positions: [Position]) -> Fill {
 
 fn read_rows(lines: [Line]) -> List<List<Square>> {
   var rows = List<List<Square>>(), queries = List<Query>()
-  for line in lines {
-    rows.push(read_row(line) catch problem {
+  for index, line in lines {
+    rows.push(read_row(line, index) catch problem {
       queries.push(problem)
       continue
     })
@@ -116,7 +116,13 @@ fn usual_width(rows: [List<Square>]) -> Int {
   largest[0]
 }
 
-fn read_row(line: Line) -> List<Square> {
+// A mark that's typed after its square.
+table Suffix | typed: Char | title: Str {
+  bar_right  | '|'         | "the bar |"
+  bar_below  | '_'         | "the bar _"
+}
+
+fn read_row(line: Line, index: Int) -> List<Square> {
   chars = unicode.nfc(line.text).char_list().filter(char => not char.is_space())
   var row = List<Square>(), rest = chars[..]
   while rest.first() is some(char) {
@@ -133,6 +139,13 @@ fn read_row(line: Line) -> List<Square> {
 
       row.push(square_of(rest[..end]))
       rest = rest[end + 1..]
+    } else if Suffix.all.first_where(each => each.typed == char) is some(suffix) {
+      if row.is_empty() {
+        fail line.query("{suffix.title} in this row has no square before it")
+      }
+
+      at = Position { row: index, column: row.size - 1 }
+      row[at.column].add_mark(suffix, at, line)
     } else {
       fail line.query("a square can't hold \"{char}\"; write a letter, a digit, or # for black")
     }
@@ -144,6 +157,47 @@ fn read_row(line: Line) -> List<Square> {
 // Each square is capitalized by itself, since a capital may be two letters, as ß is SS.
 fn square_of(typed: [Char]) -> Square {
   Square { letters: letters.capitals(letters.spell(typed)).char_list() }
+}
+
+fn Square.add_mark(edit self, suffix: Suffix, at: Position, line: Line) {
+  if @is_black() {
+    fail line.query("{suffix.title} can't go on the black square at {at.text()}")
+  }
+
+  edit is_marked = match suffix {
+    :bar_right => @marks.has_bar_right
+    :bar_below => @marks.has_bar_below
+  }
+
+  if is_marked {
+    fail line.query("{suffix.title} is given twice for the square at {at.text()}")
+  }
+
+  is_marked = true
+}
+
+// A bar that isn't between two white squares divides nothing, so it's probably a slip.
+fn Grid.bar_queries(self) -> List<Query> {
+  var queries = List<Query>()
+  for row, squares in @squares {
+    for column, square in squares {
+      at = Position { row, column }
+      for direction in Direction.all {
+        if not square.marks.has_bar(direction) { continue }
+        next = at.moved(direction, 1)
+        problem = match @squares.get(next.row)?.get(next.column) {
+          none => "at the grid's edge"
+          some(beyond) if beyond.is_black() => "against a black square"
+          some(_) => continue
+        }
+
+        side = if direction is :across { "on the right of" } else { "beneath" }
+        queries.push(@query_at(at, "the bar {side} {at.text()} is {problem}"))
+      }
+    }
+  }
+
+  queries
 }
 
 // Nobody could solve a white square that's in no entry, since no clue leads to it.

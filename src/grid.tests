@@ -40,3 +40,41 @@ test "a white square has to be in an entry" {
 test "a letter whose capital is two letters still takes one square" {
   expect fills_of("maß\n##e") == ["MASS", "SSE"]
 }
+
+test "a bar follows its square, with or without spaces, and takes no room in the row" {
+  expect fills_of(each("AB|CD", "A B | C D", "A[B]|CD")) == ["AB", "CD"]
+  expect fills_of(each("AB\nC|_D\nEF\nGH", "AB\nC _ | D\nEF\nGH"))
+    == ["AB", "AC", "BDFH", "EF", "EG", "GH"]
+  expect queries_of("A|B\nCDE\nFGH") == ["1: this row has 2 squares, but another has 3"]
+}
+
+test "a mark needs a white square before it that doesn't have that mark yet" {
+  expect queries_of("|AB\n_ _\nA||B\nAB_|_\n#|A\nA._") == [
+    "1: the bar | in this row has no square before it",
+    "2: the bar _ in this row has no square before it",
+    "3: the bar | is given twice for the square at row 3, column 1",
+    "4: the bar _ is given twice for the square at row 4, column 2",
+    "5: the bar | can't go on the black square at row 5, column 1",
+    "6: the bar _ can't go on the black square at row 6, column 2",
+  ]
+}
+
+test "each bar at the grid's edge or against a black square is queried" {
+  expect queries_of("ABC|_\nDE|#\nF_GH") == [
+    "1: the bar on the right of row 1, column 3 is at the grid's edge",
+    "1: the bar beneath row 1, column 3 is against a black square",
+    "2: the bar on the right of row 2, column 2 is against a black square",
+    "3: the bar beneath row 3, column 1 is at the grid's edge",
+  ]
+}
+
+test "a square that bars leave in no entry is queried" {
+  expect queries_of("A|_BC\nDEF") == ["1: the A at row 1, column 1 is in no entry"]
+  expect queries_of("A|B") == ["1: the grid has no entry of two or more squares"]
+}
+
+test "a full-width mark isn't read as a plain one" {
+  mark = each("｜", "＿", "＊", "（", "）")
+  expect queries_of("AB{mark}CD")
+    == ["1: a square can't hold \"{mark}\"; write a letter, a digit, or # for black"]
+}

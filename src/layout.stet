@@ -11,7 +11,7 @@ pub data Position { row: Int, column: Int }
 // People count rows and columns from 1.
 pub fn Position.text(self) -> Text { "row {@row + 1}, column {@column + 1}" }
 
-fn Position.moved(self, direction: Direction, steps: Int) -> Position {
+pub fn Position.moved(self, direction: Direction, steps: Int) -> Position {
   match direction {
     :across => Position { row: @row, column: @column + steps }
     :down => Position { row: @row + steps, column: @column }

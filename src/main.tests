@@ -287,3 +287,84 @@ test "lengths in full-width brackets are queried, printed once or kept" with sce
     expect_sheet(fairground.replace("Spy", `Spy in Form \（4）`) + " （5）", sheet)
   })
 }
+
+test "a barred grid is numbered by its bars" with scenarios {
+  text = """
+    Title: Farmyard
+    Grid:
+    C  A  R  T
+    O| G  O  O
+    W  E_ D| E
+    S| Y  E  S
+    Clues:
+    CART: Wagon that \{COWS} may pull
+    GOO: Slime
+    WED: Say \{YES} at the altar
+    YES: Aye
+    COWS: Cattle
+    AGE: Era
+    RODE: Went by \{CART}
+    TOES: Digits
+    """
+  sheet = """
+    Farmyard
+
+    Across
+    1. Wagon that 1 Down may pull (4) = CART
+    5. Slime (3) = GOO
+    6. Say 7 at the altar (3) = WED
+    7. Aye (3) = YES
+
+    Down
+    1. Cattle (4) = COWS
+    2. Era (3) = AGE
+    3. Went by 1 Across (4) = RODE
+    4. Digits (4) = TOES
+
+    """
+  with_tool(() => expect_sheet(text, sheet))
+}
+
+test "an answer that runs on past a bar is a linked answer" with scenarios {
+  text = """
+    Note: Start with \{CAR}.
+    Grid:
+    CAR|PET
+    ###I##
+    ###N_##
+    ###O##
+    ###U##
+    ###T##
+    Clues:
+    CARPET: Floor covering
+    PIN: Tack that may hurt a \{PET}
+    OUT: Not in
+    """
+  sheet = """
+    Crossword
+    Start with 1 Across.
+
+    Across
+    1, 2 Across. Floor covering (6) = CARPET
+    2. See 1
+
+    Down
+    2. Tack that may hurt a 2 Across (3) = PIN
+    3. Not in (3) = OUT
+
+    """
+  with_tool(() => expect_sheet(text, sheet))
+}
+
+test "a bar that strands a square, or that divides nothing, is queried" with scenarios {
+  with_tool(() => {
+    expect_query(
+      "Grid:\nCAT|S\nClues:\nCAT: Pet\n",
+      "line 2: the S at row 1, column 4 is in no entry",
+    )
+    expect_query(
+      "Grid:\nC A T_\nO # #\nW # #\nClues:\nCAT: Pet\nCOW: Milker\n",
+      "line 2: the bar beneath row 1, column 3 is against a black square",
+    )
+  })
+}
