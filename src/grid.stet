@@ -120,38 +120,68 @@ fn usual_width(rows: [List<Square>]) -> Int {
 table Suffix | typed: Char | title: Str {
   bar_right  | '|'         | "the bar |"
   bar_below  | '_'         | "the bar _"
+  shading    | '*'         | "the shading *"
 }
 
 fn read_row(line: Line, index: Int) -> List<Square> {
   chars = unicode.nfc(line.text).char_list().filter(char => not char.is_space())
   var row = List<Square>(), rest = chars[..]
   while rest.first() is some(char) {
-    rest = rest[1..]
-    if char is '#' | '.' {
-      row.push(Square { letters: [] })
-    } else if letters.is_letter(char) {
-      row.push(square_of([char]))
-    } else if char == '[' {
-      end = rest.find(']') else fail line.query("a [ in this row has no ]")
-      if end == 0 or not rest[..end].all(letters.is_letter) {
-        fail line.query("[ ] has to hold the letters of one square, as in [HEART]")
-      }
-
-      row.push(square_of(rest[..end]))
-      rest = rest[end + 1..]
-    } else if Suffix.all.first_where(each => each.typed == char) is some(suffix) {
+    if Suffix.all.first_where(each => each.typed == char) is some(suffix) {
       if row.is_empty() {
         fail line.query("{suffix.title} in this row has no square before it")
       }
 
       at = Position { row: index, column: row.size - 1 }
       row[at.column].add_mark(suffix, at, line)
+      rest = rest[1..]
+    } else if char == '(' {
+      end = rest.find(')') else fail line.query("a ( in this row has no )")
+      row.push(read_circled(rest[1..end], Position { row: index, column: row.size }, line))
+      rest = rest[end + 1..]
+    } else if char == ')' {
+      fail line.query("a ) in this row has no (")
     } else {
-      fail line.query("a square can't hold \"{char}\"; write a letter, a digit, or # for black")
+      (square, size) = read_square(rest, line)
+      row.push(square)
+      rest = rest[size..]
     }
   }
 
   row
+}
+
+// Returns the unmarked square that `typed` starts with, and how many characters it takes.
+fn read_square(typed: [Char], line: Line) -> (Square, Int) {
+  require not typed.is_empty()
+
+  char = typed[0]
+  if char is '#' | '.' { return (Square { letters: [] }, 1) }
+  if letters.is_letter(char) { return (square_of([char]), 1) }
+  if char != '[' {
+    fail line.query("a square can't hold \"{char}\"; write a letter, a digit, or # for black")
+  }
+
+  end = typed.find(']') else fail line.query("a [ in this row has no ]")
+  if end == 1 or not typed[1..end].all(letters.is_letter) {
+    fail line.query("[ ] has to hold the letters of one square, as in [HEART]")
+  }
+
+  (square_of(typed[1..end]), end + 1)
+}
+
+// `inside` is what stands between the round brackets.
+fn read_circled(inside: [Char], at: Position, line: Line) -> Square {
+  not_one_square =
+    line.query("( ) has to hold one white square, as in (A) or ([OUR]); other marks go after it")
+  if inside.is_empty() { fail not_one_square }
+  (square, size) = read_square(inside, line) catch _ { fail not_one_square }
+  if size < inside.size { fail not_one_square }
+  if square.is_black() {
+    fail line.query("( ) can't circle the black square at {at.text()}")
+  }
+
+  Square { letters: square.letters, marks: Marks { is_circled: true } }
 }
 
 // Each square is capitalized by itself, since a capital may be two letters, as ß is SS.
@@ -167,6 +197,7 @@ fn Square.add_mark(edit self, suffix: Suffix, at: Position, line: Line) {
   edit is_marked = match suffix {
     :bar_right => @marks.has_bar_right
     :bar_below => @marks.has_bar_below
+    :shading => @marks.is_shaded
   }
 
   if is_marked {

@@ -78,3 +78,44 @@ test "a full-width mark isn't read as a plain one" {
   expect queries_of("AB{mark}CD")
     == ["1: a square can't hold \"{mark}\"; write a letter, a digit, or # for black"]
 }
+
+fn first_square(text: Str) -> Square { read(query.numbered_lines(text)).squares[0][0] }
+
+test "round brackets circle a square, and a star shades it" {
+  expect first_square("(a)B") == Square { letters: ['A'], marks: Marks { is_circled: true } }
+  expect first_square("A*B") == Square { letters: ['A'], marks: Marks { is_shaded: true } }
+  expect first_square("( [OUR] ) * B")
+    == Square { letters: "OUR".char_list(), marks: Marks { is_circled: true, is_shaded: true } }
+}
+
+test "the marks after a square come in any order" {
+  marks = each("*_|", "*|_", "_*|", "_|*", "|*_", "| _ *")
+  grid = read(query.numbered_lines("ABC\nD(E){marks}F\nGHI"))
+  expect grid.squares[1][1].marks
+    == Marks { has_bar_right: true, has_bar_below: true, is_circled: true, is_shaded: true }
+}
+
+test "shading is queried where a bar would be" {
+  expect queries_of("*AB\n(A)*|*B\nA#*") == [
+    "1: the shading * in this row has no square before it",
+    "2: the shading * is given twice for the square at row 2, column 1",
+    "3: the shading * can't go on the black square at row 3, column 2",
+  ]
+}
+
+test "round brackets have to hold one white square and nothing else" {
+  inside = each("", " ", "AB", "A#", "##", "A*", "A|", "*", "(A)", "[AB]C", "[]", "[AB", "?")
+  expect queries_of("A({inside})B")
+    == ["1: ( ) has to hold one white square, as in (A) or ([OUR]); other marks go after it"]
+}
+
+test "a circled black square, and a bracket with no partner, are queried" {
+  expect queries_of("A(#)\n(.)A\n(AB\nA)B\n(A))B\n[(A)]B") == [
+    "1: ( ) can't circle the black square at row 1, column 2",
+    "2: ( ) can't circle the black square at row 2, column 1",
+    "3: a ( in this row has no )",
+    "4: a ) in this row has no (",
+    "5: a ) in this row has no (",
+    "6: [ ] has to hold the letters of one square, as in [HEART]",
+  ]
+}

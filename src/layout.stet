@@ -19,7 +19,12 @@ pub fn Position.moved(self, direction: Direction, steps: Int) -> Position {
 }
 
 // What a setter may add to a white square.
-pub data Marks { has_bar_right: Bool = false, has_bar_below: Bool = false }
+pub data Marks {
+  has_bar_right: Bool = false,
+  has_bar_below: Bool = false,
+  is_circled: Bool = false,
+  is_shaded: Bool = false,
+}
 
 // Whether a bar stops an entry that runs this way from going on past the square.
 pub fn Marks.has_bar(self, direction: Direction) -> Bool {

@@ -368,3 +368,25 @@ test "a bar that strands a square, or that divides nothing, is queried" with sce
     )
   })
 }
+
+test "a circle doesn't settle where an answer goes" with scenarios {
+  places =
+    "1 Across (row 1, column 1) or 2 Across (row 1, column 4); say which, as in CAT @ 1 Across"
+  problem = "CAT fits more than one place: {places}"
+  with_tool(() => {
+    write_file("p.txt", "Grid:\n(C)AT|CAT\nClues:\nCAT: Pet\nCAT: Jazz fan\n")
+    expect run_command("publish p.txt --out editions") == CommandResult {
+      exit_code: 1,
+      stderr: "line 4: {problem}\nline 5: {problem}\n2 queries to settle\n",
+    }
+  })
+}
+
+test "round brackets around two squares are queried" with scenarios {
+  with_tool(
+    () => expect_query(
+      "Grid:\n(CA)T\nClues:\nCAT: Pet\n",
+      "line 2: ( ) has to hold one white square, as in (A) or ([OUR]); other marks go after it",
+    )
+  )
+}

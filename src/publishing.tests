@@ -80,15 +80,16 @@ const every_feature = `
   Title: T
   Note: Try {ICE}
   Grid:
-  É[RA]#ICE
-  [RA].####
+  (É)*([RA])#I*CE|ON
+  [RA].######
   Clues:
   ÉRA-ICE @ 1A + 2A: \3 down \{ {ICE} (3-3)
+  ON: Lit
   éra: Like {ÉRA @ 1 Across} ___
   `
 
 // The characters that mean something in a manuscript, and a few that take several bytes.
-const marks = "\n []\{}()@+,:-#.\\1ADé\u{301}ßﬁ（）…"
+const marks = "\n []\{}()|_*@+,:-#.\\1ADé\u{301}ßﬁ（）…"
 
 test "a damaged manuscript is queried or published, and never crashes" (edits: [(u8, u8?); 2]) {
   var chars = every_feature.char_list()
@@ -110,7 +111,7 @@ test "a damaged manuscript is queried or published, and never crashes" (edits: [
 }
 
 test "the manuscript that gets damaged starts out whole" {
-  expect setting.set(manuscript.read(every_feature)).answers.size == 3
+  expect setting.set(manuscript.read(every_feature)).answers.size == 4
 }
 
 test "every edition has the title, the author, the note and the copyright" {
