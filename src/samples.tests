@@ -31,8 +31,22 @@ pub type Part = phrase(Phrase) | mention(List<Run>)
 // `gaps` has an item for each letter of the answer. The clue is `tag` and then `parts`.
 pub data SampleClue { runs: List<Run>, gaps: List<Gap>, tag: Text, parts: List<Part> }
 
-// A black square is "". The runs are in the order of their numbers, and the clues are in any order.
-pub data Sample { squares: List<List<Text>>, runs: List<Run>, clues: List<SampleClue> }
+// What's typed after a square for each mark. A circle is typed around it.
+pub table Mark | typed: Str {
+  bar_right    | "|"
+  bar_below    | "_"
+  circle       | ""
+  shading      | "*"
+}
+
+// A black square is "". Each square's marks are in the order that they're typed in. The runs are in
+// the order of their numbers, and the clues are in any order.
+pub data Sample {
+  squares: List<List<Text>>,
+  marks: List<List<List<Mark>>>,
+  runs: List<Run>,
+  clues: List<SampleClue>,
+}
 
 // With two letters, entries often repeat, and an answer often fits several places.
 const alphabets: List<Text> = ["AB", "ABCDEFGHIJKLMNOPQRSTUVWXYZ", "ANÑ07"]
@@ -41,10 +55,12 @@ pub fn make(seed: u64) -> Sample {
   var rng = random.new(seed)
   loop {
     squares = make_squares(edit rng)
-    runs = runs_in(squares)
+    marks = make_marks(edit rng, squares)
+    runs = runs_in(squares, marks)
     if runs.is_empty() { continue }
-    var sample = Sample { squares, runs, clues: [] }
+    var sample = Sample { squares, marks, runs, clues: [] }
     sample.blacken_lone_squares()
+    sample.drop_misplaced_marks()
     sample.add_answers(edit rng)
     sample.add_wording(edit rng)
     return sample
@@ -88,15 +104,36 @@ fn make_letters(edit rng: Rng, alphabet: Str, count: Int) -> Text {
   List.filled_by(count, _ => "{pick(edit rng, alphabet.char_list())}").join("")
 }
 
-fn runs_in(squares: [List<Text>]) -> List<Run> {
+// A grid has only some kinds of mark, and often none.
+fn make_marks(edit rng: Rng, squares: [List<Text>]) -> List<List<List<Mark>>> {
+  has_marks = rng.chance(0.7)
+  kinds = Mark.all.filter(_ => has_marks and rng.chance(0.7))
+  density = pick(edit rng, [0.15, 0.5])
+  squares.map(row => row.map(_ => {
+    var marks = kinds.filter(_ => rng.chance(density))
+    rng.shuffle(edit marks)
+    marks
+  }))
+}
+
+fn runs_in(squares: [List<Text>], marks: [List<List<Mark>>]) -> List<Run> {
   var runs = List<Run>(), number = 1
   for row in 0..squares.size {
     for column in 0..squares[0].size {
       before = runs.size
-      for (way, down, right) in [("Across", 0, 1), ("Down", 1, 0)] {
+      for (way, down, right, bar) in [
+        ("Across", 0, 1, Mark.bar_right),
+        ("Down", 1, 0, Mark.bar_below),
+      ] {
         var length = 0
-        while is_white(squares, row + down * length, column + right * length) { length += 1 }
-        if length > 1 and not is_white(squares, row - down, column - right) {
+        while is_white(squares, row + down * length, column + right * length) {
+          length += 1
+          if marks[row + down * (length - 1)][column + right * (length - 1)].has(bar) { break }
+        }
+
+        is_first = not is_white(squares, row - down, column - right)
+          or marks[row - down][column - right].has(bar)
+        if length > 1 and is_first {
           covered = List.filled_by(length, step => (row + down * step, column + right * step))
           runs.push(Run { number, way, squares: covered })
         }
@@ -119,6 +156,31 @@ fn Sample.blacken_lone_squares(edit self) {
       if not @runs.any(run => run.squares.has((row, column))) { @squares[row][column] = "" }
     }
   }
+}
+
+// Marks go on white squares, and a bar goes between two of them.
+fn Sample.drop_misplaced_marks(edit self) {
+  for (row, column) in @positions() {
+    @marks[row][column] = @marks[row][column].filter(
+      mark => is_white(@squares, row, column) and match mark {
+        :bar_right => is_white(@squares, row, column + 1)
+        :bar_below => is_white(@squares, row + 1, column)
+        :circle | :shading => true
+      }
+    )
+  }
+}
+
+// The row and the column of every square, in reading order.
+pub fn Sample.positions(self) -> List<(Int, Int)> {
+  List
+    .filled_by(@squares.size, row => List.filled_by(@squares[row].size, column => (row, column)))
+    .flatten()
+}
+
+// The squares that have this mark, in reading order.
+pub fn Sample.marked(self, mark: Mark) -> List<(Int, Int)> {
+  @positions().filter(((row, column)) => @marks[row][column].has(mark))
 }
 
 // Shuffles the entries, and cuts them into answers of one to three entries each. A word may end
@@ -194,16 +256,23 @@ pub fn Sample.is_unclear(self, mentioned: [Run]) -> Bool {
 pub fn Sample.manuscript(self) -> Text { @manuscript_with(@clues.map(clue => @clue_line(clue))) }
 
 pub fn Sample.manuscript_with(self, clue_lines: [Text]) -> Text {
-  rows = @squares.map(row => row.map(held => typed_square(held)).join(""))
+  var rows: List<Text> = List.filled(@squares.size, "")
+  for (row, column) in @positions() {
+    rows[row] += typed_square(@squares[row][column], @marks[row][column])
+  }
+
   "Grid:\n{rows.join("\n")}\nClues:\n{clue_lines.join("\n")}\n"
 }
 
-fn typed_square(held: Str) -> Text {
-  match held.char_count() {
+fn typed_square(held: Str, marks: [Mark]) -> Text {
+  square: Text = match held.char_count() {
     0 => "#"
     1 => held
     else => "[{held}]"
   }
+
+  after = marks.map(mark => mark.typed).join("")
+  if marks.has(:circle) { "({square}){after}" } else { "{square}{after}" }
 }
 
 // The line of the manuscript that has the clue at this index.
@@ -264,6 +333,19 @@ test "the samples have every hard case" {
   }
 
   expect ["[", "Ñ", "…", "..."].all(mark => text.contains(mark))
+}
+
+test "the samples have each mark, both alone and with others" {
+  samples = List.filled_by(40, seed => make(u64(seed)))
+  expect samples.any(sample => Mark.all.all(mark => sample.marked(mark).is_empty()))
+  marks = samples.flat_map(sample => sample.marks.flatten())
+  for mark in Mark.all {
+    expect marks.has([mark])
+    for other in Mark.all { expect marks.any(each => each.has(mark) and each.has(other)) }
+  }
+
+  text = samples.map(sample => sample.manuscript()).join("")
+  expect ["([", "]|", ")*", "|_", "_|"].all(typed => text.contains(typed))
 }
 
 fn has_split_word(sample: Sample, clue: SampleClue) -> Bool {

@@ -100,3 +100,20 @@ test "a clue that's left out, given twice or given wrong lengths is queried" (se
   wrong = queries_with(sample, others + ["{line} (1{model.lengths(clue)})"])
   expect lines_saying(wrong, "the clue says") == [sample.line_of(others.size)]
 }
+
+test "circles and shading change no number, clue or query" (seed: u64, pins: Bool) {
+  marked = samples.make(seed)
+  var plain = copy marked
+  for (row, column) in plain.positions() {
+    plain.marks[row][column].retain(mark => mark is :bar_right | :bar_below)
+  }
+
+  lines = marked.clues.map(clue => marked.clue_line(clue, pins_answer: pins, pins_mentions: pins))
+  expect queries_with(marked, lines[1..]) == queries_with(plain, lines[1..])
+  queries = queries_with(marked, lines)
+  expect queries == queries_with(plain, lines)
+  if queries.is_empty() {
+    (first, second) = (set_with(marked, lines).puzzle, set_with(plain, lines).puzzle)
+    expect first.layout.entries == second.layout.entries and first.listings == second.listings
+  }
+}
