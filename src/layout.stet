@@ -34,6 +34,19 @@ pub fn Marks.has_bar(self, direction: Direction) -> Bool {
   }
 }
 
+// The ways to pick out a square for a theme.
+pub table Emphasis | title: Str {
+  circled          | "Circled"
+  shaded           | "Shaded"
+}
+
+pub fn Marks.has(self, emphasis: Emphasis) -> Bool {
+  match emphasis {
+    :circled => @is_circled
+    :shaded => @is_shaded
+  }
+}
+
 // One row of a grid before it's numbered. It has each white square's marks, and none for a black
 // square.
 pub type Row = List<Marks?>
@@ -116,6 +129,18 @@ pub fn Layout.width(self) -> Int { @rows.first()?.size else 0 }
 
 pub fn Layout.find(self, number: Int, direction: Direction) -> EntryId? {
   @entries.find_where(entry => entry.number == number and entry.direction == direction)
+}
+
+// Returns the circled squares or the shaded ones, in reading order.
+pub fn Layout.squares_with(self, emphasis: Emphasis) -> List<Position> {
+  var found = List<Position>()
+  for row, cells in @rows {
+    for column, cell in cells {
+      if cell is :white(_, marks) and marks.has(emphasis) { found.push(Position { row, column }) }
+    }
+  }
+
+  found
 }
 
 fn entries_from(pattern: [Row], start: Position, number: Int) -> List<Entry> {

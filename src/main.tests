@@ -390,3 +390,74 @@ test "round brackets around two squares are queried" with scenarios {
     )
   )
 }
+
+test "check ends with the letters of the circled squares and the shaded ones" with scenarios {
+  text = """
+    Title: Fairground
+    Grid:
+    (S) T E A M
+    C # A # ([OUR])
+    O R G* A N
+    U # L # E
+    T R E N (D)*
+    Clues:
+    STEAM ORGAN: Calliope
+    EAGLE: Bird
+    SCOUT: Spy
+    MOURNED: Grieved
+    TREND: Fad
+    """
+  sheet = """
+    Fairground
+
+    Across
+    1, 4 Across. Calliope (5,5) = STEAM ORGAN
+    4. See 1 Across
+    5. Fad (5) = TREND
+
+    Down
+    1. Spy (5) = SCOUT
+    2. Bird (5) = EAGLE
+    3. Grieved (7) = MOURNED
+
+    Circled: S OUR D
+    Shaded: G D
+
+    """
+  with_tool(() => expect_sheet(text, sheet))
+}
+
+test "bars and shading mix with black squares and squares of several letters" with scenarios {
+  text = """
+    Grid:
+    S [TAR] |*_ O N *
+    U P | F O
+    N # # R
+    Clues:
+    STAR: Lead
+    ON: Working
+    UP: Awake
+    FO: Folio, briefly
+    SUN: Nearest \{STAR}
+    OF: From
+    NOR: And not
+    """
+  sheet = """
+    Crossword
+
+    Across
+    1. Lead (4) = STAR
+    2. Working (2) = ON
+    4. Awake (2) = UP
+    5. Folio, briefly (2) = FO
+
+    Down
+    1. Nearest 1 Across (3) = SUN
+    2. From (2) = OF
+    3. And not (3) = NOR
+
+    Shaded: TAR N
+
+    """
+  with_tool(() => expect_sheet(text, sheet))
+}

@@ -1,5 +1,7 @@
-// The numbered clues beside their answers, for the editor to read through.
-import /src/layout { Direction }
+// The numbered clues beside their answers, and any theme's letters, for the editor to read through.
+import /src/grid { Grid }
+import /src/layout { Direction, Emphasis }
+import /src/letters
 import /src/setting { Crossword }
 
 pub fn render(crossword: Crossword) -> Text {
@@ -14,5 +16,14 @@ pub fn render(crossword: Crossword) -> Text {
     }
   }
 
+  theme = Emphasis.all.filter_map(emphasis => theme_line(crossword.filled, emphasis))
+  if not theme.is_empty() { sheet += "\n{theme.join("")}" }
   sheet
+}
+
+fn theme_line(filled: Grid, emphasis: Emphasis) -> Text? {
+  positions = filled.layout.squares_with(emphasis)
+  if positions.is_empty() { return none }
+  held = positions.map(at => letters.spell(filled.squares[at.row][at.column].letters))
+  "{emphasis.title}: {held.join(" ")}\n"
 }
