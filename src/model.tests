@@ -1,5 +1,5 @@
 // What's printed for a sample crossword, worked out from the words of SPEC.md and NOTES.md alone.
-import ./samples { Part, Phrase, Run, Sample, SampleClue }
+import ./samples { Mark, Part, Phrase, Run, Sample, SampleClue }
 
 // What stands at one entry in a list of clues. `clue` is the one that covers the entry.
 pub data Listed { run: Run, clue: SampleClue }
@@ -69,11 +69,15 @@ pub fn text_with_lengths(sample: Sample, item: Listed) -> Text {
   text(sample, item) + if item.is_pointer() { "" } else { " ({lengths(item.clue)})" }
 }
 
-// Returns `show` of each square's letters and its number, by rows.
-pub fn grid<T>(sample: Sample, show: fn(Str, Int?) -> T) -> List<List<T>> {
+// Returns `show` of each square's letters, its number and its marks, by rows.
+pub fn grid<T: Owned>(sample: Sample, show: fn(Str, Int?, List<Mark>) -> T) -> List<List<T>> {
   List.filled_by(sample.squares.size, row => List.filled_by(sample.squares[row].size, column => {
     starting = sample.runs.first_where(run => run.squares[0] == (row, column))
-    show(sample.squares[row][column], starting?.number)
+    show(
+      sample.squares[row][column],
+      starting?.number,
+      Mark.all.filter(mark => sample.marks[row][column].has(mark)),
+    )
   }))
 }
 

@@ -44,5 +44,5 @@ test "the page has the model's clues" (seed: u64) {
 test "the page has the model's grid, with numbers and no letters" (seed: u64) {
   sample = samples.make(seed)
   expect printout.grid(render(helpers.crossword_for(sample).puzzle))
-    == model.grid(sample, (letters, number) => Square { is_black: letters == "", number })
+    == model.grid(sample, (letters, number, _) => Square { is_black: letters == "", number })
 }

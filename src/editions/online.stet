@@ -1,6 +1,6 @@
 // The file for online play, in version 2 of the ipuz format. Its field names are that format's.
 import json { Json, RawJson }
-import /src/layout { Cell, Direction, EntryId, Layout }
+import /src/layout { Cell, Direction, EntryId, Layout, Marks }
 import /src/letters
 import /src/puzzle { Item, Puzzle }
 import /src/setting { Crossword }
@@ -23,6 +23,10 @@ data Ipuz {
 
 data Dimensions { width: Int, height: Int }
 
+data StyledCell { cell: RawJson, style: Style }
+
+data Style { barred: Text?, shapebg: Text?, highlight: Bool? }
+
 data IpuzClue {
   number: Int,
   label: Text? = none,
@@ -35,6 +39,7 @@ data IpuzClue {
 data ClueNumber { direction: Text, number: Int }
 
 Ipuz is Json
+StyledCell is Json
 
 pub fn render(crossword: Crossword) -> Text {
   (shown, details) = (crossword.puzzle, crossword.puzzle.details)
@@ -58,11 +63,26 @@ pub fn render(crossword: Crossword) -> Text {
 }
 
 fn cell_mark(cell: Cell, empty: RawJson) -> RawJson {
-  match cell {
-    :black => json.encode_raw("#")
-    :white(some(number), _) => json.encode_raw(number)
-    :white(none, _) => empty
+  :white(number, marks) = cell else return json.encode_raw("#")
+  plain = if number is some(shown) { json.encode_raw(shown) } else { empty }
+  if marks == Marks {} { return plain }
+  json.encode_raw(StyledCell { cell: plain, style: style_of(marks) })
+}
+
+// A mark that the square doesn't have is none, so that its field is left out.
+fn style_of(marks: Marks) -> Style {
+  Style {
+    barred: barred_sides(marks.has_bar_right, marks.has_bar_below),
+    shapebg: if marks.is_circled { "circle" } else { none },
+    highlight: if marks.is_shaded { true } else { none },
   }
+}
+
+table barred_sides(has_bar_right: Bool, has_bar_below: Bool) -> Text? {
+  true  | true  => "RB"
+  true  | false => "R"
+  false | true  => "B"
+  false | false => none
 }
 
 fn solution_mark(held: [Char]) -> Text {

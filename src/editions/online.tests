@@ -2,7 +2,7 @@ import html
 import /src/helpers
 import /src/manuscript
 import /src/model
-import /src/samples { Phrase }
+import /src/samples { Mark, Phrase }
 import /src/setting
 
 test "the file has the grid, the solution, and the links between clues" {
@@ -41,6 +41,19 @@ test "the file has the grid, the solution, and the links between clues" {
 test "a 0 in the solution isn't the mark for an empty square" {
   file = render(helpers.crossword_of("007", "007: Spy"))
   expect file.contains(`"empty":":"`) and file.contains(`"puzzle":[[1,":",":"]]`)
+}
+
+test "a marked square has a style with just the marks that it has" {
+  file =
+    render(helpers.crossword_of("(A)B*C/D(E)*_|F/G|HI", "ABC: a/DE: b/HI: c/ADG: d/BE: e/CFI: f"))
+  expected = `
+    [
+      [{"cell": 1, "style": {"shapebg": "circle"}}, {"cell": 2, "style": {"highlight": true}}, 3],
+      [4, {"cell": 0, "style": {"barred": "RB", "shapebg": "circle", "highlight": true}}, 0],
+      [{"cell": 0, "style": {"barred": "R"}}, 5, 0]
+    ]
+    `
+  expect json.sort_keys(json.parse(file).at("puzzle").json()) == json.sort_keys(expected)
 }
 
 fn file_with(details: Str) -> Text {
@@ -91,24 +104,40 @@ fn names_in(links: json.Node) -> List<Text> {
   links.items().list().map(link => "{link.at("number").int()} {link.at("direction").text()}")
 }
 
-test "the file has the model's grid and solution" (seed: u64) {
+fn style_fields(marks: [Mark]) -> Text {
+  var fields = List<Text>(), sides = ""
+  if marks.has(:bar_right) { sides += "R" }
+  if marks.has(:bar_below) { sides += "B" }
+  if sides != "" { fields.push(`"barred":"` + sides + `"`) }
+  if marks.has(:circle) { fields.push(`"shapebg":"circle"`) }
+  if marks.has(:shading) { fields.push(`"highlight":true`) }
+  fields.join(",")
+}
+
+test "the file has the model's grid, marks and solution" (seed: u64) {
   sample = samples.make(seed)
   file = json.parse(render(helpers.crossword_for(sample)))
   expect file.at("dimensions").at("height").int() == sample.squares.size
   expect file.at("dimensions").at("width").int() == sample.squares[0].size
 
   (block, empty) = (file.at("block"), file.at("empty"))
-  marks = model.grid(sample, (letters, number) => {
-    if number is some(shown) {
+  cells = model.grid(sample, (letters, number, marks) => {
+    cell = if number is some(shown) {
       "{shown}"
     } else if letters == "" {
       block.json()
     } else {
       empty.json()
     }
+
+    if marks.is_empty() {
+      cell
+    } else {
+      `{"cell":` + cell + `,"style":{` + style_fields(marks) + "}}"
+    }
   })
 
-  expect file.at("puzzle").json() == "[{marks.map(row => "[{row.join(",")}]").join(",")}]"
+  expect file.at("puzzle").json() == "[{cells.map(row => "[{row.join(",")}]").join(",")}]"
   expect file.at("solution").decode<List<List<Text>>>()
     == sample.squares.map(row => row.map(letters => if letters == "" {
       block.text()

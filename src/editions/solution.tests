@@ -31,5 +31,9 @@ test "the solution has the model's answers" (seed: u64) {
 test "the solution has the model's grid, with numbers and letters" (seed: u64) {
   sample = samples.make(seed)
   expect printout.grid(render(helpers.crossword_for(sample)))
-    == model.grid(sample, (letters, number) => Square { is_black: letters == "", number, letters })
+    == model.grid(sample, (letters, number, _) => Square {
+      is_black: letters == "",
+      number,
+      letters,
+    })
 }
