@@ -40,13 +40,6 @@ pub table Emphasis | title: Str {
   shaded           | "Shaded"
 }
 
-pub fn Marks.has(self, emphasis: Emphasis) -> Bool {
-  match emphasis {
-    :circled => @is_circled
-    :shaded => @is_shaded
-  }
-}
-
 // One row of a grid before it's numbered. It has each white square's marks, and none for a black
 // square.
 pub type Row = List<Marks?>
@@ -61,6 +54,13 @@ pub type EntryId = Size
 pub fn Entry.name(self) -> Text { "{@number} {@direction.title}" }
 
 pub type Cell = black | white(number: Int?, marks: Marks)
+
+pub fn Cell.has(self, emphasis: Emphasis) -> Bool {
+  self is :white(_, marks) and match emphasis {
+    :circled => marks.is_circled
+    :shaded => marks.is_shaded
+  }
+}
 
 // The entries are in the order of their numbers, with Across before Down.
 pub type Layout { pub readonly rows: List<List<Cell>>, pub readonly entries: List<Entry> }
@@ -131,12 +131,20 @@ pub fn Layout.find(self, number: Int, direction: Direction) -> EntryId? {
   @entries.find_where(entry => entry.number == number and entry.direction == direction)
 }
 
+pub fn Layout.has_bars(self) -> Bool {
+  @rows.any(
+    cells => cells.any(
+      cell => cell is :white(_, marks) and (marks.has_bar_right or marks.has_bar_below)
+    )
+  )
+}
+
 // Returns the circled squares or the shaded ones, in reading order.
 pub fn Layout.squares_with(self, emphasis: Emphasis) -> List<Position> {
   var found = List<Position>()
   for row, cells in @rows {
     for column, cell in cells {
-      if cell is :white(_, marks) and marks.has(emphasis) { found.push(Position { row, column }) }
+      if cell.has(emphasis) { found.push(Position { row, column }) }
     }
   }
 

@@ -1,6 +1,6 @@
 // The text for screen readers. It says in words what the page shows by its layout and its marks.
 import /src/answer { Word }
-import /src/layout { Direction, Entry, EntryId, Layout, Position }
+import /src/layout { Direction, Emphasis, Entry, EntryId, Layout, Position }
 import /src/letters
 import /src/puzzle { Item, Puzzle }
 
@@ -11,7 +11,13 @@ pub fn render(shown: Puzzle) -> Text {
     if not lines.is_empty() { sections.push(["{direction.title} clues"] + lines) }
   }
 
-  sections.push(["Where the entries are"] + entry_lines(shown.layout))
+  passages = passages_of(shown.layout)
+  sections.push(["Where the entries are"] + entry_lines(shown.layout, passages))
+  for emphasis in Emphasis.all {
+    lines = shown.layout.squares_with(emphasis).map(at => square_line(shown.layout, at, passages))
+    if not lines.is_empty() { sections.push(["{emphasis.title} squares"] + lines) }
+  }
+
   if shown.details.copyright is some(copyright) { sections.push([copyright]) }
   sections.map(lines => lines.join("\n") + "\n").join("\n")
 }
@@ -23,6 +29,13 @@ fn introduction(shown: Puzzle) -> List<Text> {
   (rows, columns) =
     (shown.layout.height().with_noun("row"), shown.layout.width().with_noun("column"))
   lines.push("The grid has {rows} and {columns}, counted from the top left.")
+  if shown.layout.has_bars() { lines.push("Bars divide some entries.") }
+  for emphasis in Emphasis.all {
+    if not shown.layout.squares_with(emphasis).is_empty() {
+      lines.push("Some squares are {emphasis.name}.")
+    }
+  }
+
   lines.push("The clues come first, and then where each entry is and what it crosses.")
   lines
 }
@@ -75,19 +88,25 @@ fn spoken_lengths(words: [Word]) -> Text {
 // An entry that passes through a square, and which of its squares that is, counted from 1.
 data Passage { id: EntryId, step: Int }
 
-fn entry_lines(blank: Layout) -> List<Text> {
-  var passages = Map<Position, List<Passage>>()
+type Passages = Map<Position, List<Passage>>
+
+fn passages_of(blank: Layout) -> Passages {
+  var passages = Passages()
   for id, entry in blank.entries {
     for index, at in entry.squares {
       passages.get_or_insert(at, []).push(Passage { id, step: index + 1 })
     }
   }
 
+  passages
+}
+
+fn entry_lines(blank: Layout, passages: Passages) -> List<Text> {
   in_clue_order = blank.entries.sorted_by(entry => Int(entry.direction))
   in_clue_order.map(entry => entry_line(blank, entry, passages))
 }
 
-fn entry_line(blank: Layout, entry: Entry, passages: Map<Position, List<Passage>>) -> Text {
+fn entry_line(blank: Layout, entry: Entry, passages: Passages) -> Text {
   var line =
     "{entry.name()} starts at {entry.squares[0].text()}, and has {entry.squares.size} squares."
   for index, at in entry.squares {
@@ -99,5 +118,20 @@ fn entry_line(blank: Layout, entry: Entry, passages: Map<Position, List<Passage>
     }
   }
 
+  for index, at in entry.squares {
+    emphases = Emphasis.all.filter(emphasis => blank.rows[at.row][at.column].has(emphasis))
+    if not emphases.is_empty() {
+      line += " Square {index + 1} is {emphases.map(emphasis => emphasis.name).join(" and ")}."
+    }
+  }
+
   line
+}
+
+// Names the square's Across entry if it has one, and else its Down entry.
+fn square_line(blank: Layout, at: Position, passages: Passages) -> Text {
+  passage = passages.get(at)?.min_by(each => Int(blank.entries[each.id].direction))
+    else panic("a white square that's in no entry is queried")
+  name = blank.entries[passage.id].name()
+  "Row {at.row + 1}, column {at.column + 1} is square {passage.step} of {name}."
 }

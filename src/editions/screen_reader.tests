@@ -1,7 +1,7 @@
 import /src/helpers
 import /src/manuscript
 import /src/model { Listed }
-import /src/samples { Phrase, Run, Sample }
+import /src/samples { Mark, Phrase, Run, Sample }
 import /src/setting
 
 test "the text has the clues, and then the grid in words" {
@@ -24,6 +24,43 @@ test "the text has the clues, and then the grid in words" {
     3 Across starts at row 3, column 1, and has 3 squares. Square 1 is square 3 of 1 Down. Square 3 is square 3 of 2 Down.
     1 Down starts at row 1, column 1, and has 3 squares. Square 1 is square 1 of 1 Across. Square 3 is square 1 of 3 Across.
     2 Down starts at row 1, column 3, and has 3 squares. Square 1 is square 3 of 1 Across. Square 3 is square 3 of 3 Across.
+
+    """
+}
+
+test "the text says which marks there are, and where the circled and shaded squares are" {
+  text = "Copyright: Ada\nGrid:\nA(B)*|C*D\n(E)#F#\nClues:\nAB: a\nCD: b\nAE: c\nCF: d"
+  expect render(setting.set(manuscript.read(text)).puzzle) == """
+    Crossword
+    The grid has 2 rows and 4 columns, counted from the top left.
+    Bars divide some entries.
+    Some squares are circled.
+    Some squares are shaded.
+    The clues come first, and then where each entry is and what it crosses.
+
+    Across clues
+    1 Across. a. 2 letters.
+    2 Across. b. 2 letters.
+
+    Down clues
+    1 Down. c. 2 letters.
+    2 Down. d. 2 letters.
+
+    Where the entries are
+    1 Across starts at row 1, column 1, and has 2 squares. Square 1 is square 1 of 1 Down. Square 2 is circled and shaded.
+    2 Across starts at row 1, column 3, and has 2 squares. Square 1 is square 1 of 2 Down. Square 1 is shaded.
+    1 Down starts at row 1, column 1, and has 2 squares. Square 1 is square 1 of 1 Across. Square 2 is circled.
+    2 Down starts at row 1, column 3, and has 2 squares. Square 1 is square 1 of 2 Across. Square 1 is shaded.
+
+    Circled squares
+    Row 1, column 2 is square 2 of 1 Across.
+    Row 2, column 1 is square 2 of 1 Down.
+
+    Shaded squares
+    Row 1, column 2 is square 2 of 1 Across.
+    Row 1, column 3 is square 1 of 2 Across.
+
+    Ada
 
     """
 }
@@ -93,6 +130,15 @@ fn expected_whereabouts(sample: Sample, run: Run) -> Text {
     }
   }
 
+  for index, square in run.squares {
+    line += match (sample.marked(:circle).has(square), sample.marked(:shading).has(square)) {
+      (true, true) => " Square {index + 1} is circled and shaded."
+      (true, false) => " Square {index + 1} is circled."
+      (false, true) => " Square {index + 1} is shaded."
+      (false, false) => ""
+    }
+  }
+
   line
 }
 
@@ -103,4 +149,33 @@ test "the text has the model's grid and crossings" (seed: u64) {
   expect text.contains("has {height.with_noun("row")} and {width.with_noun("column")},")
   expect section(text, "Where the entries are")
     == model.listed(sample).map(item => expected_whereabouts(sample, item.run))
+}
+
+fn expected_square(sample: Sample, square: (Int, Int)) -> Text {
+  through = sample.runs.filter(run => run.squares.has(square))
+  run = through.first_where(each => each.way == "Across") else through[0]
+  step = run.squares.find(square) else panic("the run has this square")
+  "Row {square.0 + 1}, column {square.1 + 1} is square {step + 1} of {run.name()}."
+}
+
+test "the text has the model's marks" (seed: u64) {
+  sample = samples.make(seed)
+  text = render(helpers.crossword_for(sample).puzzle)
+  var announced = List<Text>()
+  if not (sample.marked(:bar_right) + sample.marked(:bar_below)).is_empty() {
+    announced.push("Bars divide some entries.")
+  }
+
+  for (mark, word, title) in [
+    (Mark.circle, "circled", "Circled squares"),
+    (Mark.shading, "shaded", "Shaded squares"),
+  ] {
+    squares = sample.marked(mark)
+    if not squares.is_empty() { announced.push("Some squares are {word}.") }
+    expect text.contains(title) == not squares.is_empty()
+    expect section(text, title) == squares.map(square => expected_square(sample, square))
+  }
+
+  introduction_lines = text.cut_text("\nThe clues come first").0.lines().map(line => copy line)
+  expect introduction_lines[2..] == announced
 }
