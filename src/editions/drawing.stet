@@ -8,14 +8,18 @@ import /src/letters
 const side = 36
 const side_mm = 7
 
+// A square's outline is 1 unit thick. Half of a bar lies in each of its two squares.
+const bar_thickness = 4
+
 pub fn blank_grid(blank: Layout) -> Html { draw(blank, "Blank crossword grid", []) }
 
 pub fn filled_grid(filled: Grid) -> Html {
   var contents = List<Html>()
+  margin = margin_in(filled.layout)
   for row, squares in filled.squares {
     for column, each in squares {
       if not each.is_black() {
-        contents.push(lettering(each.letters, column * side, row * side))
+        contents.push(lettering(each.letters, column * side, row * side, margin))
       }
     }
   }
@@ -23,33 +27,51 @@ pub fn filled_grid(filled: Grid) -> Html {
   draw(filled.layout, "Filled crossword grid", contents)
 }
 
-// `contents` is drawn over the squares.
+// How far numbers and letters move in from a square's sides, to keep clear of bars. It's the same
+// for every square, so that the numbers line up.
+fn margin_in(blank: Layout) -> Int {
+  if blank.has_bars() { bar_thickness / 2 } else { 0 }
+}
+
+// `contents` is drawn over the squares. The bars come last, so that nothing is painted over them.
 fn draw(blank: Layout, description: Str, contents: [Html]) -> Html {
-  var squares = List<Html>()
+  var squares = List<Html>(), bars = List<Html>()
+  margin = margin_in(blank)
   for row, cells in blank.rows {
-    for column, cell in cells { squares.push(square(cell, column * side, row * side)) }
+    for column, cell in cells {
+      (x, y) = (column * side, row * side)
+      squares.push(square(cell, x, y, margin))
+      :white(_, marks) = cell else continue
+      if marks.has_bar_right { bars.push(bar(x + side, y, x + side, y + side)) }
+      if marks.has_bar_below { bars.push(bar(x, y + side, x + side, y + side)) }
+    }
   }
 
   (width, height) = (blank.width() * side, blank.height() * side)
   """
     <svg role="img" aria-label="{description}" width="{blank.width() * side_mm}mm" viewBox="-1 -1 {width + 2} {height + 2}" font-family="Helvetica, Arial, sans-serif">
     {squares}{contents}<rect width="{width}" height="{height}" fill="none" stroke="black" stroke-width="2"/>
-    </svg>
+    {bars}</svg>
     """
 }
 
-fn square(cell: Cell, x: Int, y: Int) -> Html {
+// Square ends leave no notch where two bars meet at a corner.
+fn bar(x1: Int, y1: Int, x2: Int, y2: Int) -> Html {
+  "<line x1='{x1}' y1='{y1}' x2='{x2}' y2='{y2}' stroke='black' stroke-width='{bar_thickness}' stroke-linecap='square'/>\n"
+}
+
+fn square(cell: Cell, x: Int, y: Int, margin: Int) -> Html {
   fill = if cell is :black { "black" } else { "white" }
   outline: Html =
     "<rect x='{x}' y='{y}' width='{side}' height='{side}' fill='{fill}' stroke='black'/>"
   :white(some(number), _) = cell else return "{outline}\n"
-  "{outline}<text x='{x + 2}' y='{y + 11}' font-size='11'>{number}</text>\n"
+  "{outline}<text x='{x + 2 + margin}' y='{y + 11 + margin / 2}' font-size='11'>{number}</text>\n"
 }
 
 // The letters sit low in the square, clear of its number. Several are fitted in by a smaller font,
 // since some SVG renderers ignore textLength.
-fn lettering(held: [Char], left: Int, top: Int) -> Html {
+fn lettering(held: [Char], left: Int, top: Int, margin: Int) -> Html {
   (x, y, text) = (left + side / 2, top + side - 6, letters.spell(held))
-  size = if held.size == 1 { "22" } else { (F64(side) / F64(held.size)).to_fixed(1) }
+  size = if held.size == 1 { "22" } else { (F64(side - 2 * margin) / F64(held.size)).to_fixed(1) }
   "<text x='{x}' y='{y}' text-anchor='middle' font-size='{size}'>{text}</text>\n"
 }

@@ -41,8 +41,15 @@ test "the page has the model's clues" (seed: u64) {
   expect printout.items(render(helpers.crossword_for(sample).puzzle)) == expected
 }
 
-test "the page has the model's grid, with numbers and no letters" (seed: u64) {
+test "the page has the model's grid, with numbers, marks and no letters" (seed: u64) {
   sample = samples.make(seed)
-  expect printout.grid(render(helpers.crossword_for(sample).puzzle))
-    == model.grid(sample, (letters, number, _) => Square { is_black: letters == "", number })
+  printed = render(helpers.crossword_for(sample).puzzle)
+  printout.expect_legible(printed)
+  expect printout.grid(printed) == model.grid(sample, (letters, number, marks) => {
+    Square {
+      is_black: letters == "",
+      number,
+      marks: marks.filter(mark => mark is :bar_right | :bar_below),
+    }
+  })
 }

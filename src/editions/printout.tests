@@ -1,5 +1,6 @@
 // Reads a page for print as a browser would, for the tests of the newspaper and the solution.
 import html
+import /src/samples { Mark }
 
 // Returns the heading of the list that each item is in, and the item's text.
 pub fn items(page: Str) -> List<(Text, Text)> {
@@ -17,13 +18,13 @@ pub fn items(page: Str) -> List<(Text, Text)> {
   found
 }
 
-// A square of the drawn grid. A black one has no text.
-pub data Square { is_black: Bool, number: Int? = none, letters: Text = "" }
+// A square of the drawn grid. A black one has no text. The marks are in the order of `Mark.all`.
+pub data Square { is_black: Bool, number: Int? = none, letters: Text = "", marks: List<Mark> = [] }
 
 // Returns the rows of the drawn grid. A text counts as being in the square that it's drawn over.
 pub fn grid(page: Str) -> List<List<Square>> {
   tokens = html.tokens(page)
-  tags = tokens.filter_map(token => if token is :start(tag) { tag } else { none })
+  tags = tags_in(page)
   boxes = tags.filter(tag => tag.name == "rect" and tag.get("fill") != "none")
   side = measure(boxes[0], "width")
   var rows = blank_rows(tags.first_where(tag => tag.name == "svg") else panic("no grid"), side)
@@ -40,6 +41,15 @@ pub fn grid(page: Str) -> List<List<Square>> {
 
   expect drawn.size == boxes.size
 
+  for bar in tags.filter(tag => tag.name == "line") {
+    // It runs along one side of one square, and ends at that square's bottom right corner.
+    (x, y) = (measure(bar, "x2"), measure(bar, "y2"))
+    extent = (x - measure(bar, "x1"), y - measure(bar, "y1"))
+    expect (x % side, y % side) == (0, 0) and (extent == (0, side) or extent == (side, 0))
+    expect bar.get("stroke") == "black" and boxes.all(box => thickness(bar) >= 3.0 * thickness(box))
+    rows[y / side - 1][x / side - 1].marks.push(if extent.0 == 0 { :bar_right } else { :bar_below })
+  }
+
   for index, token in tokens {
     if token is :start(tag) and tag.name == "text" and tokens[index + 1] is :text(text) {
       edit square = rows[measure(tag, "y") / side][measure(tag, "x") / side]
@@ -53,6 +63,63 @@ pub fn grid(page: Str) -> List<List<Square>> {
   }
 
   rows
+}
+
+fn tags_in(page: Str) -> List<html.Tag> {
+  html.tokens(page).filter_map(token => if token is :start(tag) { tag } else { none })
+}
+
+// The part of the picture that something is painted on.
+data Area { left: F64, top: F64, right: F64, bottom: F64 }
+
+fn Area.touches(self, other: Area) -> Bool {
+  @left < other.right and other.left < @right and @top < other.bottom and other.top < @bottom
+}
+
+// Expects that nothing is painted over a bar, and that no number or letter touches a mark.
+pub fn expect_legible(page: Str) {
+  tags = tags_in(page.cut_text("</svg>").0)
+  if tags.find_where(tag => tag.name == "line") is some(first) {
+    expect tags[first..].all(tag => tag.name == "line")
+  }
+
+  marks = tags.filter(tag => tag.name == "line").map(bar => bar_area(bar))
+  for text in text_areas(page) { expect not marks.any(mark => mark.touches(text)) }
+}
+
+fn bar_area(bar: html.Tag) -> Area {
+  half = thickness(bar) / 2.0
+  Area {
+    left: decimal(bar, "x1") - half,
+    top: decimal(bar, "y1") - half,
+    right: decimal(bar, "x2") + half,
+    bottom: decimal(bar, "y2") + half,
+  }
+}
+
+// Each letter is taken to be as wide as Helvetica's W. Its digits all have one width.
+fn text_areas(page: Str) -> List<Area> {
+  tokens = html.tokens(page)
+  var areas = List<Area>()
+  for index, token in tokens {
+    if token is :start(tag) and tag.name == "text" and tokens[index + 1] is :text(text) {
+      (x, y, size) = (decimal(tag, "x"), decimal(tag, "y"), decimal(tag, "font-size"))
+      is_letters = tag.get("text-anchor") == "middle"
+      width = size * F64(text.char_count()) * if is_letters { 0.944 } else { 0.556 }
+      left = if is_letters { x - width / 2.0 } else { x }
+      areas.push(Area { left, top: y - 0.72 * size, right: left + width, bottom: y })
+    }
+  }
+
+  areas
+}
+
+fn thickness(tag: html.Tag) -> F64 {
+  if tag.get("stroke-width") is none { 1.0 } else { decimal(tag, "stroke-width") }
+}
+
+fn decimal(tag: html.Tag, name: Str) -> F64 {
+  tag.get(name)?.to_float() else panic("{tag.name} has no {name}")
 }
 
 // As many squares as can be seen in the picture.

@@ -28,12 +28,16 @@ test "the solution has the model's answers" (seed: u64) {
   expect printout.items(render(helpers.crossword_for(sample))) == expected
 }
 
-test "the solution has the model's grid, with numbers and letters" (seed: u64) {
+test "the solution has the model's grid, with numbers, marks and letters" (seed: u64) {
   sample = samples.make(seed)
-  expect printout.grid(render(helpers.crossword_for(sample)))
-    == model.grid(sample, (letters, number, _) => Square {
+  printed = render(helpers.crossword_for(sample))
+  printout.expect_legible(printed)
+  expect printout.grid(printed) == model.grid(sample, (letters, number, marks) => {
+    Square {
       is_black: letters == "",
       number,
       letters,
-    })
+      marks: marks.filter(mark => mark is :bar_right | :bar_below),
+    }
+  })
 }
