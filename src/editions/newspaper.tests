@@ -46,10 +46,6 @@ test "the page has the model's grid, with numbers, marks and no letters" (seed: 
   printed = render(helpers.crossword_for(sample).puzzle)
   printout.expect_legible(printed)
   expect printout.grid(printed) == model.grid(sample, (letters, number, marks) => {
-    Square {
-      is_black: letters == "",
-      number,
-      marks: marks.filter(mark => mark is :bar_right | :bar_below),
-    }
+    Square { is_black: letters == "", number, marks }
   })
 }

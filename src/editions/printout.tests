@@ -34,7 +34,7 @@ pub fn grid(page: Str) -> List<List<Square>> {
   for box in boxes {
     (x, y) = (measure(box, "x"), measure(box, "y"))
     expect (x % side, y % side, measure(box, "width"), measure(box, "height")) == (0, 0, side, side)
-    expect box.get("fill") is some("black" | "white")
+    expect box.get("fill") is some("black" | "white" | "#d9d9d9")
     rows[y / side][x / side].is_black = box.get("fill") == "black"
     drawn.add((x, y))
   }
@@ -48,6 +48,18 @@ pub fn grid(page: Str) -> List<List<Square>> {
     expect (x % side, y % side) == (0, 0) and (extent == (0, side) or extent == (side, 0))
     expect bar.get("stroke") == "black" and boxes.all(box => thickness(bar) >= 3.0 * thickness(box))
     rows[y / side - 1][x / side - 1].marks.push(if extent.0 == 0 { :bar_right } else { :bar_below })
+  }
+
+  for ring in tags.filter(tag => tag.name == "circle") {
+    // It's thin and hollow, and just touches its square's outline.
+    (x, y) = (measure(ring, "cx"), measure(ring, "cy"))
+    expect (x % side, y % side, measure(ring, "r")) == (side / 2, side / 2, side / 2 - 1)
+    expect ring.get("fill") == "none" and ring.get("stroke") == "black" and thickness(ring) == 1.0
+    rows[y / side][x / side].marks.push(:circle)
+  }
+
+  for box in boxes.filter(tag => tag.get("fill") == "#d9d9d9") {
+    rows[measure(box, "y") / side][measure(box, "x") / side].marks.push(:shading)
   }
 
   for index, token in tokens {
@@ -76,7 +88,8 @@ fn Area.touches(self, other: Area) -> Bool {
   @left < other.right and other.left < @right and @top < other.bottom and other.top < @bottom
 }
 
-// Expects that nothing is painted over a bar, and that no number or letter touches a mark.
+// Expects that nothing is painted over a bar, and that no number or letter touches a mark or
+// another text.
 pub fn expect_legible(page: Str) {
   tags = tags_in(page.cut_text("</svg>").0)
   if tags.find_where(tag => tag.name == "line") is some(first) {
@@ -84,7 +97,12 @@ pub fn expect_legible(page: Str) {
   }
 
   marks = tags.filter(tag => tag.name == "line").map(bar => bar_area(bar))
-  for text in text_areas(page) { expect not marks.any(mark => mark.touches(text)) }
+    + tags.filter(tag => tag.name == "circle").flat_map(ring => ring_areas(ring))
+  texts = text_areas(page)
+  for text in texts {
+    expect not marks.any(mark => mark.touches(text))
+    expect texts.count(other => other.touches(text)) == 1
+  }
 }
 
 fn bar_area(bar: html.Tag) -> Area {
@@ -95,6 +113,22 @@ fn bar_area(bar: html.Tag) -> Area {
     right: decimal(bar, "x2") + half,
     bottom: decimal(bar, "y2") + half,
   }
+}
+
+// A dot for each unit of the ring's length that's drawn.
+fn ring_areas(ring: html.Tag) -> List<Area> {
+  dashes = (ring.get("stroke-dasharray") else "none").words().filter_map(word => word.to_int())
+  (radius, half) = (decimal(ring, "r"), thickness(ring) / 2.0)
+  var dots = List<Area>()
+  for length in 0..=measure(ring, "r") * 44 / 7 {
+    if dashes is [dash, gap] and length % (dash + gap) > dash { continue }
+    angle = F64(length) / radius
+    (x, y) =
+      (decimal(ring, "cx") + radius * angle.cos(), decimal(ring, "cy") + radius * angle.sin())
+    dots.push(Area { left: x - half, top: y - half, right: x + half, bottom: y + half })
+  }
+
+  dots
 }
 
 // Each letter is taken to be as wide as Helvetica's W. Its digits all have one width.

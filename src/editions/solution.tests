@@ -18,6 +18,17 @@ test "several letters are fitted into their one square" {
   expect html.contains("<text x='18' y='30' text-anchor='middle' font-size='7.2'>HEART</text>")
 }
 
+test "a number of three digits and wide letters keep clear of a ring and of bars" {
+  held = each("W", "WW", "WWW", "WWWWWWWW")
+  square = each("[{held}]", "([{held}])")
+  answers = List.filled_by(99, index => index.zero_pad(2))
+  row = (answers + ["{square}Z"]).join(each("#", "|"))
+  clues = (answers + ["{held}Z"]).map(answer => "{answer}: x")
+  printed = render(helpers.crossword_of(row, clues.join("/")))
+  expect printed.contains(">100</text>")
+  printout.expect_legible(printed)
+}
+
 test "the solution has the model's answers" (seed: u64) {
   sample = samples.make(seed)
   expected = model.listed(sample).map(item => {
@@ -33,11 +44,6 @@ test "the solution has the model's grid, with numbers, marks and letters" (seed:
   printed = render(helpers.crossword_for(sample))
   printout.expect_legible(printed)
   expect printout.grid(printed) == model.grid(sample, (letters, number, marks) => {
-    Square {
-      is_black: letters == "",
-      number,
-      letters,
-      marks: marks.filter(mark => mark is :bar_right | :bar_below),
-    }
+    Square { is_black: letters == "", number, letters, marks }
   })
 }
