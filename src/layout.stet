@@ -68,6 +68,18 @@ pub type Layout { pub readonly rows: List<List<Cell>>, pub readonly entries: Lis
   claim in_order(@entries)
   // A solver who looks for an entry's number in the grid finds it at that entry's first square.
   claim show_numbers(@rows, @entries)
+  // A solver who writes in an entry never has to cross a bar.
+  claim every entry in @entries { not crosses_bar(@rows, entry) }
+
+// Whether the entry has the squares on both sides of a bar.
+spec fn crosses_bar(rows: [List<Cell>], entry: Entry) -> Bool {
+  any a in entry.squares {
+    rows.get(a.row)?.get(a.column) is some(:white(_, marks)) and any b in entry.squares {
+      (marks.has_bar_right and b.row == a.row and b.column == a.column + 1)
+        or (marks.has_bar_below and b.column == a.column and b.row == a.row + 1)
+    }
+  }
+}
 
 spec fn show_numbers(rows: [List<Cell>], entries: [Entry]) -> Bool {
   every entry in entries {
@@ -132,15 +144,24 @@ pub fn Layout.find(self, number: Int, direction: Direction) -> EntryId? {
 }
 
 pub fn Layout.has_bars(self) -> Bool {
-  @rows.any(
-    cells => cells.any(
-      cell => cell is :white(_, marks) and (marks.has_bar_right or marks.has_bar_below)
-    )
-  )
+  @rows.any(cells => cells.any(cell => {
+    cell is :white(_, marks) and (marks.has_bar_right or marks.has_bar_below)
+  }))
 }
 
 // Returns the circled squares or the shaded ones, in reading order.
 pub fn Layout.squares_with(self, emphasis: Emphasis) -> List<Position> {
+  claim every at: Position {
+    result.has(at)
+      == (@rows.get(at.row)?.get(at.column) is some(:white(_, marks))
+        and if emphasis is :circled { marks.is_circled } else { marks.is_shaded })
+  }
+
+  claim every index in 1..result.size {
+    (earlier, later) = (result[index - 1], result[index])
+    earlier.row < later.row or (earlier.row == later.row and earlier.column < later.column)
+  }
+
   var found = List<Position>()
   for row, cells in @rows {
     for column, cell in cells {
