@@ -7,15 +7,15 @@ everything, adds word lengths and pointers such as See 14 Across, and publishes 
     ./crossword check examples/fairground.txt
     ./crossword publish examples/fairground.txt --out editions
 
-`check` prints the title, any note, and the numbered clues beside their answers. `publish` writes
-these files:
+`check` prints the title, any note, the numbered clues beside their answers, and the letters of any
+circled or shaded squares. `publish` writes these files:
 
 | File | Edition |
 |-|-|
 | newspaper.html | The blank grid and the clues, to print from a browser |
 | solution.html | The filled grid and the numbered answers |
 | online.ipuz | The puzzle and its solution in the ipuz format, for online play |
-| screen-reader.txt | The clues, and then where each entry is and what it crosses |
+| screen-reader.txt | The clues, where each entry is and what it crosses, and any circled or shaded squares |
 
 If anything is in doubt, both commands list their queries by line, write nothing and exit with 1.
 They exit with 2 for a wrong command or a file that can't be read, and 3 if output can't be written.
@@ -57,6 +57,8 @@ It's a UTF-8 text file. `Title:`, `Author:`, `Copyright:` and `Note:` are option
 - **Numbers typed by hand,** such as 14 Across or wrong lengths, are queried. To print such a thing
   as it is, put a backslash before it: `\10 down`, `\3D`, `{STEAM} \down`, `\(2)`, `\（2）`, `\[2]`.
   That goes for `\{`, `\}` and `\\` too.
+- **Full-width characters** aren't read as plain ones, except for the brackets around lengths. So
+  （４）, （3，4） and 14 （Across） are printed as typed, with no query.
 - **The note** may mention an answer just as a clue may. It stands outside the lists of clues, so
   each number that it gets says Across or Down.
 - **The title, author and copyright** can't mention an answer. Braces and typed references
@@ -77,14 +79,69 @@ It's a UTF-8 text file. `Title:`, `Author:`, `Copyright:` and `Note:` are option
     2, 1 Down. Young camper of the highest rank (5,5) = EAGLE SCOUT
     3. Grieved, perhaps for the days of the 1 Across, 4 Across (7) = MOURNED
 
+## Bars, circles and shading
+
+These marks go in any mixture with black squares. This is examples/farmyard.txt:
+
+    Title: Farmyard
+
+    Grid:
+    (C)  A   R   T
+    (O)| G*  O*  O*
+    (W)  E_  D|  E
+    (S)| Y   E   S
+
+    Clues:
+    CART: Wagon that {COWS} may pull
+    GOO: Slime
+    WED: Say {YES} at the altar
+    YES: Aye
+    COWS: Cattle
+    AGE: Era
+    RODE: Went by {CART}
+    TOES: Digits
+
+- **Bars.** `|` after a square is a bar on its right, and `_` is a bar beneath it. A bar ends an
+  entry as a black square does, so an answer that runs on past one is a linked answer. A square
+  needn't be in two entries, but has to be in one.
+- **Circles and shading.** Round brackets circle one square, as in `(A)` or `([OUR])`, and `*` after
+  a square shades it. They change no number, clue or query.
+- **Several marks** follow their square and its brackets in any order, with or without spaces, as in
+  `(A)*_|`. They take no room in a row's width.
+- **Slips are queried:** a mark with no square before it, the same mark twice, a mark on a black
+  square, round brackets that hold anything but one white square, and a bar at the grid's edge or
+  against a black square.
+
+`check` prints this for it:
+
+    Farmyard
+
+    Across
+    1. Wagon that 1 Down may pull (4) = CART
+    5. Slime (3) = GOO
+    6. Say 7 at the altar (3) = WED
+    7. Aye (3) = YES
+
+    Down
+    1. Cattle (4) = COWS
+    2. Era (3) = AGE
+    3. Went by 1 Across (4) = RODE
+    4. Digits (4) = TOES
+
+    Circled: C O W S
+    Shaded: G O O
+
 ## What's proved, and what's only tested
 
 The proofs start from a manuscript that has been read, and stop at the note's text and each clue's
 heading, text and lengths. They cover the numbers that the program writes, and not any that a setter
 typed. These are proved of every crossword that's accepted:
 
-- The entries are the grid's runs of two or more white squares, with none missed. Each has its
-  number in its first square, and a number and a direction name at most one entry.
+- The entries are the grid's runs of two or more white squares between bars, black squares and
+  edges, with none missed. No entry crosses a bar. Each has its number in its first square, and a
+  number and a direction name at most one entry.
+- The blank grid that the editions are made from has just the bars, circles and shading that were
+  read. Its lists of circled and of shaded squares have just those squares, in reading order.
 - Every entry has exactly one clue, or a pointer to the one clue that covers it.
 - Each setter's clue stands at entries that spell its answer, and has that setter's own wording.
 - The lengths after a clue are its answer's, and add up to the letters in its entries.
@@ -98,9 +155,9 @@ typed. These are proved of every crossword that's accepted:
   its number starts both, and names no other entry. The exception is a heading's first number, which
   is bare because it's in its direction's list.
 - Two manuscripts that differ only in their answers get the same newspaper page and the same
-  screen-reader text. That is, they have the same title, author, copyright, blank grid, places and
-  word lengths, and their clues and notes have the same wording and references. A setter's own words
-  can still give an answer away.
+  screen-reader text. That is, they have the same title, author, copyright, blank grid, marks,
+  places and word lengths, and their clues and notes have the same wording and references. So no
+  mark puts a square's letters in either. A setter's own words can still give an answer away.
 
 These are proved of publishing:
 
@@ -111,16 +168,21 @@ These are proved of publishing:
 
 These are only tested:
 
-- Reading the manuscript: its squares, an answer's words, the wording and mentions of a clue or the
-  note, and the names after `@`. So is dropping an accent, and noticing numbers that were typed by
-  hand or that would run into a mention, and querying a mention in the title, author or copyright.
+- Reading the manuscript: its squares and marks, an answer's words, the wording and mentions of a
+  clue or the note, and the names after `@`. So is dropping an accent, and noticing numbers that were
+  typed by hand or that would run into a mention, and querying a misplaced mark, or a mention in the
+  title, author or copyright.
 - That the numbers count up from 1 in reading order, and that no other square has one.
+- That circles and shading change no number, clue or query.
 - That a good manuscript is accepted, and what the queries say.
 - Laying out each edition, and so that the editions agree. On generated crosswords, each is read
   back and compared with a plain model: the note, the clues and answers, both drawn grids, the ipuz
-  grid, solution and links, and the screen reader's continuations, spoken lengths and crossings.
-  Those crosswords have up to 7 by 7 squares, with repeated entries, pins, hyphens, words that are
-  split across entries, squares of several letters and mentions of linked answers.
+  grid, solution and links, the screen reader's continuations, spoken lengths and crossings, and the
+  marks in each. Those crosswords have up to 7 by 7 squares, with bars, circles, shading, repeated
+  entries, pins, hyphens, words that are split across entries, squares of several letters and
+  mentions of linked answers.
+- That nothing is painted over a bar, and that numbers of up to three digits and letters keep clear
+  of bars and rings. That's worked out from the drawing, with the widths of Helvetica's characters.
 - That a crash, a failing disk or a second run never leaves old and new editions side by side.
 
 The editions haven't been tried in a browser, an ipuz player or a screen reader.
