@@ -34,15 +34,15 @@ None.
   time.
 - Each bar at the grid's edge or against a black square is queried, with its row and column, once
   every row can be read and has the same width.
-- A square holds letters of any alphabet, or the digits 0 to 9. Symbols, and marks that don't combine
-  with their letter into one character, are queried.
+- A square holds letters of any alphabet, or the digits 0 to 9. Symbols, and marks that don't
+  combine with their letter into one character, are queried.
 - Case is ignored, but ß counts as SS and the capital ẞ as a letter of its own.
 - An answer's accent is ignored unless the grid has that accented letter somewhere. Ł, Ø and Œ are
   letters of their own.
 - In an answer, a slash or a long dash ends a word. Apostrophes, quotation marks and the like are
   skipped, so O'CLOCK is (6).
-- A linked answer takes whole entries in any order, each once, and may split in the middle of a word.
-  Its clue stands at the entry where the answer begins.
+- A linked answer takes whole entries in any order, each once, and may split in the middle of a
+  word. Its clue stands at the entry where the answer begins.
 - An entry that another answer certainly needs isn't a second place. If CAR and PET have their own
   clues, CARPET goes in its own entry with no query. If both could be free, it's queried.
 - If the search for an answer takes over 10,000 steps, the editor is asked to name its entries.
@@ -72,8 +72,8 @@ None.
 - The screen-reader text says whether there are bars, circles or shading, and which squares of each
   entry are circled or shaded. It then lists those squares in reading order, each by its Across
   entry if it has one, and else by its Down entry.
-- On both pages, a bar is at least three times as thick as a square's outline, and nothing is painted
-  over it. A circle is a thin ring that fills its square, and shading is light gray.
+- On both pages, a bar is at least three times as thick as a square's outline, and nothing is
+  painted over it. A circle is a thin ring that fills its square, and shading is light gray.
 - Numbers and letters keep clear of the marks. A ring has a gap for its square's number, and several
   letters in one square are set smaller if it's circled or the grid has bars.
 - In the online file, a marked square has a style with just those that apply of `barred`, `shapebg`

@@ -169,9 +169,9 @@ These are proved of publishing:
 These are only tested:
 
 - Reading the manuscript: its squares and marks, an answer's words, the wording and mentions of a
-  clue or the note, and the names after `@`. So is dropping an accent, and noticing numbers that were
-  typed by hand or that would run into a mention, and querying a misplaced mark, or a mention in the
-  title, author or copyright.
+  clue or the note, and the names after `@`. So is dropping an accent, and noticing numbers that
+  were typed by hand or that would run into a mention, and querying a misplaced mark, or a mention
+  in the title, author or copyright.
 - That the numbers count up from 1 in reading order, and that no other square has one.
 - That circles and shading change no number, clue or query.
 - That a good manuscript is accepted, and what the queries say.
