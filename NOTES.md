@@ -22,6 +22,11 @@ None.
 10. Every edition has just the manuscript's entries, circles and shading, and both pages and the
     online file have just its bars.
 11. No mark puts a square's letters in the newspaper page or the screen-reader text.
+12. The pages and the online file mark just the stretches that the setter put in italics, and
+    italics never spill past their clue or note.
+13. Nothing else that a setter types becomes markup in any edition.
+14. A manuscript with neither `<i>` nor `</i>` gets no trace of them in any edition, even in a
+    page's styles.
 
 ## Other rules
 
@@ -65,6 +70,14 @@ None.
 - A mention that touches a digit or another mention is queried, since 1 and 2 would read as 12. A
   backslash before the digit lets it through.
 - An invisible character in a clue, such as a soft hyphen, is printed, but can't avert a query.
+- Tags for italics that pair up change no word or query. So `14 <i>Across</i>` is queried, a clue of
+  tags alone is blank, and a note of tags alone is left out.
+- Lengths are at the very end of a clue even if a tag follows them. If `<i>Jaws (4)</i>` has the
+  right lengths, they're printed once, and upright.
+- Spaces with only tags between them are one run, of which the first is kept. A stretch of italics
+  with nothing in it is left out.
+- A backslash straight before a tag always prints the tag. To keep a number in italics, it goes
+  inside, as in `<i>\3D</i>`.
 - Nothing tells the solver that a square holds several letters, unless the editor adds a `Note:`.
 - Queries come in rounds: lines that can't be read, then where the answers go, then references.
 - An entry that a queried answer may take isn't said to have no clue until that query is settled.
