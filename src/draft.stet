@@ -1,4 +1,5 @@
 // A clue as the setter sent it, labeled by its answer and not by a number.
+import ./italics
 import ./query { Line }
 import ./target { Target }
 import ./typed_numbers
@@ -12,6 +13,7 @@ pub fn read(line: Line) -> Draft {
     line.text.cut(':') else fail line.query("write each clue on one line, as ANSWER: clue")
   found = target.read(label, line)
   var pieces = wording.read(text, line)
+  italics.refuse_unpaired(wording.tags_in(pieces), line)
   typed_numbers.remove_lengths(edit pieces, found.answer)
 
   seen = wording.as_seen(pieces)

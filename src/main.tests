@@ -461,3 +461,113 @@ test "bars and shading mix with black squares and squares of several letters" wi
     """
   with_tool(() => expect_sheet(text, sheet))
 }
+
+test "a manuscript with italics is checked without its tags, and published" with scenarios {
+  text = """
+    Title: Classics
+    Note: With thanks to <i>The Listener</i>.
+    {fairground_grid}Clues:
+    STEAM: What drove the <i>Titanic</i>
+    ORGAN: Instrument
+    TREND: <I>Tom & Jerry</I> craze, say
+    SCOUT: Narrator of <i>To Kill a Mockingbird</i>
+    EAGLE: <i>Apollo 11</i> lander
+    MOURNED: Grieved
+    """
+  sheet = """
+    Classics
+    With thanks to The Listener.
+
+    Across
+    1. What drove the Titanic (5) = STEAM
+    4. Instrument (5) = ORGAN
+    5. Tom & Jerry craze, say (5) = TREND
+
+    Down
+    1. Narrator of To Kill a Mockingbird (5) = SCOUT
+    2. Apollo 11 lander (5) = EAGLE
+    3. Grieved (7) = MOURNED
+
+    """
+  with_tool(() => {
+    expect_sheet(text, sheet)
+    expect run_command("publish p.txt --out editions") == CommandResult {}
+  })
+}
+
+test "italics may hold a mention or part of a word, and a line may have several" with scenarios {
+  text = """
+    Note: <i>Start with \{MOURNED} today</i>, if you can.
+    {fairground_grid}Clues:
+    STEAM ORGAN: <i>Show Boat</i>'s music maker
+    TREND: What <i>Vogue</i> and <i>Elle</i> follow
+    SCOUT: Spy in <i>The \{EAGLE} Has Landed</i>
+    EAGLE: Bird
+    MOURNED: Was <i>un</i>happy
+    """
+  sheet = """
+    Crossword
+    Start with 3 Down today, if you can.
+
+    Across
+    1, 4 Across. Show Boat's music maker (5,5) = STEAM ORGAN
+    4. See 1 Across
+    5. What Vogue and Elle follow (5) = TREND
+
+    Down
+    1. Spy in The 2 Has Landed (5) = SCOUT
+    2. Bird (5) = EAGLE
+    3. Was unhappy (7) = MOURNED
+
+    """
+  with_tool(() => expect_sheet(text, sheet))
+}
+
+test "a tag with a backslash, and any other markup, is printed as it's typed" with scenarios {
+  text = """
+    Title: The \\<i> tag
+    {fairground_grid}Clues:
+    STEAM: *Vapor, <b>hot</b> and _wet_
+    ORGAN: Between \\<i> and \\</i>, <i>a <b> stop</i>
+    TREND: Fad
+    SCOUT: Spy
+    EAGLE: Bird
+    MOURNED: Grieved
+    """
+  sheet = """
+    The <i> tag
+
+    Across
+    1. *Vapor, <b>hot</b> and _wet_ (5) = STEAM
+    4. Between <i> and </i>, a <b> stop (5) = ORGAN
+    5. Fad (5) = TREND
+
+    Down
+    1. Spy (5) = SCOUT
+    2. Bird (5) = EAGLE
+    3. Grieved (7) = MOURNED
+
+    """
+  with_tool(() => expect_sheet(text, sheet))
+}
+
+test "italics that don't pair up, or that are in the title, are queried" with scenarios {
+  with_tool(() => {
+    expect_query(
+      fairground.replace("Vapor", "What drove the <i>Titanic"),
+      "line 8: an <i> on this line has no </i> to end its italics",
+    )
+    expect_query(
+      "Note: With thanks to The Listener</i>.\n{fairground}",
+      "line 1: an </i> on this line has no italics to end",
+    )
+    expect_query(
+      fairground.replace("Bird", "<i>The <i>Apollo</i> story</i> lander"),
+      "line 10: an <i> on this line comes while italics are already open",
+    )
+    expect_query(
+      "Title: All about <i>Jaws</i>\n{fairground}",
+      `line 1: only a clue or the note can have italics; drop <i>, or write \<i> to keep it`,
+    )
+  })
+}

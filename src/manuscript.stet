@@ -2,6 +2,7 @@
 import unicode
 import ./draft { Draft }
 import ./grid { Grid }
+import ./italics
 import ./query { Line, Queries, Query }
 import ./typed_numbers
 import ./wording { Piece }
@@ -9,7 +10,7 @@ import ./wording { Piece }
 // What's printed around the puzzle, and doesn't depend on the grid.
 pub data Details { title: Text, author: Text?, copyright: Text? }
 
-// The note as the setter sent it. It may mention answers, as a clue may.
+// The note as the setter sent it. It may mention answers and have italics, as a clue may.
 pub data Note { line: Int, pieces: List<Piece> }
 
 pub data Manuscript { details: Details, note: Note?, grid: Grid, drafts: List<Draft> }
@@ -90,11 +91,12 @@ fn read_details(lines: [Line], edit queries: List<Query>) -> (Details, Note?) {
 // Returns none for an empty note.
 fn read_note(text: Str, line: Line) -> Note? {
   pieces = wording.read(text, line)
+  italics.refuse_unpaired(wording.tags_in(pieces), line)
   typed_numbers.refuse_doubtful_references(wording.as_seen(pieces), line)
   if pieces == [:words("")] { none } else { Note { line: line.number, pieces } }
 }
 
-// The title, the author and the copyright are read as the note is, but can't have a mention.
+// The title, the author and the copyright are read as the note is, but have no mentions or italics.
 fn read_detail(text: Str, line: Line) -> Text {
   pieces = wording.read(text, line)
   var printed = ""
@@ -104,6 +106,10 @@ fn read_detail(text: Str, line: Line) -> Text {
       :mention(mention) => {
         advice = `reword this, or write \ and its number`
         fail line.query("only a clue or the note can mention \{{mention.answer.written}}; {advice}")
+      }
+      :tag(tag) => {
+        advice = "drop {tag.typed}, or write \\{tag.typed} to keep it"
+        fail line.query("only a clue or the note can have italics; {advice}")
       }
     }
   }

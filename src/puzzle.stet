@@ -1,14 +1,15 @@
 // The puzzle as a solver gets it. It holds no answers, so an edition that's made from it alone
 // can't give one away.
 import ./answer { Word }
+import ./italics { Tag }
 import ./label { Context }
 import ./layout { Direction, EntryId, Layout }
 import ./manuscript { Details }
 import ./search { Place }
 
-// Part of a clue's text or of the note: the setter's own words, or the entries that a mention
-// means.
-pub type Part = words(Text) | reference(Place)
+// Part of a clue's text or of the note: the setter's own words, the entries that a mention means,
+// or the start or end of italics.
+pub type Part = words(Text) | reference(Place) | tag(Tag)
 
 // A clue is printed at the first entry of its place.
 pub data Clue { place: Place, parts: List<Part>, words: List<Word> }
@@ -131,6 +132,7 @@ spec fn printed_text(blank: Layout, parts: [Part], context: Context) -> [u8] {
   parts.flat_map(part => match part {
     :words(words) => words.bytes
     :reference(place) => label.printed_reference(blank, place, context)
+    :tag(_) => []
   })
 }
 
@@ -142,6 +144,7 @@ fn text_of(blank: Layout, parts: [Part], context: Context) -> Text {
     match part {
       :words(words) => text += words
       :reference(place) => text += label.reference(blank, place, context)
+      :tag(_) => {}
     }
   }
 

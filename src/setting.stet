@@ -141,6 +141,7 @@ spec fn stand_for(parts: [Part], pieces: [Piece], filled: Grid, places: [Place])
       :words(typed) | :escaped(typed) => parts[index] is :words(words) and words == typed
       :mention(mention) =>
         parts[index] is :reference(place) and mentions.means(mention, filled, places, place)
+      :tag(tag) => parts[index] == :tag(tag)
     }
   }
 }
@@ -197,6 +198,7 @@ fn write_parts(
 
         parts.push(:reference(place))
       }
+      :tag(tag) => parts.push(:tag(tag))
     }
   }
 

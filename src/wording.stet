@@ -1,18 +1,25 @@
 // The text of a clue or a detail, in which an answer in braces stands for that answer's number.
 import unicode
 import ./answer
+import ./italics { Tag }
 import ./letters
 import ./query { Line }
 import ./target { Target }
 
 // `escaped` has what came after a backslash, which is printed with no questions asked.
-pub type Piece = words(Text) | escaped(Text) | mention(Target)
+pub type Piece = words(Text) | escaped(Text) | mention(Target) | tag(Tag)
 
 // Reads a text such as "Topping for {ICE CREAM}". Runs of spaces become one.
 pub fn read(text: Str, line: Line) -> List<Piece> {
   tidy = unicode.words(text).join(" ")
   var pieces = List<Piece>(), words = "", rest = tidy[..]
-  while rest.next_char() is some(char) {
+  loop {
+    while italics.next_tag(edit rest) is some(tag) {
+      pieces.push(:words(replace(edit words, "")))
+      pieces.push(:tag(tag))
+    }
+
+    char = rest.next_char() else break
     if char == '\\' and escapable_start(pieces, words, rest) is some(escaped) {
       pieces.push(:words(replace(edit words, "")))
       pieces.push(:escaped(escaped))
@@ -33,6 +40,10 @@ pub fn read(text: Str, line: Line) -> List<Piece> {
   pieces
 }
 
+pub fn tags_in(pieces: [Piece]) -> List<Tag> {
+  pieces.filter_map(piece => if piece is :tag(tag) { tag } else { none })
+}
+
 // Returns the pieces as a solver sees them, which is what has to be checked. Pasted text often has
 // invisible characters. They're still printed, since emoji and some scripts need them.
 pub fn as_seen(pieces: [Piece]) -> List<Piece> {
@@ -46,6 +57,7 @@ fn visible(text: Str) -> Text {
 // Returns what a backslash keeps, if it comes after `pieces` and `words`, and before `rest`. Before
 // anything else, a backslash is just a backslash.
 fn escapable_start(pieces: [Piece], words: Str, rest: Str) -> Text? {
+  if italics.leading_tag(rest) is some(tag) { return rest[..tag.typed.size] }
   (number, _) = unicode.split_prefix_where(rest, char => char.is_digit())
   if not number.is_empty() { return number }
   (next, _) = try rest.decode_char(0)
@@ -64,6 +76,7 @@ fn Piece.ends_in_number(self) -> Bool {
   match self {
     :words(text) | :escaped(text) => text.bytes.last() is some('0'..='9')
     :mention(_) => true
+    :tag(_) => false
   }
 }
 

@@ -1,0 +1,35 @@
+// The tags that a setter types around words in italics.
+import ./query { Line }
+
+pub table Tag | typed: Str {
+  start       | "<i>"
+  end         | "</i>"
+}
+
+// Returns the tag that the text starts with, in either case.
+pub fn leading_tag(text: Str) -> Tag? {
+  Tag.all.first_where(tag => text.first_bytes(tag.typed.size).equals_no_case_ascii(tag.typed))
+}
+
+// The same, but moves past the tag.
+pub fn next_tag(edit text: Str) -> Tag? {
+  tag = try leading_tag(text)
+  text = text[tag.typed.size..]
+  tag
+}
+
+// Fails unless each of a line's stretches of italics is closed, and before the next one starts.
+pub fn refuse_unpaired(tags: [Tag], line: Line) {
+  var is_open = false
+  for tag in tags {
+    match (tag, is_open) {
+      (:start, true) => fail line.query("an <i> on this line comes while italics are already open")
+      (:end, false) => fail line.query("an </i> on this line has no italics to end")
+      else => is_open = not is_open
+    }
+  }
+
+  if is_open {
+    fail line.query("an <i> on this line has no </i> to end its italics")
+  }
+}
