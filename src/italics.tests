@@ -58,3 +58,55 @@ test "an answer can't hold a tag" {
   expect queried(`Note: <i>{ICE @ 1A</i>}`)
     == ["1: after @, name the entries, as in 1 Across or 1A + 14D"]
 }
+
+test "a tag hides no typed reference, wrong lengths or blank clue" {
+  (clue, problem) = each(
+    ("<i>14</i> Across", "14 Across won't follow"),
+    ("<i>See</i> 14", "See 14 won't follow"),
+    (`<i>{ICE}</i> down`, "a mention gets its own direction"),
+    (`<i>{ICE}</i>{CREAM}`, "a mention would run into"),
+    ("Dessert (<i>3,4</i>)", "the clue says (3,4)"),
+    (each("<i></i>", "<i> </i>", "<i>(3,5)</i>"), "the clue for ICE CREAM is blank"),
+  )
+  expect queried("", "ICE CREAM: {clue}") is [only] and only.starts_with("5: {problem}")
+}
+
+// The queries about a note and a clue that have this text, or else what check prints.
+fn outcome(text: Str) -> List<Text> {
+  (note, clue) = ("Note: {text}", "ICE CREAM: {text}")
+  queries = queried(note, clue)
+  if queries.is_empty() { [sheet(note, clue)] } else { queries }
+}
+
+// A tag can go anywhere but in braces, or straight after a backslash.
+fn places_for_tags(text: Str) -> List<Int> {
+  List.filled_by(text.size + 1, at => at).filter(at => {
+    not text[..at].ends_with(`\`) and text[..at].count("\{") == text[..at].count("}")
+  })
+}
+
+test "wherever italics start and end, they change no word and no query" {
+  text = each(
+    each("", " ", " a  b ", ` {ICE}  \1 `, "<b>"),
+    each("14 Across", "14a", "See 14", "3 acres", "Oversee 12", "5-a-side"),
+    each(`{ICE} down`, `{ICE} downs`, `{ICE}{CREAM}`, `1{ICE}`, `{ICE}0`, `{ICE}\0`),
+    each(`\14 Across`, `{ICE} \down`, `\14-\A`, `2 \Downton`, `Up \down`, `2 \a`),
+    each(
+      "A (3,5)",
+      "A  (3,  5) ",
+      `{ICE} (3,5)`,
+      "(3,5)",
+      "A (3,5).",
+      "A (3,4)",
+      `A \(2)`,
+      "A (1984)",
+    ),
+  )
+  (expected, places) = (outcome(text), places_for_tags(text))
+  for index, start in places {
+    for end in places[index..] {
+      expect outcome("{text[..start]}<i>{text[start..end]}</i>{text[end..]}") == expected
+      expect outcome("<i>{text[..start]}</i>{text[start..end]}<i>{text[end..]}</i>") == expected
+    }
+  }
+}

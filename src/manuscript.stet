@@ -93,7 +93,8 @@ fn read_note(text: Str, line: Line) -> Note? {
   pieces = wording.read(text, line)
   italics.refuse_unpaired(wording.tags_in(pieces), line)
   typed_numbers.refuse_doubtful_references(wording.as_seen(pieces), line)
-  if pieces == [:words("")] { none } else { Note { line: line.number, pieces } }
+  if wording.without_tags(pieces) == [:words("")] { return none }
+  Note { line: line.number, pieces }
 }
 
 // The title, the author and the copyright are read as the note is, but have no mentions or italics.

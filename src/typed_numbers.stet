@@ -69,11 +69,11 @@ fn typed_reference(words: Str) -> Text? {
 // Removes the right lengths from the very end of a clue, since they're added later. Anywhere else
 // they could be part of the wording, so they're left for refuse_lengths.
 pub fn remove_lengths(edit pieces: List<Piece>, clued: Answer) {
-  some(:words(words)) = pieces.last() else return
+  words = wording.last_words(pieces)
   last = bracketed_parts(words).last() else return
   before = words.strip_suffix(last.typed) else return
   if last.is_round and are_lengths_of(last.inside, clued) {
-    pieces[pieces.size - 1] = :words(before.trim_end())
+    wording.shorten(edit pieces, words.size - before.trim_end().size)
   }
 }
 

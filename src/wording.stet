@@ -22,8 +22,7 @@ pub fn read(text: Str, line: Line) -> List<Piece> {
     char = rest.next_char() else break
     if char == '\\' and escapable_start(pieces, words, rest) is some(escaped) {
       pieces.push(:words(replace(edit words, "")))
-      pieces.push(:escaped(escaped))
-      rest = rest[escaped.size..]
+      pieces += read_escaped(escaped, edit rest)
     } else if char == '{' {
       (inside, some(after)) = rest.cut('}') else fail line.query("a \{ on this line has no }")
       pieces.push(:words(replace(edit words, "")))
@@ -37,17 +36,80 @@ pub fn read(text: Str, line: Line) -> List<Piece> {
   }
 
   pieces.push(:words(words))
+  tidy_spaces_at_tags(edit pieces)
   pieces
+}
+
+// Moves past what a backslash keeps. A number or a direction may have tags inside it.
+fn read_escaped(escaped: Str, edit rest: Str) -> List<Piece> {
+  var pieces = List<Piece>()
+  for char in escaped.chars {
+    while not rest.starts_with("{char}") {
+      pieces.push(:tag(italics.next_tag(edit rest) else panic("only tags were passed over")))
+    }
+
+    pieces.push(:escaped("{char}"))
+    rest = rest[char.utf8_size()..]
+  }
+
+  pieces
+}
+
+// A tag doesn't keep two spaces apart, or keep a space at either end of the text.
+fn tidy_spaces_at_tags(edit pieces: List<Piece>) {
+  var is_between_words = true
+  for edit piece in pieces {
+    if piece is :words(words) and is_between_words { piece = :words(words.trim_start()) }
+    match piece {
+      :tag(_) | :words("") => {}
+      :words(words) => is_between_words = words.ends_with(" ")
+      :escaped(_) | :mention(_) => is_between_words = false
+    }
+  }
+
+  if last_words(pieces).ends_with(" ") { shorten(edit pieces, 1) }
+}
+
+// Returns the words after the last mention or escape, without their tags.
+pub fn last_words(pieces: [Piece]) -> Text {
+  start = pieces.find_last_where(piece => piece is :escaped(_) | :mention(_)) else 0
+  pieces[start..].filter_map(piece => if piece is :words(words) { words } else { none }).join("")
+}
+
+// Removes this many bytes from the end of the last words, and leaves their tags.
+pub fn shorten(edit pieces: List<Piece>, byte_count: Int) {
+  var left = byte_count
+  for index in reverse 0..pieces.size {
+    :words(words) = pieces[index] else continue
+    removed = min(left, words.size)
+    pieces[index] = :words(words[..words.size - removed])
+    left -= removed
+  }
 }
 
 pub fn tags_in(pieces: [Piece]) -> List<Tag> {
   pieces.filter_map(piece => if piece is :tag(tag) { tag } else { none })
 }
 
+// Returns the pieces that there would be if no tag had been typed.
+pub fn without_tags(pieces: [Piece]) -> List<Piece> {
+  var joined = List<Piece>()
+  for piece in pieces {
+    if piece is :words(more) and edit joined.last() is some(:words(words)) {
+      words += more
+    } else if piece is not :tag(_) {
+      joined.push(piece)
+    }
+  }
+
+  joined
+}
+
 // Returns the pieces as a solver sees them, which is what has to be checked. Pasted text often has
 // invisible characters. They're still printed, since emoji and some scripts need them.
 pub fn as_seen(pieces: [Piece]) -> List<Piece> {
-  pieces.map(piece => if piece is :words(words) { :words(visible(words)) } else { copy piece })
+  without_tags(pieces)
+    .map(piece => if piece is :words(words) { :words(visible(words)) } else { copy piece })
 }
 
 fn visible(text: Str) -> Text {
@@ -58,15 +120,31 @@ fn visible(text: Str) -> Text {
 // anything else, a backslash is just a backslash.
 fn escapable_start(pieces: [Piece], words: Str, rest: Str) -> Text? {
   if italics.leading_tag(rest) is some(tag) { return rest[..tag.typed.size] }
-  (number, _) = unicode.split_prefix_where(rest, char => char.is_digit())
+  word = leading_word(rest)
+  (number, _) = unicode.split_prefix_where(word, char => char.is_digit())
   if not number.is_empty() { return number }
   (next, _) = try rest.decode_char(0)
   if next is '{' | '}' | '\\' or is_opening_bracket(next) { return "{next}" }
 
-  (before, gap) = unicode.split_suffix_where(visible(words), is_gap)
-  previous: Piece = if before.is_empty() { try pieces.last() } else { :words(before) }
-  direction = try leading_direction(gap + rest)
-  if previous.ends_in_number() and rest.starts_with(direction) { direction } else { none }
+  (before, gap) = unicode.split_suffix_where(visible(last_words(pieces) + words), is_gap)
+  previous: Piece = if before.is_empty() {
+    try pieces.last_where(piece => piece is :escaped(_) | :mention(_))
+  } else {
+    :words(before)
+  }
+
+  if previous.ends_in_number() { leading_direction(gap + word) } else { none }
+}
+
+// Returns the letters and digits that the text starts with, passing over any tags.
+fn leading_word(text: Str) -> Text {
+  var word = "", rest = text
+  loop {
+    if italics.next_tag(edit rest) is not none { continue }
+    char = rest.next_char() else return word
+    if not letters.is_letter(char) { return word }
+    word.push_char(char)
+  }
 }
 
 // Whether typed lengths could start with this.
