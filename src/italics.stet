@@ -1,4 +1,5 @@
-// The tags that a setter types around words in italics.
+// The tags that a setter types around words in italics, and the stretches that they cut a text
+// into.
 import ./query { Line }
 
 pub table Tag | typed: Str {
@@ -32,4 +33,20 @@ pub fn refuse_unpaired(tags: [Tag], line: Line) {
   if is_open {
     fail line.query("an <i> on this line has no </i> to end its italics")
   }
+}
+
+// Some printed text. An edition sets each stretch by itself, so italics can't be left open.
+pub data Stretch { text: Text, is_italic: Bool = false }
+
+pub spec fn bytes_in(stretches: [Stretch]) -> [u8] {
+  stretches.flat_map(stretch => stretch.text.bytes)
+}
+
+// The words alone, for where italics can't be shown.
+pub fn plain(stretches: [Stretch]) -> Text {
+  claim result.bytes == bytes_in(stretches)
+
+  var text = ""
+  for stretch in stretches { text += stretch.text }
+  text
 }

@@ -1,7 +1,7 @@
 // The puzzle as a solver gets it. It holds no answers, so an edition that's made from it alone
 // can't give one away.
 import ./answer { Word }
-import ./italics { Tag }
+import ./italics { Stretch, Tag }
 import ./label { Context }
 import ./layout { Direction, EntryId, Layout }
 import ./manuscript { Details }
@@ -64,6 +64,17 @@ pub fn Puzzle.new(
 }
 
 // The note as every edition prints it.
+pub fn Puzzle.note_stretches(self) -> List<Stretch>? {
+  claim if @note is some(parts) {
+    result is some(stretches) and italics.bytes_in(stretches) == printed_text(@layout, parts, :note)
+  } else {
+    result is none
+  }
+
+  stretches_of(@layout, try @note, :note)
+}
+
+// The same without its italics.
 pub fn Puzzle.note_text(self) -> Text? {
   claim if @note is some(parts) {
     result is some(text) and text.bytes == printed_text(@layout, parts, :note)
@@ -71,21 +82,24 @@ pub fn Puzzle.note_text(self) -> Text? {
     result is none
   }
 
-  text_of(@layout, try @note, :note)
+  italics.plain(try @note_stretches())
 }
 
 // One line of a list of clues. A pointer has no lengths.
-pub data Item { id: EntryId, heading: Text, text: Text, lengths: Text? }
+pub data Item { id: EntryId, heading: Text, stretches: List<Stretch>, lengths: Text? }
+
+pub fn Item.text(self) -> Text { italics.plain(@stretches) }
 
 // Whether the item has the heading, the text and the lengths that belong at its entry.
 spec fn Puzzle.is_printed_in(self, item: Item) -> Bool {
   match @listings.get(item.id) {
     some(:clue(clue)) => item.heading.bytes == label.printed_heading(@layout, clue.place)
-      and item.text.bytes == printed_text(@layout, clue.parts, :clue)
+      and italics.bytes_in(item.stretches) == printed_text(@layout, clue.parts, :clue)
       and item.lengths is some(lengths)
       and lengths.bytes == answer.printed_lengths(clue.words)
     some(:pointer(to)) => item.heading.bytes == label.printed_heading(@layout, [item.id])
-      and item.text.bytes == "See ".bytes + label.printed_reference(@layout, [to], :clue)
+      and italics.bytes_in(item.stretches)
+        == "See ".bytes + label.printed_reference(@layout, [to], :clue)
       and item.lengths is none
     none => false
   }
@@ -116,13 +130,13 @@ fn Puzzle.item(self, id: EntryId) -> Item {
     :clue(clue) => Item {
       id,
       heading: label.heading(@layout, clue.place),
-      text: text_of(@layout, clue.parts, :clue),
+      stretches: stretches_of(@layout, clue.parts, :clue),
       lengths: answer.enumeration(clue.words),
     }
     :pointer(to) => Item {
       id,
       heading: label.heading(@layout, [id]),
-      text: "See {label.reference(@layout, [to], :clue)}",
+      stretches: [Stretch { text: "See {label.reference(@layout, [to], :clue)}" }],
       lengths: none,
     }
   }
@@ -136,27 +150,37 @@ spec fn printed_text(blank: Layout, parts: [Part], context: Context) -> [u8] {
   })
 }
 
-fn text_of(blank: Layout, parts: [Part], context: Context) -> Text {
-  claim result.bytes == printed_text(blank, parts, context)
+// Cuts the text at each tag, and leaves out any stretch that's empty.
+fn stretches_of(blank: Layout, parts: [Part], context: Context) -> List<Stretch> {
+  claim italics.bytes_in(result) == printed_text(blank, parts, context)
 
-  var text = ""
+  var stretches = List<Stretch>(), current = Stretch { text: "" }
   for part in parts {
     match part {
-      :words(words) => text += words
-      :reference(place) => text += label.reference(blank, place, context)
-      :tag(_) => {}
+      :words(words) => current.text += words
+      :reference(place) => current.text += label.reference(blank, place, context)
+      :tag(tag) => {
+        if not current.text.is_empty() { stretches.push(current) }
+        current = Stretch { text: "", is_italic: tag is :start }
+      }
     }
   }
 
-  text
+  if not current.text.is_empty() { stretches.push(current) }
+  stretches
 }
 
 pub fn Item.text_with_lengths(self) -> Text {
   claim if @lengths is some(lengths) {
-    result == @text + " (" + lengths + ")"
+    result == @text() + " (" + lengths + ")"
   } else {
-    result == @text
+    result == @text()
   }
 
-  if @lengths is some(lengths) { "{@text} ({lengths})" } else { @text }
+  @text() + @ending()
+}
+
+// What follows the text: a clue's lengths in brackets, or nothing for a pointer.
+pub fn Item.ending(self) -> Text {
+  if @lengths is some(lengths) { " ({lengths})" } else { "" }
 }

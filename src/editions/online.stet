@@ -1,5 +1,6 @@
 // The file for online play, in version 2 of the ipuz format. Its field names are that format's.
 import json { Json, RawJson }
+import /src/italics { Stretch }
 import /src/layout { Cell, Direction, EntryId, Layout, Marks }
 import /src/letters
 import /src/puzzle { Item, Puzzle }
@@ -51,7 +52,7 @@ pub fn render(crossword: Crossword) -> Text {
     title: as_html(details.title),
     author: details.author.map(text => as_html(text)),
     copyright: details.copyright,
-    intro: shown.note_text().map(text => as_html(text)),
+    intro: shown.note_stretches().map(stretches => with_italics(stretches)),
     empty,
     dimensions: Dimensions { width: shown.layout.width(), height: shown.layout.height() },
     puzzle: shown.layout.rows.map(row => row.map(cell => cell_mark(cell, empty))),
@@ -94,7 +95,7 @@ fn clue_list(shown: Puzzle, direction: Direction) -> List<IpuzClue> {
 }
 
 fn ipuz_clue(shown: Puzzle, item: Item) -> IpuzClue {
-  (number, text) = (shown.layout.entries[item.id].number, as_html(item.text))
+  (number, text) = (shown.layout.entries[item.id].number, with_italics(item.stretches))
   match shown.listings[item.id] {
     :pointer(to) => IpuzClue { number, clue: text, references: clue_numbers(shown.layout, [to]) }
     :clue(clue) => IpuzClue {
@@ -120,4 +121,14 @@ fn clue_numbers(blank: Layout, ids: [EntryId]) -> List<ClueNumber>? {
 // many clues.
 fn as_html(text: Str) -> Text {
   text.replace("&", "&amp;").replace("<", "&lt;").replace(">", "&gt;")
+}
+
+fn with_italics(stretches: [Stretch]) -> Text {
+  var source = ""
+  for stretch in stretches {
+    text = as_html(stretch.text)
+    source += if stretch.is_italic { "<i>{text}</i>" } else { text }
+  }
+
+  source
 }

@@ -150,3 +150,19 @@ test "the file has the model's grid, marks and solution" (seed: u64) {
     expect not sample.squares.flatten().has(mark.json().replace(`"`, ""))
   }
 }
+
+test "a clue and the note have just the setter's italics, in lower case" {
+  (typed, source) = each(
+    ("<I>Tom & Jerry</I> cat", "<i>Tom &amp; Jerry</i> cat"),
+    ("<i>un</i>hap<i>p</i><i>y</i>", "<i>un</i>hap<i>p</i><i>y</i>"),
+    (`<i>The {AB}</i> or {AC}`, "<i>The 1 Across</i> or 1 Down"),
+    (`\<i>a <i><b>\</I></i> &lt;i&gt;`, "&lt;i&gt;a <i>&lt;b&gt;&lt;/I&gt;</i> &amp;lt;i&amp;gt;"),
+    ("<<i></i>i>a", "&lt;i&gt;a"),
+    ("<i> a </i> b <i> c </i>", "<i>a </i>b <i>c</i>"),
+    (`\1<i>0 down</i>, {AB} <i>\d</i>own`, "1<i>0 down</i>, 1 Across <i>d</i>own"),
+  )
+  text = "Note: {typed}\nGrid:\nAB\nC#\nClues:\nAB: {typed}\nAC: Current"
+  file = json.parse(render(setting.set(manuscript.read(text))))
+  expect file.at("intro").text() == source
+  expect file.at("clues").at("Across").items().list()[0].at("clue").text() == source
+}

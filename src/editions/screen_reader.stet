@@ -43,10 +43,10 @@ fn introduction(shown: Puzzle) -> List<Text> {
 // A listener can't glance at the list's heading, so each line starts with its entry's full name.
 fn clue_line(shown: Puzzle, item: Item) -> Text {
   name = shown.layout.entries[item.id].name()
-  :clue(clue) = shown.listings[item.id] else return "{name}. {item.text}."
+  :clue(clue) = shown.listings[item.id] else return "{name}. {item.text()}."
   later = clue.place[1..].map(id => shown.layout.entries[id].name())
   heading = if later.is_empty() { name } else { "{name}, continuing at {later.join(", then ")}" }
-  "{heading}. {as_sentence(spoken_blanks(item.text))} {spoken_lengths(clue.words)}."
+  "{heading}. {as_sentence(spoken_blanks(item.text()))} {spoken_lengths(clue.words)}."
 }
 
 // A screen reader passes over a row of underscores, or reads out every one.
