@@ -69,6 +69,29 @@ fn note_on(page: Str) -> Text? {
   html.unescape(rest.cut('<').0)
 }
 
+fn sailor_with(details: Str) -> Crossword {
+  setting.set(manuscript.read("{details}\nGrid:\nAB\nClues:\nAB: Sailor"))
+}
+
+test "the note's italics stand upright on both pages, and change nothing else there" {
+  edition = each(Edition.newspaper, Edition.solution)
+  plain = edition.render(sailor_with(`Note: See Q & {AB} now`))
+  expect plain.contains("<p class='note'>See Q &amp; 1 Across now</p>")
+  expect edition.render(sailor_with(`Note: See <i>Q & {AB}</i> now`))
+    == plain.replace("Q &amp; 1 Across", "<i style='font-style: normal'>Q &amp; 1 Across</i>")
+}
+
+test "a tag with a backslash is text in every detail of every edition" {
+  name = each(DetailName.all)
+  crossword = sailor_with("{name.name}: \\<i>A\\</I>")
+  for edition in Edition.all {
+    is_plain_text = edition is :screen_reader or (edition is :online and name is :copyright)
+    contents = edition.render(crossword)
+    expect contents.contains(if is_plain_text { "<i>A</I>" } else { "&lt;i&gt;A&lt;/I&gt;" })
+    expect contents.contains("<i>") == is_plain_text
+  }
+}
+
 test "every detail is printed as a clue would be" (seed: u64, name: DetailName, phrase: Phrase) {
   sample = samples.make(seed)
   editions = solver_editions(sample, "{name.name}: <{phrase.typed}>") else panic("it was queried")

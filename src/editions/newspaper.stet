@@ -8,4 +8,10 @@ pub fn render(shown: Puzzle) -> Text {
   page.render(shown, shown.details.title, drawing.blank_grid(shown.layout), clue_text).into_text()
 }
 
-fn clue_text(item: Item) -> Html { "{item.text_with_lengths()}" }
+fn clue_text(item: Item) -> Html {
+  texts: List<Html> = item.stretches.map(stretch => {
+    if stretch.is_italic { "<i>{stretch.text}</i>" } else { "{stretch.text}" }
+  })
+
+  "{texts}{item.ending()}"
+}

@@ -32,6 +32,17 @@ test "the setter's text can't add markup" {
   expect html.count("&lt;x&gt;") == 6 and not html.contains("<x>")
 }
 
+test "a clue's italics leave out its heading and its lengths" {
+  (typed, source) = each(
+    ("<I>Tom & Jerry</I> cat", "<i>Tom &amp; Jerry</i> cat"),
+    (`<i>The {CD}</i>, \<i> <b>un<i>read</i>`, "<i>The 2</i>, &lt;i&gt; &lt;b&gt;un<i>read</i>"),
+    (each("<i>Jaws</i> (4)", "<i>Jaws (4)</i>", "<i>Jaws </i>(4)"), "<i>Jaws</i>"),
+    (each("Jaws <i>(4)</i>", "Jaws (<i>4</i>)"), "Jaws"),
+  )
+  html = render(setting.set(manuscript.read("Grid:\nAB#CD\nClues:\nABCD: {typed}")).puzzle)
+  expect html.contains("<li><b class='number'>1, 2</b> {source} (4)</li>")
+}
+
 test "the page has the model's clues" (seed: u64) {
   sample = samples.make(seed)
   expected = model.listed(sample).map(item => {

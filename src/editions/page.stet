@@ -1,5 +1,6 @@
 // What the pages for print have in common.
 import markup
+import /src/italics { Stretch }
 import /src/layout { Direction }
 import /src/puzzle { Item, Puzzle }
 
@@ -9,7 +10,7 @@ const style: Html = embed "style.html"
 pub fn render(shown: Puzzle, title: Str, picture: Html, describe: fn(Item) -> Html) -> Html {
   details = shown.details
   byline: Html = if details.author is some(author) { "<p>By {author}</p>" } else { "" }
-  note: Html = if shown.note_text() is some(text) { "<p class='note'>{text}</p>" } else { "" }
+  note: Html = if shown.note_stretches() is some(stretches) { note_of(stretches) } else { "" }
   footer: Html = if details.copyright is some(text) { "<footer>{text}</footer>" } else { "" }
   lists = Direction.all.map(direction => clue_list(shown, direction, describe))
   """
@@ -29,6 +30,20 @@ pub fn render(shown: Puzzle, title: Str, picture: Html, describe: fn(Item) -> Ht
     </html>
 
     """
+}
+
+// The note is in italics already, so its own stand upright. That isn't in the style sheet, because
+// a page with no italics has to stay as it is.
+fn note_of(stretches: [Stretch]) -> Html {
+  texts: List<Html> = stretches.map(stretch => {
+    if stretch.is_italic {
+      "<i style='font-style: normal'>{stretch.text}</i>"
+    } else {
+      "{stretch.text}"
+    }
+  })
+
+  "<p class='note'>{texts}</p>"
 }
 
 fn clue_list(shown: Puzzle, direction: Direction, describe: fn(Item) -> Html) -> Html {
