@@ -25,25 +25,37 @@ pub fn heading(sample: Sample, item: Listed) -> Text {
   "{item.run.number}" + labels(sample, item.clue.runs)[1..].map(label => ", {label}").join("")
 }
 
-// The pointer, or the clue without its lengths.
-pub fn text(sample: Sample, item: Listed) -> Text {
-  if item.is_pointer() { return "See {labels(sample, item.clue.runs[..1])[0]}" }
-  wording(sample, item.clue, phrase => phrase.printed)
+// If an edition shows italics, they're between ⟦ and ⟧ here.
+fn italics_mark(tag: Str, shows_italics: Bool) -> Text {
+  if not shows_italics { "" } else if tag.has('/') { "⟧" } else { "⟦" }
 }
 
-pub fn wording(sample: Sample, clue: SampleClue, say: fn(Phrase) -> Text) -> Text {
+// The pointer, or the clue without its lengths.
+pub fn text(sample: Sample, item: Listed, shows_italics: Bool = false) -> Text {
+  if item.is_pointer() { return "See {labels(sample, item.clue.runs[..1])[0]}" }
+  wording(sample, item.clue, phrase => phrase.printed, shows_italics)
+}
+
+pub fn wording(
+  sample: Sample,
+  clue: SampleClue,
+  say: fn(Phrase) -> Text,
+  shows_italics: Bool = false,
+) -> Text {
   parts = clue.parts.map(part => match part {
     :phrase(phrase) => " {say(phrase)}"
+    :tag(tag) => italics_mark(tag, shows_italics)
     :mention(runs) => " {labels(sample, runs).join(", ")}"
   })
 
   clue.tag + parts.join("")
 }
 
-// Each of the note's parts comes after a space, and each of its numbers has a direction.
-pub fn note(parts: [Part], say: fn(Phrase) -> Text) -> Text {
+// Each phrase or mention in the note comes after a space, and each of its numbers has a direction.
+pub fn note(parts: [Part], say: fn(Phrase) -> Text, shows_italics: Bool = false) -> Text {
   said = parts.map(part => match part {
     :phrase(phrase) => " {say(phrase)}"
+    :tag(tag) => italics_mark(tag, shows_italics)
     :mention(runs) => " {runs.map(run => run.name()).join(", ")}"
   })
 
@@ -65,8 +77,8 @@ pub fn lengths(clue: SampleClue, space: Str = ",", hyphen: Str = "-") -> Text {
   "{counted}{length}"
 }
 
-pub fn text_with_lengths(sample: Sample, item: Listed) -> Text {
-  text(sample, item) + if item.is_pointer() { "" } else { " ({lengths(item.clue)})" }
+pub fn text_with_lengths(sample: Sample, item: Listed, shows_italics: Bool = false) -> Text {
+  text(sample, item, shows_italics) + if item.is_pointer() { "" } else { " ({lengths(item.clue)})" }
 }
 
 // Returns `show` of each square's letters, its number and its marks, by rows.

@@ -1,5 +1,6 @@
 import html
 import json
+import ./editions/printout
 import ./editions/proof_sheet
 import ./helpers
 import ./letters
@@ -55,18 +56,19 @@ test "every edition, and check, has the model's note" (seed: u64, note_seed: u64
   parts = sample.make_note(note_seed)
   crossword = setting.set(manuscript.read("Note: Try{sample.typed(parts)}\n{sample.manuscript()}"))
   printed = "Try" + model.note(parts, phrase => phrase.printed)
+  marked = "Try" + model.note(parts, phrase => phrase.printed, shows_italics: true)
 
   expect proof_sheet.render(crossword).lines()[1] == printed
-  expect note_on(Edition.newspaper.render(crossword)) == printed
-  expect note_on(Edition.solution.render(crossword)) == printed
-  expect html.unescape(json.parse(Edition.online.render(crossword)).at("intro").text()) == printed
+  expect note_on(Edition.newspaper.render(crossword)) == marked
+  expect note_on(Edition.solution.render(crossword)) == marked
+  expect printout.text_of(json.parse(Edition.online.render(crossword)).at("intro").text()) == marked
   expect Edition.screen_reader.render(crossword).lines()[1]
     == "Try" + model.note(parts, phrase => phrase.spoken)
 }
 
 fn note_on(page: Str) -> Text? {
   rest = try page.cut_text("<p class='note'>").1
-  html.unescape(rest.cut('<').0)
+  printout.text_of(rest.cut_text("</p>").0)
 }
 
 fn sailor_with(details: Str) -> Crossword {
@@ -101,18 +103,18 @@ test "every detail is printed as a clue would be" (seed: u64, name: DetailName, 
 
 const every_feature = `
   Title: T
-  Note: Try {ICE}
+  Note: Try <i>{ICE}</i>
   Grid:
   (É)*([RA])#I*CE|ON
   [RA].######
   Clues:
   ÉRA-ICE @ 1A + 2A: \3 down \{ {ICE} (3-3)
-  ON: Lit
+  ON: <i>Lit \1</i>0 \<i>
   éra: Like {ÉRA @ 1 Across} ___
   `
 
 // The characters that mean something in a manuscript, and a few that take several bytes.
-const marks = "\n []\{}()|_*@+,:-#.\\1ADé\u{301}ßﬁ（）…"
+const marks = "\n []\{}()<>|_*@+,:-#.\\1ADé\u{301}ßﬁ（）…"
 
 test "a damaged manuscript is queried or published, and never crashes" (edits: [(u8, u8?); 2]) {
   var chars = every_feature.char_list()

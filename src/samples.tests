@@ -24,9 +24,10 @@ pub table Phrase | typed: Str   | printed: Str | spoken: Str {
   markup         | `<b>&"it's"` | `<b>&"it's"` | `<b>&"it's"`
   blank          | "___"        | "___"        | "blank"
   escaped        | `\9 down \{` | `9 down {`   | `9 down {`
+  escaped_tags   | `\<i>*\</I>` | "<i>*</I>"   | "<i>*</I>"
 }
 
-pub type Part = phrase(Phrase) | mention(List<Run>)
+pub type Part = phrase(Phrase) | mention(List<Run>) | tag(Text)
 
 // `gaps` has an item for each letter of the answer. The clue is `tag` and then `parts`.
 pub data SampleClue { runs: List<Run>, gaps: List<Gap>, tag: Text, parts: List<Part> }
@@ -204,11 +205,27 @@ fn Sample.add_wording(edit self, edit rng: Rng) {
 }
 
 fn make_parts(edit rng: Rng, runs: [Run], answers: [List<Run>]) -> List<Part> {
-  List.filled_by(rng.below(4), _ => match rng.below(3) {
+  parts = List.filled_by(rng.below(4), _ => match rng.below(3) {
     0 => Part.phrase(pick(edit rng, Phrase.all))
     1 => Part.mention([pick(edit rng, runs)])
     else => Part.mention(pick(edit rng, answers))
   })
+
+  with_italics(edit rng, parts)
+}
+
+// Cuts the parts into groups, and puts tags around some of those.
+fn with_italics(edit rng: Rng, parts: [Part]) -> List<Part> {
+  var tagged = List<Part>(), left = parts
+  while not left.is_empty() {
+    (count, is_italic) = (rng.between(1, left.size), rng.chance(0.3))
+    if is_italic { tagged.push(:tag(pick(edit rng, ["<i>", "<I>"]))) }
+    tagged.extend(left[..count])
+    if is_italic { tagged.push(:tag(pick(edit rng, ["</i>", "</I>"]))) }
+    left = left[count..]
+  }
+
+  tagged
 }
 
 // Makes up a note. It's worded as a clue is, and then mentions any one to three entries.
@@ -294,12 +311,13 @@ pub fn Sample.clue_line(
   "{line}: {clue.tag}{@typed(clue.parts, pins_mentions)}"
 }
 
-// The parts as a setter types them, each after a space.
+// The parts as a setter types them. Each but a tag comes after a space.
 pub fn Sample.typed(self, parts: [Part], pins_mentions: Bool = true) -> Text {
   var line = ""
   for part in parts {
     line += match part {
       :phrase(phrase) => " {phrase.typed}"
+      :tag(tag) => tag
       :mention(runs) => {
         pin = if pins_mentions and @is_unclear(runs) { pin_for(runs) } else { "" }
         " \{{@letters_of(runs)}{pin}}"
@@ -333,6 +351,7 @@ test "the samples have every hard case" {
   }
 
   expect ["[", "Ñ", "…", "..."].all(mark => text.contains(mark))
+  expect ["<I>", `<i> {`, "}</i>", "</i><i>", "</I> ", "</i>\n"].all(tags => text.contains(tags))
 }
 
 test "the samples have each mark, both alone and with others" {

@@ -46,7 +46,8 @@ test "a clue's italics leave out its heading and its lengths" {
 test "the page has the model's clues" (seed: u64) {
   sample = samples.make(seed)
   expected = model.listed(sample).map(item => {
-    (copy item.run.way, "{model.heading(sample, item)} {model.text_with_lengths(sample, item)}")
+    text = model.text_with_lengths(sample, item, shows_italics: true)
+    (copy item.run.way, "{model.heading(sample, item)} {text}")
   })
 
   expect printout.items(render(helpers.crossword_for(sample).puzzle)) == expected

@@ -1,4 +1,5 @@
 import html
+import ./printout
 import /src/helpers
 import /src/manuscript
 import /src/model
@@ -89,7 +90,8 @@ test "the file has the model's clues" (seed: u64) {
       clue = clues[index]
       expect clue.at("number").int() == item.run.number
       expect (clue.at("label").opt_text() else "{item.run.number}") == model.heading(sample, item)
-      expect html.unescape(clue.at("clue").text()) == model.text(sample, item)
+      expect printout.text_of(clue.at("clue").text())
+        == model.text(sample, item, shows_italics: true)
       expect clue.at("enumeration").opt_text()
         == if item.is_pointer() { none } else { model.lengths(item.clue) }
       expect names_in(clue.at("continued"))

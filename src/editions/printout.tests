@@ -8,14 +8,29 @@ pub fn items(page: Str) -> List<(Text, Text)> {
   for token in html.tokens(page) {
     match token {
       :start(tag) if tag.name is "h2" | "li" => text = ""
-      :text(more) => text += more
       :end("h2") => list = text
       :end("li") => found.push((list, text))
-      else => {}
+      else => text += shown(token)
     }
   }
 
   found
+}
+
+// The text of some HTML that has no tags but those for italics.
+pub fn text_of(source: Str) -> Text {
+  expect tags_in(source).all(tag => tag.name == "i")
+  html.tokens(source).map(token => shown(token)).join("")
+}
+
+// Italics are marked as they are in the model.
+fn shown(token: html.Token) -> Text {
+  match token {
+    :text(text) => text
+    :start(tag) if tag.name == "i" => "⟦"
+    :end("i") => "⟧"
+    else => ""
+  }
 }
 
 // A square of the drawn grid. A black one has no text. The marks are in the order of `Mark.all`.
