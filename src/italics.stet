@@ -21,8 +21,13 @@ pub fn next_tag(edit text: Str) -> Tag? {
 
 // Fails unless each of a line's stretches of italics is closed, and before the next one starts.
 pub fn refuse_unpaired(tags: [Tag], line: Line) {
+  claim succeeds
+    == (tags.size % 2 == 0 and every index, tag in tags { (tag is :start) == (index % 2 == 0) })
+
   var is_open = false
-  for tag in tags {
+  for index, tag in tags {
+    invariant is_open == (index % 2 == 1)
+
     match (tag, is_open) {
       (:start, true) => fail line.query("an <i> on this line comes while italics are already open")
       (:end, false) => fail line.query("an </i> on this line has no italics to end")
@@ -40,6 +45,11 @@ pub data Stretch { text: Text, is_italic: Bool = false }
 
 pub spec fn bytes_in(stretches: [Stretch]) -> [u8] {
   stretches.flat_map(stretch => stretch.text.bytes)
+}
+
+// Whether each of those bytes is in italics.
+pub spec fn slants_in(stretches: [Stretch]) -> [Bool] {
+  stretches.flat_map(stretch => stretch.text.bytes.map(_ => stretch.is_italic))
 }
 
 // The words alone, for where italics can't be shown.

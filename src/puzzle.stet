@@ -66,7 +66,7 @@ pub fn Puzzle.new(
 // The note as every edition prints it.
 pub fn Puzzle.note_stretches(self) -> List<Stretch>? {
   claim if @note is some(parts) {
-    result is some(stretches) and italics.bytes_in(stretches) == printed_text(@layout, parts, :note)
+    result is some(stretches) and are_set_from(stretches, @layout, parts, :note)
   } else {
     result is none
   }
@@ -94,12 +94,13 @@ pub fn Item.text(self) -> Text { italics.plain(@stretches) }
 spec fn Puzzle.is_printed_in(self, item: Item) -> Bool {
   match @listings.get(item.id) {
     some(:clue(clue)) => item.heading.bytes == label.printed_heading(@layout, clue.place)
-      and italics.bytes_in(item.stretches) == printed_text(@layout, clue.parts, :clue)
+      and are_set_from(item.stretches, @layout, clue.parts, :clue)
       and item.lengths is some(lengths)
       and lengths.bytes == answer.printed_lengths(clue.words)
     some(:pointer(to)) => item.heading.bytes == label.printed_heading(@layout, [item.id])
       and italics.bytes_in(item.stretches)
         == "See ".bytes + label.printed_reference(@layout, [to], :clue)
+      and not item.stretches.any(stretch => stretch.is_italic)
       and item.lengths is none
     none => false
   }
@@ -150,12 +151,35 @@ spec fn printed_text(blank: Layout, parts: [Part], context: Context) -> [u8] {
   })
 }
 
+// Whether the last tag in these parts starts italics.
+spec fn end_in_italics(parts: [Part]) -> Bool {
+  last = parts.last() else return false
+  if last is :tag(tag) { tag is :start } else { end_in_italics(parts[..parts.size - 1]) }
+}
+
+// Whether the setter put each byte of the printed text in italics.
+spec fn typed_slants(blank: Layout, parts: [Part], context: Context) -> [Bool] {
+  last = parts.last() else return []
+  before = parts[..parts.size - 1]
+  typed_slants(blank, before, context)
+    + printed_text(blank, [last], context).map(_ => end_in_italics(before))
+}
+
+// Whether the stretches have the text of these parts, with just the setter's italics.
+spec fn are_set_from(stretches: [Stretch], blank: Layout, parts: [Part], context: Context) -> Bool {
+  italics.bytes_in(stretches) == printed_text(blank, parts, context)
+    and italics.slants_in(stretches) == typed_slants(blank, parts, context)
+}
+
 // Cuts the text at each tag, and leaves out any stretch that's empty.
 fn stretches_of(blank: Layout, parts: [Part], context: Context) -> List<Stretch> {
-  claim italics.bytes_in(result) == printed_text(blank, parts, context)
+  claim are_set_from(result, blank, parts, context)
 
   var stretches = List<Stretch>(), current = Stretch { text: "" }
-  for part in parts {
+  for index, part in parts {
+    invariant current.is_italic == end_in_italics(parts[..index])
+    invariant are_set_from(stretches + [current], blank, parts[..index], context)
+
     match part {
       :words(words) => current.text += words
       :reference(place) => current.text += label.reference(blank, place, context)
