@@ -40,3 +40,14 @@ test "$(grep -o '"continued"' editions/online.ipuz | wc -l)" -eq "$answers"
 for edition in editions/*; do
   test "$(grep -oE 'Try [0-9]+ Across, [0-9]+ Down\.' "$edition" | wc -l)" -eq "$answers"
 done
+
+# With every mention in italics, the editions differ only by their tags.
+sed 's|{[^}]*}|<i>&</i>|g' large > slanted
+"$PROGRAM" publish slanted --out italics
+
+test "$(grep -c '</i> (7,7)</li>' italics/newspaper.html)" = "$answers"
+test "$(grep -o 'font-style: normal' italics/solution.html | wc -l)" -eq "$answers"
+test "$(grep -o '<i>' italics/online.ipuz | wc -l)" -eq "$((answers * 2))"
+for edition in editions/*; do
+  sed -E 's|</?i( [^>]*)?>||g' "italics/${edition#*/}" | cmp - "$edition"
+done
