@@ -39,7 +39,7 @@ It's a UTF-8 text file. `Title:`, `Author:`, `Copyright:` and `Note:` are option
     T R E N D
 
     Clues:
-    STEAM ORGAN: Calliope
+    STEAM ORGAN: Calliope in <i>Show Boat</i>
     EAGLE SCOUT: Young camper of the highest rank
     MOURNED: Grieved, perhaps for the days of the {STEAM ORGAN}
     TREND: Fashion that may run out of {STEAM}
@@ -57,12 +57,18 @@ It's a UTF-8 text file. `Title:`, `Author:`, `Copyright:` and `Note:` are option
 - **Numbers typed by hand,** such as 14 Across or wrong lengths, are queried. To print such a thing
   as it is, put a backslash before it: `\10 down`, `\3D`, `{STEAM} \down`, `\(2)`, `\（2）`, `\[2]`.
   That goes for `\{`, `\}` and `\\` too.
+- **Italics.** In a clue or the note, `<i>` starts them and `</i>` ends them, in either case. They
+  may hold part of a word, or a whole mention, as in `<i>The {EAGLE} Has Landed</i>`. The pages and
+  the online file show them, while `check` and the screen-reader text give just the words. On the
+  pages the note is in italics already, so there they stand upright. Tags that don't pair up on
+  their line are queried, as is one inside other italics or in an answer. `\<i>` and `\</i>` print
+  the tags themselves. Anything else, such as `<b>`, `*` or `_`, is printed as typed.
 - **Full-width characters** aren't read as plain ones, except for the brackets around lengths. So
   （４）, （3，4） and 14 （Across） are printed as typed, with no query.
 - **The note** may mention an answer just as a clue may. It stands outside the lists of clues, so
   each number that it gets says Across or Down.
-- **The title, author and copyright** can't mention an answer. Braces and typed references
-  there are queried, unless they have a backslash.
+- **The title, author and copyright** can't mention an answer or have italics. Braces, tags and
+  typed references there are queried, unless they have a backslash.
 
 `check` prints this for it:
 
@@ -70,7 +76,7 @@ It's a UTF-8 text file. `Title:`, `Author:`, `Copyright:` and `Note:` are option
     One square of 3 Down holds three letters.
 
     Across
-    1, 4 Across. Calliope (5,5) = STEAM ORGAN
+    1, 4 Across. Calliope in Show Boat (5,5) = STEAM ORGAN
     4. See 1 Across
     5. Fashion that may run out of 1 Across (5) = TREND
 
@@ -151,13 +157,17 @@ typed. These are proved of every crossword that's accepted:
   named after `@`, or else the only entry or whole linked answer that does.
 - The note has the setter's own wording. Each number that it gets for a mention is that entry's own,
   and says Across or Down.
+- In the text that the editions are made from, just the words and numbers between an `<i>` and the
+  next `</i>` of the same clue or note are in italics. A pointer has none.
 - The numbers in a clue, a heading or a pointer are those entries' own. Each says Across or Down if
   its number starts both, and names no other entry. The exception is a heading's first number, which
   is bare because it's in its direction's list.
 - Two manuscripts that differ only in their answers get the same newspaper page and the same
   screen-reader text. That is, they have the same title, author, copyright, blank grid, marks,
-  places and word lengths, and their clues and notes have the same wording and references. So no
-  mark puts a square's letters in either. A setter's own words can still give an answer away.
+  places and word lengths, and their clues and notes have the same wording, italics and references.
+  So no mark puts a square's letters in either. A setter's own words can still give an answer away.
+
+The check on a line's tags is proved to pass just if they go `<i>`, `</i>` in turn, and end closed.
 
 These are proved of publishing:
 
@@ -172,6 +182,8 @@ These are only tested:
   clue or the note, and the names after `@`. So is dropping an accent, and noticing numbers that
   were typed by hand or that would run into a mention, and querying a misplaced mark, or a mention
   in the title, author or copyright.
+- Finding the tags for italics, putting each clue and the note through that check, and querying a
+  tag anywhere else. So is that tags which pair up change no word or query.
 - That the numbers count up from 1 in reading order, and that no other square has one.
 - That circles and shading change no number, clue or query.
 - That a good manuscript is accepted, and what the queries say.
@@ -181,6 +193,9 @@ These are only tested:
   marks in each. Those crosswords have up to 7 by 7 squares, with bars, circles, shading, repeated
   entries, pins, hyphens, words that are split across entries, squares of several letters and
   mentions of linked answers.
+- That the pages and the online file mark just those italics, and close them before the lengths or
+  the note's end, and that nothing else that's typed becomes markup. The generated crosswords have
+  italics too.
 - That nothing is painted over a bar, and that numbers of up to three digits and letters keep clear
   of bars and rings. That's worked out from the drawing, with the widths of Helvetica's characters.
 - That a crash, a failing disk or a second run never leaves old and new editions side by side.

@@ -10,7 +10,7 @@ U # L # E
 T R E N D
 
 Clues:
-STEAM ORGAN: Calliope
+STEAM ORGAN: Calliope in <i>Show Boat</i>
 EAGLE SCOUT: Young camper of the highest rank
 MOURNED: Grieved, perhaps for the days of the {STEAM ORGAN}
 TREND: Fashion that may run out of {STEAM}
