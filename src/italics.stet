@@ -25,9 +25,7 @@ pub fn refuse_unpaired(tags: [Tag], line: Line) {
     == (tags.size % 2 == 0 and every index, tag in tags { (tag is :start) == (index % 2 == 0) })
 
   var is_open = false
-  for index, tag in tags {
-    invariant is_open == (index % 2 == 1)
-
+  for tag in tags {
     match (tag, is_open) {
       (:start, true) => fail line.query("an <i> on this line comes while italics are already open")
       (:end, false) => fail line.query("an </i> on this line has no italics to end")
