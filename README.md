@@ -139,9 +139,9 @@ These marks go in any mixture with black squares. This is examples/farmyard.txt:
 
 ## What's proved, and what's only tested
 
-The proofs start from a manuscript that has been read, and stop at the note's text and each clue's
-heading, text and lengths. They cover the numbers that the program writes, and not any that a setter
-typed. These are proved of every crossword that's accepted:
+The proofs start from a manuscript that has been read. They stop at the blank grid, the note's text
+and each clue's heading, text and lengths, before those are laid out in an edition. They don't cover
+numbers or lengths that a setter typed. These are proved of every crossword that's accepted:
 
 - The entries are the grid's runs of two or more white squares between bars, black squares and
   edges, with none missed. No entry crosses a bar. Each has its number in its first square, and a
@@ -150,7 +150,7 @@ typed. These are proved of every crossword that's accepted:
   read. Its lists of circled and of shaded squares have just those squares, in reading order.
 - Every entry has exactly one clue, or a pointer to the one clue that covers it.
 - Each setter's clue stands at entries that spell its answer, and has that setter's own wording.
-- The lengths after a clue are its answer's, and add up to the letters in its entries.
+- The lengths that are added to a clue are its answer's, and add up to the letters in its entries.
 - No answer is guessed. There's no other way to place all the answers in separate entries, given
   any places that were named after `@`.
 - A mention, in a clue or the note, becomes the numbers of entries that spell it. They're the ones
@@ -162,28 +162,30 @@ typed. These are proved of every crossword that's accepted:
 - The numbers in a clue, a heading or a pointer are those entries' own. Each says Across or Down if
   its number starts both, and names no other entry. The exception is a heading's first number, which
   is bare because it's in its direction's list.
-- Two manuscripts that differ only in their answers get the same newspaper page and the same
-  screen-reader text. That is, they have the same title, author, copyright, blank grid, marks,
-  places and word lengths, and their clues and notes have the same wording, italics and references.
-  So no mark puts a square's letters in either. A setter's own words can still give an answer away.
+- The newspaper page and the screen-reader text don't depend on the answers. Change the letters,
+  even in marked squares, and both stay the same, as long as the places, the word lengths and all
+  else are kept. A setter's own words can still give an answer away.
 
-The check on a line's tags is proved to pass just if they go `<i>`, `</i>` in turn, and end closed.
+The check for italics is proved to accept a line's tags if they go `<i>`, `</i>` in turn and end
+closed, and to refuse them otherwise.
 
 These are proved of publishing:
 
 - No edition is saved or removed unless the crossword was accepted. All that's ever saved is that
-  crossword's editions, each under the file name that's listed for it.
+  crossword's editions.
 - All four old editions are removed before any new one is saved, and if publishing succeeds, all
   four were saved.
 
 These are only tested:
 
 - Reading the manuscript: its squares and marks, an answer's words, the wording and mentions of a
-  clue or the note, and the names after `@`. So is dropping an accent, and noticing numbers that
-  were typed by hand or that would run into a mention, and querying a misplaced mark, or a mention
-  in the title, author or copyright.
-- Finding the tags for italics, putting each clue and the note through that check, and querying a
-  tag anywhere else. So is that tags which pair up change no word or query.
+  clue or the note, and the names after `@`. That includes dropping an answer's accents, and taking
+  typed lengths off the end of a clue.
+- Querying numbers that were typed by hand or would run into a mention, a misplaced mark, and a
+  mention in the title, author or copyright.
+- Finding the tags for italics, checking those of each clue and the note, and querying a tag
+  anywhere else.
+- That tags which pair up change no word or query.
 - That the numbers count up from 1 in reading order, and that no other square has one.
 - That circles and shading change no number, clue or query.
 - That a good manuscript is accepted, and what the queries say.
@@ -198,6 +200,8 @@ These are only tested:
   italics too.
 - That nothing is painted over a bar, and that numbers of up to three digits and letters keep clear
   of bars and rings. That's worked out from the drawing, with the widths of Helvetica's characters.
+- That each edition gets the right file name in the folder that you chose, so that newspaper.html
+  isn't the solution, and that the manuscript is never replaced.
 - That a crash, a failing disk or a second run never leaves old and new editions side by side.
 
 The editions haven't been tried in a browser, an ipuz player or a screen reader.
