@@ -71,3 +71,75 @@ These follow README.md and NOTES.md, but could hurt a solver. None gets a query.
 - **Should more typed references be queried?** `See also 14`, `See No. 14`, `14 D` and
   `With 14, a pet` are published in a grid that has no 14.
 - **Should a backslash stay where it settles no query?** `C:\2020` is printed as `C:2020`.
+
+## 2027-01-09, at 54aefa2
+
+The code hasn't changed since the review above, so its bugs and questions still stand.
+
+### What I tried
+
+All on the built program, and mostly where that review didn't look:
+
+- About 40,000 random clues, notes and details with no tags. Each gave the same editions or queries
+  as the build from before italics. Adding paired tags to a clue or note, outside braces, changed no
+  word or query.
+- 1,500 random crosswords of up to 27 by 27. The numbers, letters and marks in both drawn grids, the
+  online grid and the screen reader's crossings all matched a separate model.
+- 11,000 small grids with many repeated entries and no pins, against a search of every arrangement.
+  Just the ambiguous ones were queried, and shuffling the clues changed no verdict.
+- About 130 odd answers, pins and clues, odd names for the folder, pipes, a link, a folder or a pipe
+  in an edition's place, and a write that fails.
+- Very large grids. One with 21,000 clues and few repeats took about a second. Random letters with
+  many repeated short entries and no pins took 15 seconds at 200 by 200, and over two minutes at 300
+  by 300. I don't count that, since no setter would send such a grid.
+
+This machine has no browser, so I too haven't seen the editions in a browser, an ipuz player or a
+screen reader.
+
+### Bugs, worst first
+
+In each input, ` / ` stands for a new line. All three refuse good input, and publish nothing wrong.
+
+1. **Many apostrophes and quotation marks in an answer aren't skipped.**
+   - Input: `Grid: / OCLOCK / Clues: / OʼCLOCK: x`, whose apostrophe is U+02BC.
+   - Right: accepted as (6), as `O’CLOCK` is. NOTES.md says that apostrophes, quotation marks and
+     the like are skipped.
+   - Seen: exit 1, with `OʼCLOCK isn't in the grid` and `OCLOCK … has no clue`, which don't say
+     what's wrong. The Ukrainian `МʼЯЧ` fails in the same way. `«OUI»`, `„FAUST“`, `O´CLOCK` and
+     `¿QUÉ PASA?` are refused for a mark "which no square can hold", though `“OUI”` and `QUÉ PASA?`
+     are accepted.
+2. **`publish` can't read a manuscript that's a link, if the link is in the editions' folder.**
+   - Input: with a good manuscript in ../p.txt, run `ln -s ../p.txt today.txt`, and then
+     `crossword publish today.txt --out .`
+   - Right: the four editions. The file can be read, and no edition would replace it. `check`
+     accepts it, and so does `publish` with another folder.
+   - Seen: exit 2, with `"today.txt": access is denied`, and advice to edit package.stet.
+3. **An answer is refused if its accent doesn't combine with its letter.**
+   - Input: `Grid: / ЗАМОК / Clues: / ЗА́МОК: x`, which has a stress mark, U+0301.
+   - Right: accepted as (5). NOTES.md says that an answer's accent is ignored unless the grid has
+     that accented letter. Its rule against such marks is for squares.
+   - Seen: exit 1, saying that the answer has a bare accent "which no square can hold". Hebrew with
+     vowel points is refused too. This is like bug 5 above, but happens in capitals as well.
+
+### For the owner to decide
+
+README.md and NOTES.md allow these, but they could hurt a solver. None gets a query.
+
+- **Should every number in a list of references be queried?** In `What 17-, 23- and 45-Across are`,
+  only 45 is. Once the editor has made that one a mention, as the query says, the clue is accepted
+  as `What 17-, 23- and 2 are` in a grid with no 17 or 23. `Both 14 Downs` is accepted too.
+- **Should an answer in capitals with no braces be queried?** `DOG: See CAT` is printed as
+  `See CAT (3)`, which gives CAT away. It's an easy slip, since the setter has only answers to refer
+  to.
+- **Should two hyphens in an answer count as a long dash?** `WAIT--WHAT` gets (4-4), while
+  `WAIT—WHAT` and `WAIT -- WHAT` get (4,4). And `WHO?ME?` gets (5).
+- **Should a typed count of words be checked?** `ICECREAM: Dessert (2 wds.)` is printed as
+  `Dessert (2 wds.) (8)`, and `ICE CREAM: Dessert (3 words)` as `Dessert (3 words) (3,5)`.
+- **Should clues that lead only to each other be queried?** `CAT: See {DOG}` with `DOG: See {CAT}`
+  leaves neither with anything to solve. A clue may also mention itself, as in
+  `DOG: Enemy of {DOG}`.
+- **Should a mention that touches a letter be queried?** `Some {CAT}s` is printed as
+  `Some 1 Acrosss` if 1 starts both directions.
+- **Should the old editions outlast a write that fails?** When the first file couldn't be saved,
+  `publish` exited with 3, and the folder that had held all four was empty. If solvers are served
+  from that folder, they have no puzzle until a run succeeds.
