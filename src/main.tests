@@ -571,3 +571,29 @@ test "italics that don't pair up, or that are in the title, are queried" with sc
     )
   })
 }
+
+test "a backslash keeps a number that has a comma or a point in it" with scenarios {
+  text = """
+    Grid:
+    DEPOSIT#PLATFORMER
+    Clues:
+    DEPOSIT: Put $\\1,000 down
+    PLATFORMER: \\2.5D game, often
+    """
+  sheet = """
+    Crossword
+
+    Across
+    1. Put $1,000 down (7) = DEPOSIT
+    2. 2.5D game, often (10) = PLATFORMER
+
+    """
+  advice = `write the {ANSWER}, or put \ before the number to keep it`
+  with_tool(() => {
+    expect_sheet(text, sheet)
+    expect_query(
+      "Grid:\nDEPOSIT\nClues:\nDEPOSIT: Put $1,000 down\n",
+      "line 4: 1,000 down won't follow the grid; {advice}",
+    )
+  })
+}
