@@ -202,3 +202,70 @@ test "an invisible character doesn't hide a typed reference in a detail" {
   expect helpers.queries_from(() => { _ = manuscript.read(text) }) is [typed]
     and typed.starts_with("1: 14 Across won't")
 }
+
+// Numbers of every shape, and what may stand before and after one.
+table Figure | typed: Str           | seen: Str {
+  short      | "7"                  | "7"
+  longer     | "144"                | "144"
+  year       | "1984"               | "1984"
+  thousand   | "1,000"              | "1,000"
+  decimal    | "2.5"                | "2.5"
+  several    | "3,4,10"             | "3,4,10"
+  price      | "1,234.50"           | "1,234.50"
+  tagged     | "8<i>,</i>50"        | "8,50"
+  pasted     | "6\u{ad}2.\u{200b}5" | "62.5"
+}
+
+table Lead   | typed: Str {
+  nothing    | ""
+  dollar     | "$"
+  see        | "see "
+  round      | "("
+  full_width | "（"
+  square     | "["
+}
+
+table Tail  | typed: Str {
+  space     | " "
+  comma     | ", "
+  full_stop | ". "
+  slash     | "/"
+  joined    | "- and "
+  mention   | `, {ICE} or `
+  down      | " down "
+  initial   | "D "
+  round     | ") "
+  square    | "] "
+  remark    | " oz.) "
+}
+
+data Term { lead: Lead, figure: Figure, tail: Tail }
+
+// Plays an editor who does as each query says, until there are none.
+test "a backslash before what a query quotes settles it, and changes no word" (terms: List<Term>) {
+  var parts = terms.map(term => ["{term.lead.typed}", "{term.figure.typed}", "{term.tail.typed}"])
+  words = text_of(parts).replace(`{ICE}`, "1").replace("<i>", "").replace("</i>", "")
+  while queried(text_of(parts)) is [query] {
+    unsettled = copy parts
+    for index, Term { lead, figure, .. } in terms {
+      if ["", "see "].any(before => query.starts_with("4: {before}{figure.seen} ")) {
+        parts[index][1] = "\\{figure.typed}"
+      } else if lead is not :nothing and query.contains("write \\{lead.typed}{figure.seen}") {
+        parts[index][0] = "\\{lead.typed}"
+      }
+    }
+
+    // The query quoted a bracket or a whole number, and one that had no backslash yet.
+    expect parts != unsettled
+  }
+
+  expect printed(text_of(parts)) == "1, 2. {words} (3,5)"
+}
+
+fn text_of(parts: [[Text; 3]]) -> Text { "Try {parts.map(part => part.join("")).join("")}now" }
+
+test "a backslash settles a query even if what it keeps has an invisible character" {
+  mark = each_invisible()
+  expect printed("Like \\1{mark}4 down") == "1, 2. Like 1{mark}4 down (3,5)"
+  expect printed("Like \{ICE} \\do{mark}wn") == "1, 2. Like 1 do{mark}wn (3,5)"
+}
