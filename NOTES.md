@@ -27,6 +27,8 @@ None.
 13. Nothing else that a setter types becomes markup in any edition.
 14. A manuscript with neither `<i>` nor `</i>` gets no trace of them in any edition, even in a
     page's styles.
+15. A backslash before the number or bracket that a query quotes settles that query, and the words
+    are printed as typed.
 
 ## Other rules
 
@@ -66,7 +68,7 @@ None.
 - So "3D", "3-D", "Put {IT} down" and "501(c)(3) org." each need a backslash. A bare number, as in
   "With 14, a dessert" or "Dessert, 7 letters", is printed as typed.
 - A number after a backslash is printed as typed, even in the note, and isn't checked against the
-  grid.
+  grid. Commas between digits don't end it, so one backslash keeps both numbers of `\17,23`.
 - A mention that touches a digit or another mention is queried, since 1 and 2 would read as 12. A
   backslash before the digit lets it through.
 - An invisible character in a clue, such as a soft hyphen, is printed, but can't avert a query.

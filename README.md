@@ -56,7 +56,8 @@ It's a UTF-8 text file. `Title:`, `Author:`, `Copyright:` and `Note:` are option
   in `STEAM ORGAN @ 1 Across + 4 Across: Calliope`, or in a reference, `{STEAM @ 1A}`.
 - **Numbers typed by hand,** such as 14 Across or wrong lengths, are queried. To print such a thing
   as it is, put a backslash before it: `\10 down`, `\3D`, `{STEAM} \down`, `\(2)`, `\（2）`, `\[2]`.
-  That goes for `\{`, `\}` and `\\` too.
+  That goes for `\{`, `\}` and `\\` too. A backslash keeps the whole number, with any commas or
+  points between its digits, as in `$\1,000 down` or `\2.5D`, and that's what the query quotes.
 - **Italics.** In a clue or the note, `<i>` starts them and `</i>` ends them, in either case. They
   may hold part of a word, or a whole mention, as in `<i>The {EAGLE} Has Landed</i>`. The pages and
   the online file show them, while `check` and the screen-reader text give just the words. On the

@@ -6,8 +6,6 @@ import ./letters
 import ./query { Line }
 import ./wording { Piece }
 
-const digits = ascii_set("0123456789")
-
 // Fails if a text that may have mentions, which is a clue or the note, could mislead a solver about
 // the entry that it means.
 pub fn refuse_doubtful_references(pieces: [Piece], line: Line) {
@@ -53,17 +51,22 @@ fn would_join(first: Piece, second: Piece) -> Bool {
 }
 
 fn typed_reference(words: Str) -> Text? {
-  var start = 0
-  while words[start..].find_in(digits) is some(offset) {
-    start += offset
-    end = words.skip(start, digits)
-    if wording.leading_direction(words[end..]) is some(word) { return "{words[start..end]} {word}" }
-    (_, previous) = unicode.split_suffix_where(words[..start].trim_end(), unicode.is_letter)
-    if previous.equals_no_case_ascii("see") { return "{previous} {words[start..end]}" }
-    start = end
+  var rest = words
+  while cut_at_number(rest) is some((before, number, after)) {
+    if wording.leading_direction(after) is some(word) { return "{number} {word}" }
+    (_, previous) = unicode.split_suffix_where(before.trim_end(), unicode.is_letter)
+    if previous.equals_no_case_ascii("see") { return "{previous} {number}" }
+    rest = after
   }
 
   none
+}
+
+// Returns what's before the first whole number, that number, and what's after it.
+fn cut_at_number(words: Str) -> (Str, Str, Str)? {
+  start = try words.find_in(wording.digits)
+  number = try wording.leading_number(words[start..])
+  (words[..start], number, words[start + number.size..])
 }
 
 // Removes the right lengths from the very end of a clue, since they're added later. Anywhere else

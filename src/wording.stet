@@ -6,6 +6,8 @@ import ./letters
 import ./query { Line }
 import ./target { Target }
 
+pub const digits = ascii_set("0123456789")
+
 // `escaped` has what came after a backslash, which is printed with no questions asked.
 pub type Piece = words(Text) | escaped(Text) | mention(Target) | tag(Tag)
 
@@ -40,12 +42,13 @@ pub fn read(text: Str, line: Line) -> List<Piece> {
   pieces
 }
 
-// Moves past what a backslash keeps. A number or a direction may have tags inside it.
+// Moves past what a backslash keeps. A number or a direction may have tags or invisible characters
+// inside it.
 fn read_escaped(escaped: Str, edit rest: Str) -> List<Piece> {
   var pieces = List<Piece>()
   for char in escaped.chars {
     while not rest.starts_with("{char}") {
-      pieces.push(:tag(italics.next_tag(edit rest) else panic("only tags were passed over")))
+      pieces.push(next_unseen(edit rest) else panic("only what can't be seen was passed over"))
     }
 
     pieces.push(:escaped("{char}"))
@@ -53,6 +56,15 @@ fn read_escaped(escaped: Str, edit rest: Str) -> List<Piece> {
   }
 
   pieces
+}
+
+// Moves past a tag or an invisible character, if the text starts with one.
+fn next_unseen(edit text: Str) -> Piece? {
+  if italics.next_tag(edit text) is some(tag) { return :tag(tag) }
+  (char, _) = try text.decode_char(0)
+  if not unicode.is_default_ignorable(char) { return none }
+  text = text[char.utf8_size()..]
+  :escaped("{char}")
 }
 
 // A tag doesn't keep two spaces apart, or keep a space at either end of the text.
@@ -120,9 +132,8 @@ fn visible(text: Str) -> Text {
 // anything else, a backslash is just a backslash.
 fn escapable_start(pieces: [Piece], words: Str, rest: Str) -> Text? {
   if italics.leading_tag(rest) is some(tag) { return rest[..tag.typed.size] }
-  word = leading_word(rest)
-  (number, _) = unicode.split_prefix_where(word, char => char.is_digit())
-  if not number.is_empty() { return number }
+  figures = leading_run(rest, char => char is '0'..='9' | ',' | '.')
+  if leading_number(figures) is some(number) { return number }
   (next, _) = try rest.decode_char(0)
   if next is '{' | '}' | '\\' or is_opening_bracket(next) { return "{next}" }
 
@@ -133,18 +144,28 @@ fn escapable_start(pieces: [Piece], words: Str, rest: Str) -> Text? {
     :words(before)
   }
 
-  if previous.ends_in_number() { leading_direction(gap + word) } else { none }
+  if not previous.ends_in_number() { return none }
+  leading_direction(gap + leading_run(rest, letters.is_letter))
 }
 
-// Returns the letters and digits that the text starts with, passing over any tags.
-fn leading_word(text: Str) -> Text {
-  var word = "", rest = text
-  loop {
-    if italics.next_tag(edit rest) is not none { continue }
-    char = rest.next_char() else return word
-    if not letters.is_letter(char) { return word }
-    word.push_char(char)
+// Returns the characters of one kind that the text starts with, as a solver sees them.
+fn leading_run(text: Str, is_wanted: fn(Char) -> Bool) -> Text {
+  var run = "", rest = text
+  while rest.next_char() is some(char) and is_wanted(char) {
+    run.push_char(char)
+    while next_unseen(edit rest) is not none {}
   }
+
+  run
+}
+
+// Returns the whole number that the text starts with, with any commas or points between its digits.
+// It's both what a query quotes and what a backslash keeps.
+pub fn leading_number(text: Str) -> Str? {
+  var end = text.skip(0, digits)
+  if end == 0 { return none }
+  while text.bytes[end..] is [',' | '.', '0'..='9', ..] { end = text.skip(end + 1, digits) }
+  text[..end]
 }
 
 // Whether typed lengths could start with this.
