@@ -597,3 +597,43 @@ test "a backslash keeps a number that has a comma or a point in it" with scenari
     )
   })
 }
+
+test "lengths are queried even if a remark shares their brackets" with scenarios {
+  with_tool(() => {
+    expect_query(
+      "Grid:\nNATO\nClues:\nNATO: Western alliance (3, abbr.)\n",
+      `line 4: the clue says (3, abbr.), but NATO is (4); write \(3, abbr.) to keep it`,
+    )
+    expect_query(
+      "Grid:\nICECREAM\nClues:\nICE CREAM: Dessert [3 words] in a cone\n",
+      `line 4: the clue says [3 words], but ICE CREAM is (3,5); write \[3 words] to keep it`,
+    )
+  })
+}
+
+test "a remark in brackets is printed, with a backslash if it opens as lengths do" with scenarios {
+  text = """
+    {fairground_grid}Clues:
+    STEAM: What a full kettle \\(12 oz.) gives off
+    ORGAN: Subject in an anatomy book (3rd ed.)
+    TREND: Fad (5)
+    SCOUT: Spy (1984 film)
+    EAGLE: Bird (Psalm 103)
+    MOURNED: Grieved (\{EAGLE} did)
+    """
+  sheet = """
+    Crossword
+
+    Across
+    1. What a full kettle (12 oz.) gives off (5) = STEAM
+    4. Subject in an anatomy book (3rd ed.) (5) = ORGAN
+    5. Fad (5) = TREND
+
+    Down
+    1. Spy (1984 film) (5) = SCOUT
+    2. Bird (Psalm 103) (5) = EAGLE
+    3. Grieved (2 did) (7) = MOURNED
+
+    """
+  with_tool(() => expect_sheet(text, sheet))
+}
