@@ -1,3 +1,4 @@
+import random
 import ./helpers { printed_clues }
 import ./manuscript
 import ./setting { Crossword }
@@ -268,4 +269,29 @@ test "a backslash settles a query even if what it keeps has an invisible charact
   mark = each_invisible()
   expect printed("Like \\1{mark}4 down") == "1, 2. Like 1{mark}4 down (3,5)"
   expect printed("Like \{ICE} \\do{mark}wn") == "1, 2. Like 1 do{mark}wn (3,5)"
+}
+
+fn pick(edit rng: random.Rng, choices: [Str]) -> Text { choices[rng.below(choices.size)] }
+
+// Makes up a remark, which may have brackets, mentions and backslashes of its own.
+fn make_remark(edit rng: random.Rng) -> Text {
+  parts = ["abbr.", "two words", "é", "? ", "(Fr.)", "[", `({ICE})`, `\(2)`, `\{`, "<i>anag.</i>"]
+  List.filled_by(rng.between(1, 4), _ => pick(edit rng, parts)).join("")
+}
+
+test "brackets are queried just if they open with a short number, whatever the remark" (seed: u64) {
+  var rng = random.new(seed)
+  (before, after) = each(("", " dessert"), ("Dessert ", ""), ("Dessert (iced ", ") (3,5)"))
+  opening = pick(edit rng, ["(", "（", "[", "( "])
+  rest =
+    pick(edit rng, [" ", "; ", "-", "%"]) + make_remark(edit rng) + pick(edit rng, [")", "）", "]"])
+
+  short = pick(edit rng, ["3", "12", "100", "1.5", "3,5", "4,2,3,3", "4.2.3.3", "<i>3</i>"])
+  expect queried("{before}{opening}{short}{rest}{after}") is [query]
+    and query.starts_with("4: the clue says {opening}")
+  expect queried("{before}\\{opening}{short}{rest}{after}").is_empty()
+
+  other =
+    pick(edit rng, ["3rd", "3ème", "1.5kg", `3\D`, "1984", "1,000", "Psalm 23", `\3`, `{ICE}`])
+  expect queried("{before}{opening}{other}{rest}{after}").is_empty()
 }
