@@ -2,7 +2,10 @@
 
 ## Open questions about the spec
 
-None.
+- Is 1,000 a number of one to three digits? It's taken to have four, so `(1,000 lbs)` is printed as
+  typed. Any other comma separates two numbers, so `(4,2,3,3, anag.)` is queried.
+- Does a bracket that's never closed count? It's taken not to, so `Alliance (3, abbr.` is printed as
+  typed.
 
 ## Rules that must always hold
 
@@ -59,8 +62,10 @@ None.
 - Whatever gets a mention queried in a clue gets it queried in the note, at the note's line and in
   the same round.
 - Lengths that a setter typed in round brackets at the very end of a clue are printed once if
-  they're right. Any others in round or square brackets are queried, as are (8 letters) and
-  (8, two words). A number of four digits, or one such as '84, is taken for a year.
+  they're right. Any others that are alone in round or square brackets are queried, as is
+  (8letters). A number of four digits, or one such as '84, is taken for a year.
+- Brackets still open with a number if a space comes first. Only the digits before a point count
+  there, so (4.2.3.3, anag.) is queried, while (1.5kg) has a letter after its number and isn't.
 - Around lengths, the full-width （ and ） count as round brackets, even paired with a plain one. No
   other full-width character is read as a plain one, in a clue or as a mark in the grid.
 - A typed number is taken for a reference if it follows "see", or has a direction: Across, Acr, Ac,

@@ -58,6 +58,11 @@ It's a UTF-8 text file. `Title:`, `Author:`, `Copyright:` and `Note:` are option
   as it is, put a backslash before it: `\10 down`, `\3D`, `{STEAM} \down`, `\(2)`, `\（2）`, `\[2]`.
   That goes for `\{`, `\}` and `\\` too. A backslash keeps the whole number, with any commas or
   points between its digits, as in `$\1,000 down` or `\2.5D`, and that's what the query quotes.
+- **Typed lengths** are printed once if they're right, and alone in round brackets at the clue's
+  end. Anywhere in a clue, other round or square brackets are queried if they open with a typed
+  number of one to three digits, unless a letter follows it directly. So `(3, abbr.)`, `(2 wds.)`
+  and `(12 oz.)` are queried, and `\(12 oz.)` is kept. `(3rd ed.)`, `(1984 film)` and `(Psalm 23)`
+  aren't queried.
 - **Italics.** In a clue or the note, `<i>` starts them and `</i>` ends them, in either case. They
   may hold part of a word, or a whole mention, as in `<i>The {EAGLE} Has Landed</i>`. The pages and
   the online file show them, while `check` and the screen-reader text give just the words. On the

@@ -3,7 +3,7 @@
 import unicode
 import ./answer { Answer }
 import ./letters
-import ./query { Line }
+import ./query { Line, Query }
 import ./wording { Piece }
 
 // Fails if a text that may have mentions, which is a clue or the note, could mislead a solver about
@@ -89,15 +89,71 @@ pub fn refuse_lengths(pieces: [Piece], clued: Answer, line: Line) {
         fail line.query("a clue gets its own lengths; drop {typed}, or write \\{typed} to keep it")
       }
 
-      if looks_like_lengths(inside) {
-        actual = answer.enumeration(clued.words)
-        fail line.query(
-          "the clue says {typed}, but {clued.written} is ({actual}); write \\{typed} to keep it"
-        )
-      }
+      if looks_like_lengths(inside) { fail lengths_query(typed, clued, line) }
     }
   }
+
+  if numbered_brackets(outline(pieces)) is some(typed) { fail lengths_query(typed, clued, line) }
 }
+
+fn lengths_query(typed: Str, clued: Answer, line: Line) -> Query {
+  actual = answer.enumeration(clued.words)
+  line.query("the clue says {typed}, but {clued.written} is ({actual}); write \\{typed} to keep it")
+}
+
+// Returns the words, with … for each mention and each number or sign that a backslash keeps. A kept
+// direction stays, since it's the letter after the number in (3\D).
+fn outline(pieces: [Piece]) -> Text {
+  pieces
+    .map(piece => match piece {
+      :words(words) => copy words
+      :escaped(kept) if starts_with_letter(kept) => copy kept
+      else => "…"
+    })
+    .join("")
+}
+
+// Returns the first bracket that opens with a short number, as far as the next one that closes.
+fn numbered_brackets(text: Str) -> Text? {
+  for (at, char) in unicode.char_indices(text) {
+    if wording.is_opening_bracket(char) and starts_as_lengths(text[at + char.utf8_size()..]) {
+      (open, rest) = unicode.split_prefix_where(text[at..], next => not is_closing_bracket(next))
+      (closing, _) = try rest.decode_char(0)
+      return "{open}{closing}"
+    }
+  }
+
+  none
+}
+
+// Whether the text starts with a number of one to three digits that no letter follows. Only the
+// digits before a point count, since lengths may be typed as 4.2.3.3.
+fn starts_as_lengths(text: Str) -> Bool {
+  trimmed = text.trim_start()
+  whole = wording.leading_number(trimmed) else return false
+  first = numbers_in(whole)[0]
+  first.cut('.').0.size <= 3 and not starts_with_letter(trimmed[first.size..])
+}
+
+// Splits a whole number such as 3,4 at its commas, but drops one that marks thousands, as in 1,000.
+fn numbers_in(whole: Str) -> List<Text> {
+  var numbers = List<Text>()
+  for part in whole.split(',') {
+    if part.cut('.').0.size == 3 and edit numbers.last() is some(number) {
+      number += part
+    } else {
+      numbers.push(part)
+    }
+  }
+
+  numbers
+}
+
+fn starts_with_letter(text: Str) -> Bool {
+  text.decode_char(0) is some((char, _)) and unicode.is_letter(char)
+}
+
+fn is_closing_bracket(char: Char) -> Bool { char is ')' | '）' | ']' }
 
 // `typed` has the brackets, and `inside` has just what's between them.
 data Bracketed { typed: Str, inside: Str, is_round: Bool }
@@ -108,7 +164,7 @@ fn bracketed_parts(words: Str) -> List<Bracketed> {
   for (at, char) in unicode.char_indices(words) {
     if wording.is_opening_bracket(char) {
       opened = (at, char)
-    } else if char is ')' | '）' | ']' and opened.take() is some((start, opening)) {
+    } else if is_closing_bracket(char) and opened.take() is some((start, opening)) {
       parts.push(Bracketed {
         typed: words[start..at + char.utf8_size()],
         inside: words[start + opening.utf8_size()..at],

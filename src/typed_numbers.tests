@@ -43,7 +43,7 @@ test "a reference that's typed as a number is queried" {
 }
 
 test "other numbers are left alone" {
-  clue = each("At 10 Downing Street", "Film (1984)", "Dessert (2 scoops)", "Dessert ()", "A 99")
+  clue = each("At 10 Downing Street", "Film (1984)", "Dessert (2nd scoop)", "Dessert ()", "A 99")
   expect printed(clue) == "1, 2. {clue} (3,5)"
 }
 
@@ -153,9 +153,25 @@ test "the right lengths at the very end are dropped only from round brackets wit
 }
 
 test "brackets that don't hold lengths are left alone" {
-  inside = each("1914-18", "'84", "50%", "$5", "2 wds.", "1,000 lbs", "anag.", "", "10:30")
+  inside = each("1914-18", "'84", "$5", "1,000 lbs", "anag.", "", "abbr., 3")
   clue = each("Dessert {each_round(inside)}", "[{inside}], perhaps", "({inside}", "（{inside}")
   expect printed(clue) == "1, 2. {clue} (3,5)"
+}
+
+test "brackets that open with a short number need a backslash, unless they're never closed" {
+  inside = each("2 scoops", "50%", "2 wds.", "10:30", "8; two words", "3,4, anag.", "4 ltrs")
+  typed = each(each_round(inside), "[{inside}]")
+  expect queried("Dessert {typed}")
+    == ["4: the clue says {typed}, but ICE CREAM is (3,5); write \\{typed} to keep it"]
+  expect printed("Dessert \\{typed}") == "1, 2. Dessert {typed} (3,5)"
+
+  unclosed = each("({inside}", "（{inside}")
+  expect printed(unclosed) == "1, 2. {unclosed} (3,5)"
+}
+
+test "a query about brackets leaves out their mentions and what a backslash keeps" {
+  expect queried(`Dessert (3, like {ICE} or \14 down)`) is [query]
+    and query.starts_with("4: the clue says (3, like … or … down), but")
 }
 
 test "a character that can't be seen doesn't hide a typed reference or a blank clue" {
@@ -275,7 +291,7 @@ fn pick(edit rng: random.Rng, choices: [Str]) -> Text { choices[rng.below(choice
 
 // Makes up a remark, which may have brackets, mentions and backslashes of its own.
 fn make_remark(edit rng: random.Rng) -> Text {
-  parts = ["abbr.", "two words", "é", "? ", "(Fr.)", "[", `({ICE})`, `\(2)`, `\{`, "<i>anag.</i>"]
+  parts = ["abbr.", "ltrs", "é", "? ", "(Fr.)", "[", `({ICE})`, `\(2)`, `\{`, "<i>anag.</i>"]
   List.filled_by(rng.between(1, 4), _ => pick(edit rng, parts)).join("")
 }
 

@@ -103,12 +103,14 @@ pub fn tags_in(pieces: [Piece]) -> List<Tag> {
   pieces.filter_map(piece => if piece is :tag(tag) { tag } else { none })
 }
 
-// Returns the pieces that there would be if no tag had been typed.
+// Returns the pieces that there would be if no tag had been typed, with one for each backslash.
 pub fn without_tags(pieces: [Piece]) -> List<Piece> {
   var joined = List<Piece>()
   for piece in pieces {
     if piece is :words(more) and edit joined.last() is some(:words(words)) {
       words += more
+    } else if piece is :escaped(more) and edit joined.last() is some(:escaped(kept)) {
+      kept += more
     } else if piece is not :tag(_) {
       joined.push(piece)
     }
