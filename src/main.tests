@@ -637,3 +637,11 @@ test "a remark in brackets is printed, with a backslash if it opens as lengths d
     """
   with_tool(() => expect_sheet(text, sheet))
 }
+
+test "a typed number in a list with a mention is queried, in a clue or the note" with scenarios {
+  advice = `won't follow the grid; write the {ANSWER}, or put \ before the number to keep it`
+  with_tool(() => {
+    expect_query(fairground.replace("Fad", `What 17-, 23- and {EAGLE} are`), "line 13: 17 {advice}")
+    expect_query("Note: Start with \{STEAM}, 4 or 5.\n{fairground}", "line 1: 4 {advice}")
+  })
+}
