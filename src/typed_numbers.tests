@@ -311,3 +311,55 @@ test "brackets are queried just if they open with a short number, whatever the r
     pick(edit rng, ["3rd", "3ème", "1.5kg", `3\D`, "1984", "1,000", "Psalm 23", `\3`, `{ICE}`])
   expect queried("{before}{opening}{other}{rest}{after}").is_empty()
 }
+
+// What a list may be made of, and what may come between two of those.
+table Member   | typed: Str    | is_short: Bool {
+  mention      | `{ICE}`       | false
+  one_digit    | "7"           | true
+  three_digits | "144"         | true
+  decimal      | "2.5"         | true
+  close_up     | "17,23"       | true
+  tagged       | "4<i>5</i>"   | true
+  year         | "1984"        | false
+  thousand     | "1,000"       | false
+  kept         | `\9.<i>7</i>` | false
+}
+
+table Link  | typed: Str              | makes_list: Bool {
+  comma     | ", "                    | true
+  slash     | "/"                     | true
+  ampersand | " & "                   | true
+  hanging   | "- and "                | true
+  serial    | "\u{2011}, OR "         | true
+  either    | " <i>and</i>/o\u{ad}r " | true
+  space     | " "                     | false
+  hyphen    | "-"                     | false
+  dash      | " — and "               | false
+  semicolon | "; "                    | false
+  word      | ", order "              | false
+  phrase    | " and then "            | false
+  sign      | ` and \{ `              | false
+}
+
+// Whether a mention is reached by going from this member, either way, over links that make a list.
+fn is_listed_with_mention(terms: [(Member, Link)], from: Int) -> Bool {
+  List.filled_by(terms.size, to => to).any(to => {
+    terms[to].0 is :mention and terms[min(from, to)..max(from, to)].all(term => term.1.makes_list)
+  })
+}
+
+test "just the short numbers in a list with a mention need a backslash" (
+  terms: List<(Member, Link)>,
+) {
+  // Generated lists often have no mention.
+  listed = terms + [(Member.mention, each(Link.comma, Link.space))] + terms.first_items(2)
+  var parts = listed.map(((member, link)) => "{member.typed}{link.typed}")
+  for index, (member, _) in listed {
+    if not member.is_short or not is_listed_with_mention(listed, index) { continue }
+    number = member.typed.replace("<i>", "").replace("</i>", "")
+    expect queried("Try {parts.join("")}") is [query] and query.starts_with("4: {number} won't")
+    parts[index] = "\\{parts[index]}"
+  }
+
+  expect queried("Try {parts.join("")}").is_empty()
+}
