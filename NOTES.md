@@ -3,7 +3,10 @@
 ## Open questions about the spec
 
 - Is 1,000 a number of one to three digits? It's taken to have four, so `(1,000 lbs)` is printed as
-  typed. Any other comma separates two numbers, so `(4,2,3,3, anag.)` is queried.
+  typed, and so is `1,000 or {CAT}`. Any other comma separates two numbers, so `(4,2,3,3, anag.)`
+  and `17,23 or {CAT}` are queried.
+- In a list, does a number that touches a letter count? It's taken to, as it does beside a
+  direction, so `U2 and {CAT}` and `{CAT} or 3rd base` each need a backslash.
 - Does a bracket that's never closed count? It's taken not to, so `Alliance (3, abbr.` is printed as
   typed.
 
@@ -72,6 +75,9 @@
   Down or Dn in any case, or as in 14a, 14D and 14-D. A direction after a mention is queried too.
 - So "3D", "3-D", "Put {IT} down" and "501(c)(3) org." each need a backslash. A bare number, as in
   "With 14, a dessert" or "Dessert, 7 letters", is printed as typed.
+- In a list, "and" and "or" may be in any case, and joiners may be combined, as in ", and" or
+  "and/or". A long dash ends a list, but a year or a number with a backslash doesn't. A line's
+  numbers are queried one at a time.
 - A number after a backslash is printed as typed, even in the note, and isn't checked against the
   grid. Commas between digits don't end it, so one backslash keeps both numbers of `\17,23`.
 - A mention that touches a digit or another mention is queried, since 1 and 2 would read as 12. A

@@ -54,15 +54,21 @@ It's a UTF-8 text file. `Title:`, `Author:`, `Copyright:` and `Note:` are option
 - **References.** `{STEAM}` in a clue becomes its number. It may be any answer or any one entry.
 - **Settling a query.** If an answer fits two places, the query lists them. Say which after `@`, as
   in `STEAM ORGAN @ 1 Across + 4 Across: Calliope`, or in a reference, `{STEAM @ 1A}`.
-- **Numbers typed by hand,** such as 14 Across or wrong lengths, are queried. To print such a thing
-  as it is, put a backslash before it: `\10 down`, `\3D`, `{STEAM} \down`, `\(2)`, `\（2）`, `\[2]`.
-  That goes for `\{`, `\}` and `\\` too. A backslash keeps the whole number, with any commas or
-  points between its digits, as in `$\1,000 down` or `\2.5D`, and that's what the query quotes.
+- **Numbers typed by hand,** such as 14 Across, See 14 or wrong lengths, are queried. To print such
+  a thing as it is, put a backslash before it: `\10 down`, `\3D`, `{STEAM} \down`, `\(2)`, `\（2）`,
+  `\[2]`. That goes for `\{`, `\}` and `\\` too. A backslash keeps the whole number, with any commas
+  or points between its digits, as in `$\1,000 down` or `\2.5D`, and that's what the query quotes.
+- **Lists.** In a clue or the note, a typed number of one to three digits is queried if it's in a
+  list with a mention, before it or after, as in `17-, 23- and {EAGLE}`. A list is numbers and
+  mentions joined by commas, slashes, `&`, "and" or "or", with any spaces and hyphens. Spaces or
+  hyphens alone make no list, so `Apollo 11 {EAGLE}` is fine. A backslash keeps each such number.
 - **Typed lengths** are printed once if they're right, and alone in round brackets at the clue's
   end. Anywhere in a clue, other round or square brackets are queried if they open with a typed
   number of one to three digits, unless a letter follows it directly. So `(3, abbr.)`, `(2 wds.)`
   and `(12 oz.)` are queried, and `\(12 oz.)` is kept. `(3rd ed.)`, `(1984 film)` and `(Psalm 23)`
   aren't queried.
+- **Typed lengths and references outside these rules are printed unchecked,** such as `(abbr., 3)`,
+  `See also 14` and any other bare number.
 - **Italics.** In a clue or the note, `<i>` starts them and `</i>` ends them, in either case. They
   may hold part of a word, or a whole mention, as in `<i>The {EAGLE} Has Landed</i>`. The pages and
   the online file show them, while `check` and the screen-reader text give just the words. On the

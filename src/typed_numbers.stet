@@ -9,8 +9,10 @@ import ./wording { Piece }
 // Fails if a text that may have mentions, which is a clue or the note, could mislead a solver about
 // the entry that it means.
 pub fn refuse_doubtful_references(pieces: [Piece], line: Line) {
-  refuse_references(pieces, line, remedy: `write the {ANSWER}`)
+  remedy = `write the {ANSWER}`
+  refuse_references(pieces, line, remedy)
   refuse_joined_numbers(pieces, line)
+  if listed_reference(pieces) is some(typed) { fail reference_query(typed, remedy, line) }
 }
 
 // Fails if the text has "14 Across" or "See 14", or adds its own direction to a mention. `remedy`
@@ -18,17 +20,17 @@ pub fn refuse_doubtful_references(pieces: [Piece], line: Line) {
 pub fn refuse_references(pieces: [Piece], line: Line, remedy: Str) {
   for index, piece in pieces {
     :words(words) = piece else continue
-    if typed_reference(words) is some(typed) {
-      fail line.query(
-        "{typed} won't follow the grid; {remedy}, or put \\ before the number to keep it"
-      )
-    }
+    if typed_reference(words) is some(typed) { fail reference_query(typed, remedy, line) }
 
     word = wording.leading_direction(words) else continue
     if index > 0 and pieces[index - 1] is :mention(_) {
       fail line.query("a mention gets its own direction; drop {word}, or write \\{word} to keep it")
     }
   }
+}
+
+fn reference_query(typed: Str, remedy: Str, line: Line) -> Query {
+  line.query("{typed} won't follow the grid; {remedy}, or put \\ before the number to keep it")
 }
 
 // Fails if a mention touches a digit or another mention, since 1 and 2 would be printed as 12.
@@ -67,6 +69,57 @@ fn cut_at_number(words: Str) -> (Str, Str, Str)? {
   start = try words.find_in(wording.digits)
   number = try wording.leading_number(words[start..])
   (words[..start], number, words[start + number.size..])
+}
+
+// A text as a series of mentions, numbers and what's between them. A number that a backslash keeps
+// isn't queried, but it still holds a list together.
+type Token = mention | typed_number(Text) | kept_number | between(Text)
+
+// Returns the first number of one to three digits that's in a list with a mention.
+fn listed_reference(pieces: [Piece]) -> Text? {
+  tokens = pieces.flat_map(tokens_in)
+  for list in tokens.split_where(token => token is :between(text) and not makes_list(text)) {
+    if not list.has(:mention) { continue }
+    for token in list {
+      :typed_number(whole) = token else continue
+      if numbers_in(whole).any(number => number.replace(".", "").size <= 3) { return whole }
+    }
+  }
+
+  none
+}
+
+fn tokens_in(piece: Piece) -> List<Token> {
+  match piece {
+    :mention(_) => [:mention]
+    :tag(_) => []
+    :escaped(kept) => if wording.leading_number(kept) is none {
+      [:between(kept)]
+    } else {
+      [:kept_number]
+    }
+    :words(words) => {
+      var tokens = List<Token>(), rest = words[..]
+      while cut_at_number(rest) is some((before, number, after)) {
+        tokens.push(:between(before))
+        tokens.push(:typed_number(number))
+        rest = after
+      }
+
+      tokens.push(:between(rest))
+      tokens
+    }
+  }
+}
+
+// Whether the text has commas, slashes, &, "and" or "or", and besides those only spaces and
+// hyphens.
+fn makes_list(text: Str) -> Bool {
+  spelled = text.lower_ascii().replace(",", " and ").replace("&", " and ").replace("/", " or ")
+  words = unicode
+    .split_where(spelled, char => char == ' ' or answer.is_hyphen(char))
+    .filter(word => not word.is_empty())
+  not words.is_empty() and words.all(word => word is "and" | "or")
 }
 
 // Removes the right lengths from the very end of a clue, since they're added later. Anywhere else
