@@ -645,3 +645,30 @@ test "a typed number in a list with a mention is queried, in a clue or the note"
     expect_query("Note: Start with \{STEAM}, 4 or 5.\n{fairground}", "line 1: 4 {advice}")
   })
 }
+
+test "if one reference in a clue says Across or Down, all do" with scenarios {
+  text = """
+    {fairground_grid}Clues:
+    STEAM: \{ORGAN} and \{SCOUT}
+    ORGAN: \{TREND} or \{EAGLE}
+    TREND: What \{SCOUT} follows, unlike \{MOURNED}
+    SCOUT: \\17, \\23 and \{EAGLE}
+    EAGLE: In 1969, \{MOURNED} no more
+    MOURNED: Missed the Apollo 11 \{EAGLE}
+    """
+  sheet = """
+    Crossword
+
+    Across
+    1. 4 Across and 1 Down (5) = STEAM
+    4. 5 or 2 (5) = ORGAN
+    5. What 1 Down follows, unlike 3 Down (5) = TREND
+
+    Down
+    1. 17, 23 and 2 (5) = SCOUT
+    2. In 1969, 3 no more (5) = EAGLE
+    3. Missed the Apollo 11 2 (7) = MOURNED
+
+    """
+  with_tool(() => expect_sheet(text, sheet))
+}
