@@ -27,7 +27,7 @@ spec fn starts_both(layout: Layout, number: Int) -> Bool {
 
 // Whether one of these entries has a number that starts both directions, or they run different
 // ways.
-spec fn need_directions(layout: Layout, ids: [EntryId]) -> Bool {
+pub spec fn need_directions(layout: Layout, ids: [EntryId]) -> Bool {
   any id in ids {
     layout.entries.get(id) is some(entry)
       and (starts_both(layout, entry.number)
@@ -43,17 +43,19 @@ spec fn printed(layout: Layout, id: EntryId, has_direction: Bool) -> [u8] {
     + if entry.direction is :across { " Across".bytes } else { " Down".bytes }
 }
 
-spec fn printed_labels(layout: Layout, ids: [EntryId], context: Context) -> [[u8]] {
-  ids.map(id => printed(layout, id, context is :note or need_directions(layout, ids)))
+spec fn printed_labels(layout: Layout, ids: [EntryId], has_directions: Bool) -> [[u8]] {
+  ids.map(id => printed(layout, id, has_directions))
 }
 
-pub spec fn printed_reference(layout: Layout, ids: [EntryId], context: Context) -> [u8] {
-  printed_labels(layout, ids, context).join(", ".bytes)
+pub spec fn printed_reference(layout: Layout, ids: [EntryId], has_directions: Bool) -> [u8] {
+  printed_labels(layout, ids, has_directions).join(", ".bytes)
 }
 
 pub spec fn printed_heading(layout: Layout, ids: [EntryId]) -> [u8] {
   first = ids.first() else return []
-  ([printed(layout, first, false)] + printed_labels(layout, ids, :clue)[1..]).join(", ".bytes)
+  (
+    [printed(layout, first, false)] + printed_labels(layout, ids, need_directions(layout, ids))[1..]
+  ).join(", ".bytes)
 }
 
 // Labels the entries of one answer. Either all have a direction or none has, since "1, 14 Down"
@@ -93,7 +95,8 @@ fn shares_number(layout: Layout, entry: Entry) -> Bool {
 
 // How a text or a pointer refers to these entries, as in "14" or "1 Across, 14 Down".
 pub fn reference(layout: Layout, ids: [EntryId], context: Context) -> Text {
-  claim result.bytes == printed_reference(layout, ids, context)
+  claim result.bytes
+    == printed_reference(layout, ids, context is :note or need_directions(layout, ids))
 
   labels(layout, ids, context).map(label => label.text()).join(", ")
 }

@@ -14,10 +14,14 @@ pub fn listed(sample: Sample) -> List<Listed> {
   })
 }
 
-fn labels(sample: Sample, runs: [Run]) -> List<Text> {
+fn needs_ways(sample: Sample, runs: [Run]) -> Bool {
   starts_both = runs.any(run => sample.runs.count(other => other.number == run.number) == 2)
   turns = Set.of(runs.map(run => copy run.way)).size == 2
-  runs.map(run => if starts_both or turns { run.name() } else { "{run.number}" })
+  starts_both or turns
+}
+
+fn labels(sample: Sample, runs: [Run], has_ways: Bool = false) -> List<Text> {
+  runs.map(run => if has_ways or needs_ways(sample, runs) { run.name() } else { "{run.number}" })
 }
 
 pub fn heading(sample: Sample, item: Listed) -> Text {
@@ -42,10 +46,11 @@ pub fn wording(
   say: fn(Phrase) -> Text,
   shows_italics: Bool = false,
 ) -> Text {
+  has_ways = clue.parts.any(part => part is :mention(runs) and needs_ways(sample, runs))
   parts = clue.parts.map(part => match part {
     :phrase(phrase) => " {say(phrase)}"
     :tag(tag) => italics_mark(tag, shows_italics)
-    :mention(runs) => " {labels(sample, runs).join(", ")}"
+    :mention(runs) => " {labels(sample, runs, has_ways).join(", ")}"
   })
 
   clue.tag + parts.join("")

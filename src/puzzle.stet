@@ -66,7 +66,7 @@ pub fn Puzzle.new(
 // The note as every edition prints it.
 pub fn Puzzle.note_stretches(self) -> List<Stretch>? {
   claim if @note is some(parts) {
-    result is some(stretches) and are_set_from(stretches, @layout, parts, :note)
+    result is some(stretches) and are_set_from(stretches, @layout, parts, has_directions: true)
   } else {
     result is none
   }
@@ -77,7 +77,7 @@ pub fn Puzzle.note_stretches(self) -> List<Stretch>? {
 // The same without its italics.
 pub fn Puzzle.note_text(self) -> Text? {
   claim if @note is some(parts) {
-    result is some(text) and text.bytes == printed_text(@layout, parts, :note)
+    result is some(text) and text.bytes == printed_text(@layout, parts, has_directions: true)
   } else {
     result is none
   }
@@ -94,12 +94,13 @@ pub fn Item.text(self) -> Text { italics.plain(@stretches) }
 spec fn Puzzle.is_printed_in(self, item: Item) -> Bool {
   match @listings.get(item.id) {
     some(:clue(clue)) => item.heading.bytes == label.printed_heading(@layout, clue.place)
-      and are_set_from(item.stretches, @layout, clue.parts, :clue)
+      and are_set_from(item.stretches, @layout, clue.parts, need_directions(@layout, clue.parts))
       and item.lengths is some(lengths)
       and lengths.bytes == answer.printed_lengths(clue.words)
     some(:pointer(to)) => item.heading.bytes == label.printed_heading(@layout, [item.id])
       and italics.bytes_in(item.stretches)
-        == "See ".bytes + label.printed_reference(@layout, [to], :clue)
+        == "See ".bytes
+          + label.printed_reference(@layout, [to], label.need_directions(@layout, [to]))
       and not item.stretches.any(stretch => stretch.is_italic)
       and item.lengths is none
     none => false
@@ -143,10 +144,18 @@ fn Puzzle.item(self, id: EntryId) -> Item {
   }
 }
 
-spec fn printed_text(blank: Layout, parts: [Part], context: Context) -> [u8] {
+// Whether any one of the references in these parts has to say Across or Down.
+spec fn need_directions(blank: Layout, parts: [Part]) -> Bool {
+  any part in parts {
+    part is :reference(place) and label.need_directions(blank, place)
+  }
+}
+
+// One flag serves the whole text, so either all its references have directions or none has.
+spec fn printed_text(blank: Layout, parts: [Part], has_directions: Bool) -> [u8] {
   parts.flat_map(part => match part {
     :words(words) => words.bytes
-    :reference(place) => label.printed_reference(blank, place, context)
+    :reference(place) => label.printed_reference(blank, place, has_directions)
     :tag(_) => []
   })
 }
@@ -158,27 +167,33 @@ spec fn end_in_italics(parts: [Part]) -> Bool {
 }
 
 // Whether the setter put each byte of the printed text in italics.
-spec fn typed_slants(blank: Layout, parts: [Part], context: Context) -> [Bool] {
+spec fn typed_slants(blank: Layout, parts: [Part], has_directions: Bool) -> [Bool] {
   last = parts.last() else return []
   before = parts[..parts.size - 1]
-  typed_slants(blank, before, context)
-    + printed_text(blank, [last], context).map(_ => end_in_italics(before))
+  typed_slants(blank, before, has_directions)
+    + printed_text(blank, [last], has_directions).map(_ => end_in_italics(before))
 }
 
 // Whether the stretches have the text of these parts, with just the setter's italics.
-spec fn are_set_from(stretches: [Stretch], blank: Layout, parts: [Part], context: Context) -> Bool {
-  italics.bytes_in(stretches) == printed_text(blank, parts, context)
-    and italics.slants_in(stretches) == typed_slants(blank, parts, context)
+spec fn are_set_from(
+  stretches: [Stretch],
+  blank: Layout,
+  parts: [Part],
+  has_directions: Bool,
+) -> Bool {
+  italics.bytes_in(stretches) == printed_text(blank, parts, has_directions)
+    and italics.slants_in(stretches) == typed_slants(blank, parts, has_directions)
 }
 
 // Cuts the text at each tag, and leaves out any stretch that's empty.
 fn stretches_of(blank: Layout, parts: [Part], context: Context) -> List<Stretch> {
-  claim are_set_from(result, blank, parts, context)
+  spec has_directions = context is :note or need_directions(blank, parts)
+  claim are_set_from(result, blank, parts, has_directions)
 
   var stretches = List<Stretch>(), current = Stretch { text: "" }
   for index, part in parts {
     invariant current.is_italic == end_in_italics(parts[..index])
-    invariant are_set_from(stretches + [current], blank, parts[..index], context)
+    invariant are_set_from(stretches + [current], blank, parts[..index], has_directions)
 
     match part {
       :words(words) => current.text += words
