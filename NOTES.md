@@ -35,6 +35,7 @@
     page's styles.
 15. A backslash before the number or bracket that a query quotes settles that query, and the words
     are printed as typed.
+16. No clue mixes references that say Across or Down with ones that don't.
 
 ## Other rules
 
@@ -59,9 +60,10 @@
 - An entry that another answer certainly needs isn't a second place. If CAR and PET have their own
   clues, CARPET goes in its own entry with no query. If both could be free, it's queried.
 - If the search for an answer takes over 10,000 steps, the editor is asked to name its entries.
-- In a clue or a pointer, a number that starts only one entry is bare, as in See 2.
-- A reference to a linked answer lists all its entries. In a clue, all get a direction if one needs
-  it, or if they run different ways.
+- In a pointer, a number that starts only one entry is bare, as in See 2.
+- A reference to a linked answer lists all its entries, and needs directions if they run different
+  ways.
+- A clue's heading, and a direction that's kept by a backslash, give its references no directions.
 - Whatever gets a mention queried in a clue gets it queried in the note, at the note's line and in
   the same round.
 - Lengths that a setter typed in round brackets at the very end of a clue are printed once if

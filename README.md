@@ -52,6 +52,8 @@ It's a UTF-8 text file. `Title:`, `Author:`, `Copyright:` and `Note:` are option
   exactly three straight after, so 1,000 CUTS is (4,4). A single full stop never ends a word. That
   makes U.S.A. (3), but it also makes ST.LOUIS (7), so write ST. LOUIS to get (2,5).
 - **References.** `{STEAM}` in a clue becomes its number. It may be any answer or any one entry.
+  If any reference in a clue has to say Across or Down, all in that clue do, so `{ORGAN} and {SCOUT}`
+  is 4 Across and 1 Down. Otherwise they're bare. That doesn't change a heading or a pointer.
 - **Settling a query.** If an answer fits two places, the query lists them. Say which after `@`, as
   in `STEAM ORGAN @ 1 Across + 4 Across: Calliope`, or in a reference, `{STEAM @ 1A}`.
 - **Numbers typed by hand,** such as 14 Across, See 14 or wrong lengths, are queried. To print such
@@ -174,6 +176,8 @@ numbers or lengths that a setter typed. These are proved of every crossword that
 - The numbers in a clue, a heading or a pointer are those entries' own. Each says Across or Down if
   its number starts both, and names no other entry. The exception is a heading's first number, which
   is bare because it's in its direction's list.
+- Either all the numbers that a clue gets for its mentions say Across or Down, or none does. They do
+  just if one of them starts both, or one mention's entries run different ways.
 - The newspaper page and the screen-reader text don't depend on the answers. Change the letters,
   even in marked squares, and both stay the same, as long as the places, the word lengths and all
   else are kept. A setter's own words can still give an answer away.

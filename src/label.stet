@@ -1,8 +1,9 @@
 // How a clue, a pointer or the note names other entries. Every edition prints these same words.
 import ./layout { Direction, Entry, EntryId, Layout }
 
-// Where a reference is printed. A pointer or a heading counts as a clue.
-pub type Context = clue | note
+// When a reference says Across or Down. The text around it may call for them even if its own
+// entries don't.
+pub type Directions = always | if_needed
 
 // "14 Across", or just "14".
 pub data Label { number: Int, direction: Direction? }
@@ -59,12 +60,12 @@ pub spec fn printed_heading(layout: Layout, ids: [EntryId]) -> [u8] {
 }
 
 // Labels the entries of one answer. Either all have a direction or none has, since "1, 14 Down"
-// could be read as two Down entries. The note is outside the lists of clues, so there all have one.
-pub fn labels(layout: Layout, ids: [EntryId], context: Context) -> List<Label> {
+// could be read as two Down entries.
+pub fn labels(layout: Layout, ids: [EntryId], directions: Directions) -> List<Label> {
   require ids.all(id => id < layout.entries.size)
   claim result.size == ids.size
   claim every label in result {
-    if context is :note or starts_both(layout, label.number) { label.direction is not none }
+    if directions is :always or starts_both(layout, label.number) { label.direction is not none }
   }
 
   // Each label leads a solver to its own entry, and to no other.
@@ -75,17 +76,23 @@ pub fn labels(layout: Layout, ids: [EntryId], context: Context) -> List<Label> {
   // The claims above are about the same labels that are printed.
   claim every index, label in result {
     label.text().bytes
-      == printed(layout, ids[index], context is :note or need_directions(layout, ids))
+      == printed(layout, ids[index], directions is :always or need_directions(layout, ids))
   }
 
-  needs_directions = context is :note or ids.any(id => {
-    entry = layout.entries[id]
-    shares_number(layout, entry) or entry.direction != layout.entries[ids[0]].direction
-  })
-
+  has_directions = directions is :always or needs_directions(layout, ids)
   ids.map(id => {
     entry = layout.entries[id]
-    Label { number: entry.number, direction: if needs_directions { entry.direction } else { none } }
+    Label { number: entry.number, direction: if has_directions { entry.direction } else { none } }
+  })
+}
+
+pub fn needs_directions(layout: Layout, ids: [EntryId]) -> Bool {
+  require ids.all(id => id < layout.entries.size)
+  claim result == need_directions(layout, ids)
+
+  ids.any(id => {
+    entry = layout.entries[id]
+    shares_number(layout, entry) or entry.direction != layout.entries[ids[0]].direction
   })
 }
 
@@ -94,11 +101,11 @@ fn shares_number(layout: Layout, entry: Entry) -> Bool {
 }
 
 // How a text or a pointer refers to these entries, as in "14" or "1 Across, 14 Down".
-pub fn reference(layout: Layout, ids: [EntryId], context: Context) -> Text {
+pub fn reference(layout: Layout, ids: [EntryId], directions: Directions) -> Text {
   claim result.bytes
-    == printed_reference(layout, ids, context is :note or need_directions(layout, ids))
+    == printed_reference(layout, ids, directions is :always or need_directions(layout, ids))
 
-  labels(layout, ids, context).map(label => label.text()).join(", ")
+  labels(layout, ids, directions).map(label => label.text()).join(", ")
 }
 
 // What stands before a clue, as in "1" or "1, 14 Down". The clue is in the list for its first
@@ -107,6 +114,6 @@ pub fn heading(layout: Layout, ids: [EntryId]) -> Text {
   require not ids.is_empty()
   claim result.bytes == printed_heading(layout, ids)
 
-  all = labels(layout, ids, :clue)
+  all = labels(layout, ids, :if_needed)
   (["{all[0].number}"] + all[1..].map(label => label.text())).join(", ")
 }

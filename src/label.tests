@@ -6,21 +6,21 @@ fn sample() -> Layout {
 }
 
 test "a reference has its direction if its number starts both" {
-  expect reference(sample(), [0], :clue) == "1 Across"
-  expect reference(sample(), [1], :clue) == "1 Down"
-  expect reference(sample(), [2], :clue) == "2"
-  expect reference(sample(), [4], :clue) == "4"
+  expect reference(sample(), [0], :if_needed) == "1 Across"
+  expect reference(sample(), [1], :if_needed) == "1 Down"
+  expect reference(sample(), [2], :if_needed) == "2"
+  expect reference(sample(), [4], :if_needed) == "4"
 }
 
 test "a reference to a linked answer names each entry" {
-  expect reference(sample(), [3, 2], :clue) == "3, 2"
-  expect reference(sample(), [4, 2], :clue) == "4 Across, 2 Down"
-  expect reference(sample(), [4, 0], :clue) == "4 Across, 1 Across"
+  expect reference(sample(), [3, 2], :if_needed) == "3, 2"
+  expect reference(sample(), [4, 2], :if_needed) == "4 Across, 2 Down"
+  expect reference(sample(), [4, 0], :if_needed) == "4 Across, 1 Across"
 }
 
-test "a reference in the note always has its direction" {
-  expect reference(sample(), [2], :note) == "2 Down"
-  expect reference(sample(), [4, 5], :note) == "4 Across, 5 Across"
+test "a reference has its direction if the text around it calls for one" {
+  expect reference(sample(), [2], :always) == "2 Down"
+  expect reference(sample(), [4, 5], :always) == "4 Across, 5 Across"
 }
 
 test "a heading starts with a bare number" {

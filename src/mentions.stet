@@ -1,9 +1,11 @@
 // Finds the entries that a clue or the note means when it mentions an answer.
 import ./grid { Grid }
-import ./label { Context }
 import ./query { Query }
 import ./search { Place, fits }
 import ./target { Target }
+
+// Which text a mention is in.
+pub type Context = clue | note
 
 // A mention may be of any one entry, or the whole of a linked answer. With a pin, it may be of any
 // entries at all. `answers` has the place of each answer.

@@ -2,7 +2,7 @@
 // can't give one away.
 import ./answer { Word }
 import ./italics { Stretch, Tag }
-import ./label { Context }
+import ./label { Directions }
 import ./layout { Direction, EntryId, Layout }
 import ./manuscript { Details }
 import ./search { Place }
@@ -63,7 +63,8 @@ pub fn Puzzle.new(
   Puzzle { details, note, layout, listings }
 }
 
-// The note as every edition prints it.
+// The note as every edition prints it. It's outside the lists of clues, so each of its numbers has
+// a direction.
 pub fn Puzzle.note_stretches(self) -> List<Stretch>? {
   claim if @note is some(parts) {
     result is some(stretches) and are_set_from(stretches, @layout, parts, has_directions: true)
@@ -71,7 +72,7 @@ pub fn Puzzle.note_stretches(self) -> List<Stretch>? {
     result is none
   }
 
-  stretches_of(@layout, try @note, :note)
+  stretches_of(@layout, try @note, :always)
 }
 
 // The same without its italics.
@@ -132,16 +133,25 @@ fn Puzzle.item(self, id: EntryId) -> Item {
     :clue(clue) => Item {
       id,
       heading: label.heading(@layout, clue.place),
-      stretches: stretches_of(@layout, clue.parts, :clue),
+      stretches: stretches_of(@layout, clue.parts, directions_for(@layout, clue.parts)),
       lengths: answer.enumeration(clue.words),
     }
     :pointer(to) => Item {
       id,
       heading: label.heading(@layout, [id]),
-      stretches: [Stretch { text: "See {label.reference(@layout, [to], :clue)}" }],
+      stretches: [Stretch { text: "See {label.reference(@layout, [to], :if_needed)}" }],
       lengths: none,
     }
   }
+}
+
+// If one reference in a clue has a direction, all do, since "4 and 1 Down" reads as two Down
+// entries.
+fn directions_for(blank: Layout, parts: [Part]) -> Directions {
+  claim (result is :always) == need_directions(blank, parts)
+
+  is_needed = parts.any(part => part is :reference(place) and label.needs_directions(blank, place))
+  if is_needed { :always } else { :if_needed }
 }
 
 // Whether any one of the references in these parts has to say Across or Down.
@@ -186,18 +196,18 @@ spec fn are_set_from(
 }
 
 // Cuts the text at each tag, and leaves out any stretch that's empty.
-fn stretches_of(blank: Layout, parts: [Part], context: Context) -> List<Stretch> {
-  spec has_directions = context is :note or need_directions(blank, parts)
-  claim are_set_from(result, blank, parts, has_directions)
+fn stretches_of(blank: Layout, parts: [Part], directions: Directions) -> List<Stretch> {
+  proved require directions is :always or not need_directions(blank, parts)
+  claim are_set_from(result, blank, parts, directions is :always)
 
   var stretches = List<Stretch>(), current = Stretch { text: "" }
   for index, part in parts {
     invariant current.is_italic == end_in_italics(parts[..index])
-    invariant are_set_from(stretches + [current], blank, parts[..index], has_directions)
+    invariant are_set_from(stretches + [current], blank, parts[..index], directions is :always)
 
     match part {
       :words(words) => current.text += words
-      :reference(place) => current.text += label.reference(blank, place, context)
+      :reference(place) => current.text += label.reference(blank, place, directions)
       :tag(tag) => {
         if not current.text.is_empty() { stretches.push(current) }
         current = Stretch { text: "", is_italic: tag is :start }

@@ -3,11 +3,10 @@ part proofs/hidden_answers
 
 import ./draft { Draft }
 import ./grid { Grid }
-import ./label { Context }
 import ./layout { EntryId }
 import ./manuscript { Manuscript }
 import ./matching
-import ./mentions
+import ./mentions { Context }
 import ./puzzle { Clue, Listing, Part, Puzzle }
 import ./query { Query }
 import ./search { Place }
