@@ -81,6 +81,13 @@ test "a blank in the note is read out" {
   expect text_with("Note: Three answers fit ___ BALL").lines()[1] == "Three answers fit blank BALL"
 }
 
+test "an underscore in an address, or around a word, isn't a blank" {
+  note = "Send entries to prize_puzzle@example.com"
+  expect text_with("Note: {note}").lines()[1] == note
+  expect render(helpers.crossword_of("SHAW", "SHAW: _Jaws_ star").puzzle)
+    .contains("1 Across. _Jaws_ star. 4 letters.")
+}
+
 test "the title and the note are read out as a clue is, and names as they're printed" {
   phrase = each(Phrase.all)
   details = ["Title", "Author", "Note", "Copyright"].map(name => "{name}: {phrase.typed}")
