@@ -23,6 +23,8 @@ pub table Phrase | typed: Str   | printed: Str | spoken: Str {
   question       | "why?"       | "why?"       | "why?"
   markup         | `<b>&"it's"` | `<b>&"it's"` | `<b>&"it's"`
   blank          | "___"        | "___"        | "blank"
+  lone_blank     | "_"          | "_"          | "blank"
+  underscores    | "_a_b@c _?"  | "_a_b@c _?"  | "_a_b@c _?"
   escaped        | `\9 down \{` | `9 down {`   | `9 down {`
   escaped_tags   | `\<i>*\</I>` | "<i>*</I>"   | "<i>*</I>"
 }

@@ -73,6 +73,33 @@ test "lengths count letters, and the grid's description counts squares" {
 
 expect spoken_blanks("___ and mouse, or tom__, _nip") == "blank and mouse, or tom blank, blank nip"
 
+table Key    | typed: Str {
+  underscore | "_"
+  space      | " "
+  letter     | "é"
+  digit      | "1"
+  sign       | "?"
+}
+
+test "only a row of underscores, or one that stands alone, is changed" (keys: List<Key>) {
+  typed = keys.map(key => key.typed).join("")
+  expected = typed.split(' ').map(word => {
+    if word == "_" { return "blank" }
+    var marked = word.replace("__", "■")
+    while marked.contains("■_") or marked.contains("■■") {
+      marked = marked.replace("■_", "■").replace("■■", "■")
+    }
+
+    for letter in ["é", "1"] {
+      marked = marked.replace("{letter}■", "{letter} ■").replace("■{letter}", "■ {letter}")
+    }
+
+    marked.replace("■", "blank")
+  })
+
+  expect spoken_blanks(typed) == expected.join(" ")
+}
+
 fn text_with(details: Str) -> Text {
   render(setting.set(manuscript.read("{details}\nGrid:\nAB\nClues:\nAB: Sailor")).puzzle)
 }
