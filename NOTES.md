@@ -96,7 +96,7 @@
 - Nothing tells the solver that a square holds several letters, unless the editor adds a `Note:`.
 - Queries come in rounds: lines that can't be read, then where the answers go, then references.
 - An entry that a queried answer may take isn't said to have no clue until that query is settled.
-- In the screen-reader text, a row of underscores in a clue, the title or the note is "blank".
+- In the screen-reader text, underscores in the author and the copyright are never "blank".
 - The screen-reader text says whether there are bars, circles or shading, and which squares of each
   entry are circled or shaded. It then lists those squares in reading order, each by its Across
   entry if it has one, and else by its Down entry.

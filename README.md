@@ -77,6 +77,9 @@ It's a UTF-8 text file. `Title:`, `Author:`, `Copyright:` and `Note:` are option
   pages the note is in italics already, so there they stand upright. Tags that don't pair up on
   their line are queried, as is one inside other italics or in an answer. `\<i>` and `\</i>` print
   the tags themselves. Anything else, such as `<b>`, `*` or `_`, is printed as typed.
+- **Underscores** in a clue, the title or the note are "blank" in the screen-reader text if there
+  are two or more in a row, or one stands alone, as in `Hot _`. A single one that touches anything
+  but a space is printed as typed there too, as in `prize_puzzle@example.com` or `_Jaws_`.
 - **Full-width characters** aren't read as plain ones, except for the brackets around lengths. So
   （４）, （3，4） and 14 （Across） are printed as typed, with no query.
 - **The note** may mention an answer just as a clue may. It stands outside the lists of clues, so

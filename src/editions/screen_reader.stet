@@ -49,18 +49,22 @@ fn clue_line(shown: Puzzle, item: Item) -> Text {
   "{heading}. {as_sentence(spoken_blanks(item.text()))} {spoken_lengths(clue.words)}."
 }
 
-// A screen reader passes over a row of underscores, or reads out every one.
+// A screen reader passes over a row of underscores, or reads out every one. A single one is a blank
+// only if it stands alone, since otherwise it may be part of an address.
 fn spoken_blanks(text: Str) -> Text {
-  var spoken = "", previous: Char = ' '
-  for char in text.chars {
-    if char != '_' {
-      if previous == '_' and letters.is_letter(char) { spoken += " " }
-      spoken.push_char(char)
-    } else if previous != '_' {
-      spoken += if letters.is_letter(previous) { " blank" } else { "blank" }
+  chars = text.char_list()
+  runs = chars.chunks_by(char => char == '_')
+  var spoken = ""
+  for index, run in runs {
+    before = runs.get(index - 1)?.last() else ' '
+    after = runs.get(index + 1)?.first() else ' '
+    if run[0] == '_' and (run.size > 1 or (before == ' ' and after == ' ')) {
+      if letters.is_letter(before) { spoken += " " }
+      spoken += "blank"
+      if letters.is_letter(after) { spoken += " " }
+    } else {
+      spoken += letters.spell(run)
     }
-
-    previous = char
   }
 
   spoken

@@ -71,7 +71,7 @@ test "lengths count letters, and the grid's description counts squares" {
   expect text.contains("and has 6 squares.")
 }
 
-expect spoken_blanks("___ and mouse, or tom__, _nip") == "blank and mouse, or tom blank, blank nip"
+expect spoken_blanks("___ and mouse, or tom__, _nip") == "blank and mouse, or tom blank, _nip"
 
 table Key    | typed: Str {
   underscore | "_"
