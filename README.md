@@ -52,8 +52,8 @@ It's a UTF-8 text file. `Title:`, `Author:`, `Copyright:` and `Note:` are option
   exactly three straight after, so 1,000 CUTS is (4,4). A single full stop never ends a word. That
   makes U.S.A. (3), but it also makes ST.LOUIS (7), so write ST. LOUIS to get (2,5).
 - **References.** `{STEAM}` in a clue becomes its number. It may be any answer or any one entry.
-  If any reference in a clue has to say Across or Down, all in that clue do, so `{ORGAN} and {SCOUT}`
-  is 4 Across and 1 Down. Otherwise they're bare. That doesn't change a heading or a pointer.
+  If any reference in a clue has to say Across or Down, all in that clue do, and otherwise they're
+  bare. So `{ORGAN} and {SCOUT}` is 4 Across and 1 Down. That doesn't change a heading or a pointer.
 - **Settling a query.** If an answer fits two places, the query lists them. Say which after `@`, as
   in `STEAM ORGAN @ 1 Across + 4 Across: Calliope`, or in a reference, `{STEAM @ 1A}`.
 - **Numbers typed by hand,** such as 14 Across, See 14 or wrong lengths, are queried. To print such
@@ -81,7 +81,8 @@ It's a UTF-8 text file. `Title:`, `Author:`, `Copyright:` and `Note:` are option
   are two or more in a row, or one stands alone, as in `Hot _`. A single one that touches anything
   but a space is printed as typed there too, as in `prize_puzzle@example.com` or `_Jaws_`.
 - **Full-width characters** aren't read as plain ones, except for the brackets around lengths. So
-  （４）, （3，4） and 14 （Across） are printed as typed, with no query.
+  （４） and 14 （Across） are printed as typed, with no query. （3，4） opens with a plain 3, so it's
+  queried, even if those are the right lengths.
 - **The note** may mention an answer just as a clue may. It stands outside the lists of clues, so
   each number that it gets says Across or Down.
 - **The title, author and copyright** can't mention an answer or have italics. Braces, tags and
@@ -200,8 +201,10 @@ These are only tested:
 - Reading the manuscript: its squares and marks, an answer's words, the wording and mentions of a
   clue or the note, and the names after `@`. That includes dropping an answer's accents, and taking
   typed lengths off the end of a clue.
-- Querying numbers that were typed by hand or would run into a mention, a misplaced mark, and a
-  mention in the title, author or copyright.
+- Querying numbers that were typed by hand, in brackets, lists or elsewhere, or that would run into
+  a mention, a misplaced mark, and a mention in the title, author or copyright.
+- That a backslash settles a query about a number or a bracket, and changes no word.
+- Which underscores are "blank" in the screen-reader text.
 - Finding the tags for italics, checking those of each clue and the note, and querying a tag
   anywhere else.
 - That tags which pair up change no word or query.

@@ -169,6 +169,11 @@ test "brackets that open with a short number need a backslash, unless they're ne
   expect printed(unclosed) == "1, 2. {unclosed} (3,5)"
 }
 
+test "a full-width comma doesn't hide lengths, though a full-width digit isn't read" {
+  expect queried("Dessert （3，4）") is [query] and query.starts_with("4: the clue says （3，4）")
+  expect printed("Dessert （４）") == "1, 2. Dessert （４） (3,5)"
+}
+
 test "a query about brackets leaves out their mentions and what a backslash keeps" {
   expect queried(`Dessert (3, like {ICE} or \14 down)`) is [query]
     and query.starts_with("4: the clue says (3, like … or … down), but")
