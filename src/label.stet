@@ -54,9 +54,8 @@ pub spec fn printed_reference(layout: Layout, ids: [EntryId], has_directions: Bo
 
 pub spec fn printed_heading(layout: Layout, ids: [EntryId]) -> [u8] {
   first = ids.first() else return []
-  (
-    [printed(layout, first, false)] + printed_labels(layout, ids, need_directions(layout, ids))[1..]
-  ).join(", ".bytes)
+  all = printed_labels(layout, ids, need_directions(layout, ids))
+  ([printed(layout, first, false)] + all[1..]).join(", ".bytes)
 }
 
 // Labels the entries of one answer. Either all have a direction or none has, since "1, 14 Down"
