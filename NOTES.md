@@ -1,15 +1,5 @@
 # Notes
 
-## Open questions about the spec
-
-- Is 1,000 a number of one to three digits? It's taken to have four, so `(1,000 lbs)` is printed as
-  typed, and so is `1,000 or {CAT}`. Any other comma separates two numbers, so `(4,2,3,3, anag.)`
-  and `17,23 or {CAT}` are queried.
-- In a list, does a number that touches a letter count? It's taken to, as it does beside a
-  direction, so `U2 and {CAT}` and `{CAT} or 3rd base` each need a backslash.
-- Does a bracket that's never closed count? It's taken not to, so `Alliance (3, abbr.` is printed as
-  typed.
-
 ## Rules that must always hold
 
 1. Every entry has exactly one clue, or a pointer to the clue that covers it.
@@ -71,6 +61,10 @@
   (8letters). A number of four digits, or one such as '84, is taken for a year.
 - Brackets still open with a number if a space comes first. Only the digits before a point count
   there, so (4.2.3.3, anag.) is queried, while (1.5kg) has a letter after its number and isn't.
+- A comma that marks thousands doesn't end a number, so `(1,000 lbs)` and `1,000 or {CAT}` are
+  printed as typed. Any other comma separates two numbers, so `(4,2,3,3, anag.)` and
+  `17,23 or {CAT}` are queried.
+- A bracket that's never closed isn't queried, so `Alliance (3, abbr.` is printed as typed.
 - Around lengths, the full-width （ and ） count as round brackets, even paired with a plain one. No
   other full-width character is read as a plain one, in a clue or as a mark in the grid.
 - A typed number is taken for a reference if it follows "see", or has a direction: Across, Acr, Ac,
@@ -80,6 +74,8 @@
 - In a list, "and" and "or" may be in any case, and joiners may be combined, as in ", and" or
   "and/or". A long dash ends a list, but a year or a number with a backslash doesn't. A line's
   numbers are queried one at a time.
+- A number in a list counts even if it touches a letter, so `U2 and {CAT}` and `{CAT} or 3rd base`
+  each need a backslash.
 - A number after a backslash is printed as typed, even in the note, and isn't checked against the
   grid. Commas between digits don't end it, so one backslash keeps both numbers of `\17,23`.
 - A mention that touches a digit or another mention is queried, since 1 and 2 would read as 12. A
