@@ -25,21 +25,35 @@ pub fn layout_of(rows: [Str]) -> Layout {
   })))
 }
 
-// In these tests, a / ends a line. The grid starts on line 2.
-pub fn crossword_of(rows: Str, clues: Str) -> Crossword {
-  setting.set(manuscript.read("Grid:/{rows}/Clues:/{clues}".replace("/", "\n")))
+// The details come first, so with none the grid's first row is on line 2.
+pub fn manuscript_of(rows: [Text], clues: [Text], details: [Text] = []) -> Text {
+  (details + ["Grid:"] + rows + ["Clues:"] + clues).join("\n")
 }
 
-pub fn crossword_for(sample: Sample) -> Crossword {
-  setting.set(manuscript.read(sample.manuscript()))
+// A manuscript for the tests that are only about details. Its one answer is AB.
+pub fn with_details(details: [Text]) -> Text { manuscript_of(["AB"], ["AB: Sailor"], details) }
+
+pub fn crossword_from(text: Str) -> Crossword { setting.set(manuscript.read(text)) }
+
+pub fn crossword_of(rows: [Text], clues: [Text], details: [Text] = []) -> Crossword {
+  crossword_from(manuscript_of(rows, clues, details))
 }
 
-pub fn queries_of(rows: Str, clues: Str) -> List<Text> {
-  queries_from(() => { _ = crossword_of(rows, clues) })
+pub fn crossword_for(sample: Sample) -> Crossword { crossword_from(sample.manuscript()) }
+
+pub fn queries_of(rows: [Text], clues: [Text], details: [Text] = []) -> List<Text> {
+  queries_from(() => { _ = crossword_of(rows, clues, details) })
 }
 
 // Returns the Across clues and then the Down clues, as they're printed.
-pub fn printed_clues(rows: Str, clues: Str) -> List<Text> {
-  items = Direction.all.flat_map(direction => crossword_of(rows, clues).puzzle.items(direction))
+pub fn printed_clues(rows: [Text], clues: [Text]) -> List<Text> {
+  shown = crossword_of(rows, clues).puzzle
+  items = Direction.all.flat_map(direction => shown.items(direction))
   items.map(item => "{item.heading}. {item.text_with_lengths()}")
 }
+
+// These two are for the tests that are only about one clue's wording. It's on line 4, and is the
+// clue for ICE CREAM, which is at 1 and 2 Across.
+pub fn printed(clue: Str) -> Text { printed_clues(["ICE#CREAM"], ["ICE CREAM: {clue}"])[0] }
+
+pub fn queried(clue: Str) -> List<Text> { queries_of(["ICE#CREAM"], ["ICE CREAM: {clue}"]) }

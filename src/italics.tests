@@ -1,15 +1,12 @@
 import ./editions/proof_sheet
 import ./helpers
-import ./manuscript
-import ./setting
 
 // What check prints. The detail is on line 1, and the clue is on line 5.
 fn sheet(detail: Str, clue_line: Str) -> Text {
-  text = "{detail}\nGrid:\nICE#CREAM\nClues:\n{clue_line}"
-  proof_sheet.render(setting.set(manuscript.read(text)))
+  proof_sheet.render(helpers.crossword_of(["ICE#CREAM"], [clue_line], [detail]))
 }
 
-fn queried(detail: Str, clue_line: Str = "ICE CREAM: Dessert") -> List<Text> {
+fn sheet_queries(detail: Str, clue_line: Str = "ICE CREAM: Dessert") -> List<Text> {
   helpers.queries_from(() => { _ = sheet(detail, clue_line) })
 }
 
@@ -40,22 +37,22 @@ test "tags that don't pair up on their own line are queried" {
     (each("a</i>", `\<i>a</i>`, "</I>a<i>"), "an </i> on this line has no italics to end"),
     ("<i>a <i>b</i></i>", "an <i> on this line comes while italics are already open"),
   )
-  expect queried("Note: {text}", "ICE CREAM: {text}") == ["1: {problem}", "5: {problem}"]
+  expect sheet_queries("Note: {text}", "ICE CREAM: {text}") == ["1: {problem}", "5: {problem}"]
 }
 
 test "a tag in the title, the author or the copyright is queried, unless it has a backslash" {
   (name, tag) = (each("Title", "Author", "Copyright"), each("<i>", "</i>", "<I>", "</I>"))
   advice = "drop {tag.lower_ascii()}, or write \\{tag.lower_ascii()} to keep it"
-  expect queried("{name}: A {tag}b{each("", "</i>")}")
+  expect sheet_queries("{name}: A {tag}b{each("", "</i>")}")
     == ["1: only a clue or the note can have italics; {advice}"]
-  expect queried("{name}: A \\{tag}b").is_empty()
+  expect sheet_queries("{name}: A \\{tag}b").is_empty()
 }
 
 test "an answer can't hold a tag" {
   problem = `the answer <I>ICE</I> CREAM has "<", which no square can hold`
-  expect queried(`Note: {<i>ICE</i> CREAM}`, "<i>ICE</i> CREAM: Dessert")
+  expect sheet_queries(`Note: {<i>ICE</i> CREAM}`, "<i>ICE</i> CREAM: Dessert")
     == ["1: {problem}", "5: {problem}"]
-  expect queried(`Note: <i>{ICE @ 1A</i>}`)
+  expect sheet_queries(`Note: <i>{ICE @ 1A</i>}`)
     == ["1: after @, name the entries, as in 1 Across or 1A + 14D"]
 }
 
@@ -68,13 +65,13 @@ test "a tag hides no typed reference, wrong lengths or blank clue" {
     ("Dessert (<i>3,4</i>)", "the clue says (3,4)"),
     (each("<i></i>", "<i> </i>", "<i>(3,5)</i>"), "the clue for ICE CREAM is blank"),
   )
-  expect queried("", "ICE CREAM: {clue}") is [only] and only.starts_with("5: {problem}")
+  expect sheet_queries("", "ICE CREAM: {clue}") is [only] and only.starts_with("5: {problem}")
 }
 
 // The queries about a note and a clue that have this text, or else what check prints.
 fn outcome(text: Str) -> List<Text> {
   (note, clue) = ("Note: {text}", "ICE CREAM: {text}")
-  queries = queried(note, clue)
+  queries = sheet_queries(note, clue)
   if queries.is_empty() { [sheet(note, clue)] } else { queries }
 }
 

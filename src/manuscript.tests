@@ -1,6 +1,6 @@
-import ./helpers
+import ./helpers { with_details }
 
-fn queries_of(text: Str) -> List<Text> {
+fn reading_queries(text: Str) -> List<Text> {
   helpers.queries_from(() => { _ = read(text) })
 }
 
@@ -29,13 +29,13 @@ test "a file from Windows is read, and a puzzle needs no title" {
 }
 
 test "a missing section is queried" {
-  expect queries_of("") == ["1: there's no line that says Grid:"]
-  expect queries_of("\nGrid:\nAB") == ["2: there's no line after the grid that says Clues:"]
-  expect queries_of("Grid:\nClues:") == ["1: the grid has no rows"]
+  expect reading_queries("") == ["1: there's no line that says Grid:"]
+  expect reading_queries("\nGrid:\nAB") == ["2: there's no line after the grid that says Clues:"]
+  expect reading_queries("Grid:\nClues:") == ["1: the grid has no rows"]
 }
 
 test "every line that can't be read is queried at once" {
-  expect queries_of("Title: A\nTitle: B\nBy: C\nGrid:\nA?\nClues:\nSailor\nAB:\n: Sailor") == [
+  expect reading_queries("Title: A\nTitle: B\nBy: C\nGrid:\nA?\nClues:\nSailor\nAB:\n: Sailor") == [
     "2: the title is given twice",
     "3: expected Title:, Author:, Copyright:, Note: or Grid:",
     `5: a square can't hold "?"; write a letter, a digit, or # for black`,
@@ -46,28 +46,26 @@ test "every line that can't be read is queried at once" {
 }
 
 test "a control character is queried" {
-  expect queries_of("Grid:\nA\tB\nClues:\nAB: \u{1b}[2J")
+  expect reading_queries("Grid:\nA\tB\nClues:\nAB: \u{1b}[2J")
     == ["4: this line has a control character, which can't be printed"]
 }
 
-fn with_details(details: Str) -> Text { "{details}\nGrid:\nCAT\nClues:\nCAT: Pet" }
-
 test "a mention or a typed reference in the title, the author or the copyright is queried" {
   name = each("Title", "Author", "Copyright")
-  expect queries_of(with_details("{name}: Start with \{CAT}"))
-    == [`1: only a clue or the note can mention {CAT}; reword this, or write \ and its number`]
-  expect queries_of(with_details("{name}: Start with 14 Across"))
+  expect reading_queries(with_details(["{name}: Start with \{AB}"]))
+    == [`1: only a clue or the note can mention {AB}; reword this, or write \ and its number`]
+  expect reading_queries(with_details(["{name}: Start with 14 Across"]))
     == [`1: 14 Across won't follow the grid; reword this, or put \ before the number to keep it`]
 }
 
 test "a typed reference in the note is queried, and a mention is advised" {
   advice = `write the {ANSWER}, or put \ before the number to keep it`
-  expect queries_of(with_details("Note: Start with 14 Across"))
+  expect reading_queries(with_details(["Note: Start with 14 Across"]))
     == ["1: 14 Across won't follow the grid; {advice}"]
 }
 
 test "an empty note is left out, and a second one is queried" {
-  expect read(with_details("Note:  ")).note is none
-  expect queries_of(with_details("Note:{each("", " A", " }")}\nNote: B")).last()
+  expect read(with_details(["Note:  "])).note is none
+  expect reading_queries(with_details(["Note:{each("", " A", " }")}", "Note: B"])).last()
     == "2: the note is given twice"
 }

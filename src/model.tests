@@ -53,7 +53,7 @@ pub fn wording(
     :mention(runs) => " {labels(sample, runs, has_ways).join(", ")}"
   })
 
-  clue.tag + parts.join("")
+  clue.first_word + parts.join("")
 }
 
 // Each phrase or mention in the note comes after a space, and each of its numbers has a direction.

@@ -2,16 +2,15 @@ import html
 import json
 import ./editions/printout
 import ./editions/proof_sheet
-import ./helpers
+import ./helpers { crossword_from, with_details }
 import ./letters
 import ./manuscript { DetailName }
 import ./model
 import ./samples { Phrase, Sample }
-import ./setting
 
 test "the solver's editions are the same whatever the answers are" {
-  first = helpers.crossword_of("C[AR]T/O#O/WIN", `CART: a/COW: b {CART}/WINTON: c`)
-  second = helpers.crossword_of("B[EA]D/I#O/GET", `BEAD: a/BIG: b {BEAD}/GETDOT: c`)
+  first = helpers.crossword_of(["C[AR]T", "O#O", "WIN"], ["CART: a", `COW: b {CART}`, "WINTON: c"])
+  second = helpers.crossword_of(["B[EA]D", "I#O", "GET"], ["BEAD: a", `BIG: b {BEAD}`, "GETDOT: c"])
   edition = each(Edition.newspaper, Edition.screen_reader)
   expect edition.render(first) == edition.render(second)
 }
@@ -34,9 +33,7 @@ test "the solver's editions are the same however the grid is filled" (seed: u64,
 
 // Returns what the solver gets if this line is added to the manuscript, or none if it's queried.
 fn solver_editions(sample: Sample, detail_line: Str) -> List<Text>? {
-  crossword = setting.set(manuscript.read("{detail_line}\n{sample.manuscript()}")) catch _ {
-    return none
-  }
+  crossword = crossword_from("{detail_line}\n{sample.manuscript()}") catch _ { return none }
 
   [Edition.newspaper, :screen_reader].map(edition => edition.render(crossword))
 }
@@ -54,7 +51,7 @@ test "a mention in any detail gives nothing away" (seed: u64, fill_seed: u64, na
 test "every edition, and check, has the model's note" (seed: u64, note_seed: u64) {
   sample = samples.make(seed)
   parts = sample.make_note(note_seed)
-  crossword = setting.set(manuscript.read("Note: Try{sample.typed(parts)}\n{sample.manuscript()}"))
+  crossword = crossword_from("Note: Try{sample.typed(parts)}\n{sample.manuscript()}")
   printed = "Try" + model.note(parts, phrase => phrase.printed)
   marked = "Try" + model.note(parts, phrase => phrase.printed, shows_italics: true)
 
@@ -71,21 +68,17 @@ fn note_on(page: Str) -> Text? {
   printout.text_of(rest.cut_text("</p>").0)
 }
 
-fn sailor_with(details: Str) -> Crossword {
-  setting.set(manuscript.read("{details}\nGrid:\nAB\nClues:\nAB: Sailor"))
-}
-
 test "the note's italics stand upright on both pages, and change nothing else there" {
   edition = each(Edition.newspaper, Edition.solution)
-  plain = edition.render(sailor_with(`Note: See Q & {AB} now`))
+  plain = edition.render(crossword_from(with_details([`Note: See Q & {AB} now`])))
   expect plain.contains("<p class='note'>See Q &amp; 1 Across now</p>")
-  expect edition.render(sailor_with(`Note: See <i>Q & {AB}</i> now`))
+  expect edition.render(crossword_from(with_details([`Note: See <i>Q & {AB}</i> now`])))
     == plain.replace("Q &amp; 1 Across", "<i style='font-style: normal'>Q &amp; 1 Across</i>")
 }
 
 test "a tag with a backslash is text in every detail of every edition" {
   name = each(DetailName.all)
-  crossword = sailor_with("{name.name}: \\<i>A\\</I>")
+  crossword = crossword_from(with_details(["{name.name}: \\<i>A\\</I>"]))
   for edition in Edition.all {
     is_plain_text = edition is :screen_reader or (edition is :online and name is :copyright)
     contents = edition.render(crossword)
@@ -127,7 +120,7 @@ test "a damaged manuscript is queried or published, and never crashes" (edits: [
     }
   }
 
-  crossword = setting.set(manuscript.read(letters.spell(chars))) catch failure {
+  crossword = crossword_from(letters.spell(chars)) catch failure {
     expect not failure.all.is_empty()
     return
   }
@@ -136,11 +129,11 @@ test "a damaged manuscript is queried or published, and never crashes" (edits: [
 }
 
 test "the manuscript that gets damaged starts out whole" {
-  expect setting.set(manuscript.read(every_feature)).answers.size == 4
+  expect crossword_from(every_feature).answers.size == 4
 }
 
 test "every edition has the title, the author, the note and the copyright" {
-  text = "Title: Pets\nAuthor: Ada\nCopyright: 2027 Daily\nNote: Go on\nGrid:\nAB\nClues:\nAB: x"
-  edition = each(Edition.all).render(setting.set(manuscript.read(text)))
+  text = with_details(["Title: Pets", "Author: Ada", "Copyright: 2027 Daily", "Note: Go on"])
+  edition = each(Edition.all).render(crossword_from(text))
   expect edition.contains(each("Pets", "Ada", "2027 Daily", "Go on"))
 }

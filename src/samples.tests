@@ -31,8 +31,8 @@ pub table Phrase | typed: Str   | printed: Str | spoken: Str {
 
 pub type Part = phrase(Phrase) | mention(List<Run>) | tag(Text)
 
-// `gaps` has an item for each letter of the answer. The clue is `tag` and then `parts`.
-pub data SampleClue { runs: List<Run>, gaps: List<Gap>, tag: Text, parts: List<Part> }
+// `gaps` has an item for each letter of the answer. The clue is `first_word` and then `parts`.
+pub data SampleClue { runs: List<Run>, gaps: List<Gap>, first_word: Text, parts: List<Part> }
 
 // What's typed after a square for each mark. A circle is typed around it.
 pub table Mark | typed: Str {
@@ -92,7 +92,7 @@ pub fn Sample.refilled(self, seed: u64) -> Sample {
   other
 }
 
-fn pick<T: Copy>(edit rng: Rng, choices: [T]) -> T { copy choices[rng.below(choices.size)] }
+pub fn pick<T: Copy>(edit rng: Rng, choices: [T]) -> T { copy choices[rng.below(choices.size)] }
 
 fn make_squares(edit rng: Rng) -> List<List<Text>> {
   (height, width) = (rng.between(1, 7), rng.between(1, 7))
@@ -197,7 +197,7 @@ fn Sample.add_answers(edit self, edit rng: Rng) {
       if index > 0 and rng.chance(0.3) { pick(edit rng, Gap.all) } else { :nothing }
     })
 
-    @clues.push(SampleClue { runs, gaps, tag: "Hint{@clues.size}x", parts: [] })
+    @clues.push(SampleClue { runs, gaps, first_word: "Hint{@clues.size}x", parts: [] })
   }
 }
 
@@ -310,7 +310,7 @@ pub fn Sample.clue_line(
 ) -> Text {
   var line = unicode.lower(@written(clue))
   if pins_answer and @has_choice(clue) { line += pin_for(clue.runs) }
-  "{line}: {clue.tag}{@typed(clue.parts, pins_mentions)}"
+  "{line}: {clue.first_word}{@typed(clue.parts, pins_mentions)}"
 }
 
 // The parts as a setter types them. Each but a tag comes after a space.

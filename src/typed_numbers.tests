@@ -1,21 +1,7 @@
 import random
-import ./helpers { printed_clues }
+import ./helpers { printed, printed_clues, queried }
 import ./manuscript
-import ./setting { Crossword }
-
-// Unlike in helpers.crossword_of, the clue may have a slash.
-fn crossword_with(clue: Str) -> Crossword {
-  setting.set(manuscript.read("Grid:\nICE#CREAM\nClues:\nICE CREAM: {clue}"))
-}
-
-fn printed(clue: Str) -> Text {
-  item = crossword_with(clue).puzzle.items(:across)[0]
-  "{item.heading}. {item.text_with_lengths()}"
-}
-
-fn queried(clue: Str) -> List<Text> {
-  helpers.queries_from(() => { _ = crossword_with(clue) })
-}
+import ./samples { pick }
 
 // Chooses a pair of round brackets, each of which may be full-width, and puts them around the text.
 fn each_round(inside: Str) -> Text { "{each("(", "（")}{inside}{each(")", "）")}" }
@@ -60,7 +46,7 @@ test "a mention can't run into another number" {
 
 test "any kind of hyphen is noticed in typed lengths and references" {
   hyphen = each("-", "\u{2010}", "\u{2011}", "\u{2013}")
-  expect printed_clues("ICE#CREAM", "ICE{hyphen}CREAM: Dessert (3{hyphen}5)")[0]
+  expect printed_clues(["ICE#CREAM"], ["ICE{hyphen}CREAM: Dessert (3{hyphen}5)"])[0]
     == "1, 2. Dessert (3-5)"
   expect queried("Dessert (3{hyphen}4)") is [lengths] and lengths.starts_with("4: the clue says")
   expect queried("Like 14{hyphen}Across") is [number] and number.starts_with("4: 14 Across won't")
@@ -220,7 +206,7 @@ test "a good clue keeps its invisible characters" {
 }
 
 test "an invisible character doesn't hide a typed reference in a detail" {
-  text = "Note: Try 14{each_invisible()} Across\nGrid:\nAB\nClues:\nAB: Sailor"
+  text = helpers.with_details(["Note: Try 14{each_invisible()} Across"])
   expect helpers.queries_from(() => { _ = manuscript.read(text) }) is [typed]
     and typed.starts_with("1: 14 Across won't")
 }
@@ -291,8 +277,6 @@ test "a backslash settles a query even if what it keeps has an invisible charact
   expect printed("Like \\1{mark}4 down") == "1, 2. Like 1{mark}4 down (3,5)"
   expect printed("Like \{ICE} \\do{mark}wn") == "1, 2. Like 1 do{mark}wn (3,5)"
 }
-
-fn pick(edit rng: random.Rng, choices: [Str]) -> Text { choices[rng.below(choices.size)] }
 
 // Makes up a remark, which may have brackets, mentions and backslashes of its own.
 fn make_remark(edit rng: random.Rng) -> Text {

@@ -1,13 +1,12 @@
 import ./printout { Square }
 import /src/helpers
-import /src/manuscript
 import /src/model
 import /src/samples
-import /src/setting
 
 test "the page has the blank grid and the numbered clues" {
-  html =
-    render(helpers.crossword_of("CAT/O#O/WIN", `CAT: Pet/COW: Not {CAT}/WINTON: Author`).puzzle)
+  crossword =
+    helpers.crossword_of(["CAT", "O#O", "WIN"], ["CAT: Pet", `COW: Not {CAT}`, "WINTON: Author"])
+  html = render(crossword.puzzle)
   expect html.contains("""
     <h2>Across</h2>
     <ul>
@@ -27,8 +26,8 @@ test "the page has the blank grid and the numbered clues" {
 }
 
 test "the setter's text can't add markup" {
-  text = "Title: <x>\nAuthor: <x>\nCopyright: <x>\nNote: <x>\nGrid:\nAB\nClues:\nAB: <x>"
-  html = render(setting.set(manuscript.read(text)).puzzle)
+  details = ["Title", "Author", "Copyright", "Note"].map(name => "{name}: <x>")
+  html = render(helpers.crossword_of(["AB"], ["AB: <x>"], details).puzzle)
   expect html.count("&lt;x&gt;") == 6 and not html.contains("<x>")
 }
 
@@ -39,7 +38,7 @@ test "a clue's italics leave out its heading and its lengths" {
     (each("<i>Jaws</i> (4)", "<i>Jaws (4)</i>", "<i>Jaws </i>(4)"), "<i>Jaws</i>"),
     (each("Jaws <i>(4)</i>", "Jaws (<i>4</i>)"), "Jaws"),
   )
-  html = render(setting.set(manuscript.read("Grid:\nAB#CD\nClues:\nABCD: {typed}")).puzzle)
+  html = render(helpers.crossword_of(["AB#CD"], ["ABCD: {typed}"]).puzzle)
   expect html.contains("<li><b class='number'>1, 2</b> {source} (4)</li>")
 }
 

@@ -1,15 +1,13 @@
 import html
 import ./printout
-import /src/helpers
-import /src/manuscript
+import /src/helpers { crossword_from, with_details }
 import /src/model
 import /src/samples { Mark, Phrase }
-import /src/setting
 
 test "the file has the grid, the solution, and the links between clues" {
   crossword = helpers.crossword_of(
-    "C[AR]T/O#O/WIN",
-    `CART: Tom's <"wagon"> & co/COW: Not {CART}/WINTON: Author`,
+    ["C[AR]T", "O#O", "WIN"],
+    [`CART: Tom's <"wagon"> & co`, `COW: Not {CART}`, "WINTON: Author"],
   )
   expected = `
     {
@@ -40,13 +38,17 @@ test "the file has the grid, the solution, and the links between clues" {
 }
 
 test "a 0 in the solution isn't the mark for an empty square" {
-  file = render(helpers.crossword_of("007", "007: Spy"))
+  file = render(helpers.crossword_of(["007"], ["007: Spy"]))
   expect file.contains(`"empty":":"`) and file.contains(`"puzzle":[[1,":",":"]]`)
 }
 
 test "a marked square has a style with just the marks that it has" {
-  file =
-    render(helpers.crossword_of("(A)B*C/D(E)*_|F/G|HI", "ABC: a/DE: b/HI: c/ADG: d/BE: e/CFI: f"))
+  file = render(
+    helpers.crossword_of(
+      ["(A)B*C", "D(E)*_|F", "G|HI"],
+      ["ABC: a", "DE: b", "HI: c", "ADG: d", "BE: e", "CFI: f"],
+    )
+  )
   expected = `
     [
       [{"cell": 1, "style": {"shapebg": "circle"}}, {"cell": 2, "style": {"highlight": true}}, 3],
@@ -57,19 +59,16 @@ test "a marked square has a style with just the marks that it has" {
   expect json.sort_keys(json.parse(file).at("puzzle").json()) == json.sort_keys(expected)
 }
 
-fn file_with(details: Str) -> Text {
-  render(setting.set(manuscript.read("{details}\nGrid:\nAB\nClues:\nAB: Sailor")))
-}
-
 test "the copyright is plain text" {
-  expect file_with("Copyright: Marks & Co").contains(`"copyright":"Marks & Co"`)
+  file = render(crossword_from(with_details(["Copyright: Marks & Co"])))
+  expect file.contains(`"copyright":"Marks & Co"`)
 }
 
 test "a player shows each detail as it's printed, taking all but the copyright for HTML" {
   phrase = each(Phrase.all)
   mark = each("", "&", "&amp;", "&copy;", "<", ">", "©")
   details = ["Title", "Author", "Note", "Copyright"].map(name => "{name}: {mark}{phrase.typed}")
-  file = json.parse(file_with(details.join("\n")))
+  file = json.parse(render(crossword_from(with_details(details))))
   printed = "{mark}{phrase.printed}"
 
   expect file.at("copyright").text() == printed
@@ -163,8 +162,8 @@ test "a clue and the note have just the setter's italics, in lower case" {
     ("<i> a </i> b <i> c </i>", "<i>a </i>b <i>c</i>"),
     (`\1<i>0 down</i>, {AB} <i>\d</i>own`, "1<i>0 down</i>, 1 Across <i>d</i>own"),
   )
-  text = "Note: {typed}\nGrid:\nAB\nC#\nClues:\nAB: {typed}\nAC: Current"
-  file = json.parse(render(setting.set(manuscript.read(text))))
+  crossword = helpers.crossword_of(["AB", "C#"], ["AB: {typed}", "AC: Current"], ["Note: {typed}"])
+  file = json.parse(render(crossword))
   expect file.at("intro").text() == source
   expect file.at("clues").at("Across").items().list()[0].at("clue").text() == source
 }

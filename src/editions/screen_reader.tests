@@ -1,11 +1,10 @@
-import /src/helpers
-import /src/manuscript
+import /src/helpers { crossword_from, with_details }
 import /src/model { Listed }
 import /src/samples { Mark, Phrase, Run, Sample }
-import /src/setting
 
 test "the text has the clues, and then the grid in words" {
-  crossword = helpers.crossword_of("CAT/O#O/WIN", `CAT: Pet?/COW: Not {CAT}/WIN-TON: Author`)
+  crossword =
+    helpers.crossword_of(["CAT", "O#O", "WIN"], ["CAT: Pet?", `COW: Not {CAT}`, "WIN-TON: Author"])
   expect render(crossword.puzzle) == """
     Crossword
     The grid has 3 rows and 3 columns, counted from the top left.
@@ -30,7 +29,7 @@ test "the text has the clues, and then the grid in words" {
 
 test "the text says which marks there are, and where the circled and shaded squares are" {
   text = "Copyright: Ada\nGrid:\nA(B)*|C*D\n(E)#F#\nClues:\nAB: a\nCD: b\nAE: c\nCF: d"
-  expect render(setting.set(manuscript.read(text)).puzzle) == """
+  expect render(crossword_from(text).puzzle) == """
     Crossword
     The grid has 2 rows and 4 columns, counted from the top left.
     Bars divide some entries.
@@ -66,7 +65,7 @@ test "the text says which marks there are, and where the circled and shaded squa
 }
 
 test "lengths count letters, and the grid's description counts squares" {
-  text = render(helpers.crossword_of("[HEART]OFOAK", "HEART OF OAK: March").puzzle)
+  text = render(helpers.crossword_of(["[HEART]OFOAK"], ["HEART OF OAK: March"]).puzzle)
   expect text.contains("1 Across. March. 10 letters: 5, then 2, then 3.")
   expect text.contains("and has 6 squares.")
 }
@@ -100,25 +99,22 @@ test "only a row of underscores, or one that stands alone, is changed" (keys: Li
   expect spoken_blanks(typed) == expected.join(" ")
 }
 
-fn text_with(details: Str) -> Text {
-  render(setting.set(manuscript.read("{details}\nGrid:\nAB\nClues:\nAB: Sailor")).puzzle)
-}
-
 test "a blank in the note is read out" {
-  expect text_with("Note: Three answers fit ___ BALL").lines()[1] == "Three answers fit blank BALL"
+  crossword = crossword_from(with_details(["Note: Three answers fit ___ BALL"]))
+  expect render(crossword.puzzle).lines()[1] == "Three answers fit blank BALL"
 }
 
 test "an underscore in an address, or around a word, isn't a blank" {
   note = "Send entries to prize_puzzle@example.com"
-  expect text_with("Note: {note}").lines()[1] == note
-  expect render(helpers.crossword_of("SHAW", "SHAW: _Jaws_ star").puzzle)
+  expect render(crossword_from(with_details(["Note: {note}"])).puzzle).lines()[1] == note
+  expect render(helpers.crossword_of(["SHAW"], ["SHAW: _Jaws_ star"]).puzzle)
     .contains("1 Across. _Jaws_ star. 4 letters.")
 }
 
 test "the title and the note are read out as a clue is, and names as they're printed" {
   phrase = each(Phrase.all)
   details = ["Title", "Author", "Note", "Copyright"].map(name => "{name}: {phrase.typed}")
-  lines = text_with(details.join("\n")).lines().map(line => copy line)
+  lines = render(crossword_from(with_details(details)).puzzle).lines().map(line => copy line)
   expect lines[..3] == [copy phrase.spoken, "By {phrase.printed}", copy phrase.spoken]
   expect lines.last() == phrase.printed
 }

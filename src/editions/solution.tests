@@ -4,7 +4,9 @@ import /src/model
 import /src/samples
 
 test "the solution lists each answer whole, under its clue's number" {
-  html = render(helpers.crossword_of("CAT/O#O/WIN", "CAT: Pet/COW: Daunt/win-ton: Author"))
+  html = render(
+    helpers.crossword_of(["CAT", "O#O", "WIN"], ["CAT: Pet", "COW: Daunt", "win-ton: Author"])
+  )
   expect html.contains("<h1>Crossword: Solution</h1>")
   expect html.contains("<li><b class='number'>3, 2 Down</b> WIN-TON</li>")
   expect html.contains("<li><b class='number'>2</b> See 3</li>")
@@ -13,7 +15,7 @@ test "the solution lists each answer whole, under its clue's number" {
 }
 
 test "several letters are fitted into their one square" {
-  html = render(helpers.crossword_of("[HEART]Y/H#", "HEARTY: Warm/HEARTH: Fireside"))
+  html = render(helpers.crossword_of(["[HEART]Y", "H#"], ["HEARTY: Warm", "HEARTH: Fireside"]))
   expect html.count("text-anchor") == 3
   expect html.contains("<text x='18' y='30' text-anchor='middle' font-size='7.2'>HEART</text>")
 }
@@ -24,7 +26,7 @@ test "a number of three digits and wide letters keep clear of a ring and of bars
   answers = List.filled_by(99, index => index.zero_pad(2))
   row = (answers + ["{square}Z"]).join(each("#", "|"))
   clues = (answers + ["{held}Z"]).map(answer => "{answer}: x")
-  printed = render(helpers.crossword_of(row, clues.join("/")))
+  printed = render(helpers.crossword_of([row], clues))
   expect printed.contains(">100</text>")
   printout.expect_legible(printed)
 }
