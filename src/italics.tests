@@ -1,5 +1,6 @@
 import ./editions/proof_sheet
 import ./helpers
+import ./messages
 
 // What check prints. The detail is on line 1, and the clue is on line 5.
 fn sheet(detail: Str, clue_line: Str) -> Text {
@@ -42,9 +43,8 @@ test "tags that don't pair up on their own line are queried" {
 
 test "a tag in the title, the author or the copyright is queried, unless it has a backslash" {
   (name, tag) = (each("Title", "Author", "Copyright"), each("<i>", "</i>", "<I>", "</I>"))
-  advice = "drop {tag.lower_ascii()}, or write \\{tag.lower_ascii()} to keep it"
   expect sheet_queries("{name}: A {tag}b{each("", "</i>")}")
-    == ["1: only a clue or the note can have italics; {advice}"]
+    == ["1: {messages.tag_in_detail(tag.lower_ascii())}"]
   expect sheet_queries("{name}: A \\{tag}b").is_empty()
 }
 

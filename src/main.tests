@@ -2,6 +2,7 @@
 import server/scenarios {
   CommandResult, check_concurrent, power_loss, read_file, run_command, write_file,
 }
+import ./messages
 
 const pets = """
   Title: Pets
@@ -215,7 +216,7 @@ test "a direction after a mention in the note is queried" with scenarios {
   with_tool(
     () => expect_query(
       "Note: Write \{TREND} down first\n{fairground}",
-      `line 1: a mention gets its own direction; drop down, or write \down to keep it`,
+      "line 1: {messages.typed_direction("down")}",
     )
   )
 }
@@ -224,7 +225,7 @@ test "a mention in the title is queried" with scenarios {
   with_tool(
     () => expect_query(
       "Title: All about \{TREND}\n{fairground}",
-      `line 1: only a clue or the note can mention {TREND}; reword this, or write \ and its number`,
+      "line 1: {messages.mention_in_detail(`{TREND}`)}",
     )
   )
 }
@@ -280,10 +281,7 @@ test "lengths in full-width brackets are queried, printed once or kept" with sce
 
     """
   with_tool(() => {
-    expect_query(
-      "{fairground} （4）",
-      `line 13: the clue says （4）, but TREND is (5); write \（4） to keep it`,
-    )
+    expect_query("{fairground} （4）", "line 13: {messages.wrong_lengths("（4）", "TREND", "(5)")}")
     expect_sheet(fairground.replace("Spy", `Spy in Form \（4）`) + " （5）", sheet)
   })
 }
@@ -567,7 +565,7 @@ test "italics that don't pair up, or that are in the title, are queried" with sc
     )
     expect_query(
       "Title: All about <i>Jaws</i>\n{fairground}",
-      `line 1: only a clue or the note can have italics; drop <i>, or write \<i> to keep it`,
+      "line 1: {messages.tag_in_detail("<i>")}",
     )
   })
 }
@@ -588,12 +586,11 @@ test "a backslash keeps a number that has a comma or a point in it" with scenari
     2. 2.5D game, often (10) = PLATFORMER
 
     """
-  advice = `write the {ANSWER}, or put \ before the number to keep it`
   with_tool(() => {
     expect_sheet(text, sheet)
     expect_query(
       "Grid:\nDEPOSIT\nClues:\nDEPOSIT: Put $1,000 down\n",
-      "line 4: 1,000 down won't follow the grid; {advice}",
+      "line 4: {messages.typed_reference("1,000 down")}",
     )
   })
 }
@@ -602,11 +599,11 @@ test "lengths are queried even if a remark shares their brackets" with scenarios
   with_tool(() => {
     expect_query(
       "Grid:\nNATO\nClues:\nNATO: Western alliance (3, abbr.)\n",
-      `line 4: the clue says (3, abbr.), but NATO is (4); write \(3, abbr.) to keep it`,
+      "line 4: {messages.wrong_lengths("(3, abbr.)", "NATO", "(4)")}",
     )
     expect_query(
       "Grid:\nICECREAM\nClues:\nICE CREAM: Dessert [3 words] in a cone\n",
-      `line 4: the clue says [3 words], but ICE CREAM is (3,5); write \[3 words] to keep it`,
+      "line 4: {messages.wrong_lengths("[3 words]")}",
     )
   })
 }
@@ -639,10 +636,15 @@ test "a remark in brackets is printed, with a backslash if it opens as lengths d
 }
 
 test "a typed number in a list with a mention is queried, in a clue or the note" with scenarios {
-  advice = `won't follow the grid; write the {ANSWER}, or put \ before the number to keep it`
   with_tool(() => {
-    expect_query(fairground.replace("Fad", `What 17-, 23- and {EAGLE} are`), "line 13: 17 {advice}")
-    expect_query("Note: Start with \{STEAM}, 4 or 5.\n{fairground}", "line 1: 4 {advice}")
+    expect_query(
+      fairground.replace("Fad", `What 17-, 23- and {EAGLE} are`),
+      "line 13: {messages.typed_reference("17")}",
+    )
+    expect_query(
+      "Note: Start with \{STEAM}, 4 or 5.\n{fairground}",
+      "line 1: {messages.typed_reference("4")}",
+    )
   })
 }
 

@@ -1,4 +1,5 @@
 import ./helpers { with_details }
+import ./messages
 
 fn reading_queries(text: Str) -> List<Text> {
   helpers.queries_from(() => { _ = read(text) })
@@ -53,15 +54,14 @@ test "a control character is queried" {
 test "a mention or a typed reference in the title, the author or the copyright is queried" {
   name = each("Title", "Author", "Copyright")
   expect reading_queries(with_details(["{name}: Start with \{AB}"]))
-    == [`1: only a clue or the note can mention {AB}; reword this, or write \ and its number`]
+    == ["1: {messages.mention_in_detail(`{AB}`)}"]
   expect reading_queries(with_details(["{name}: Start with 14 Across"]))
-    == [`1: 14 Across won't follow the grid; reword this, or put \ before the number to keep it`]
+    == ["1: {messages.typed_reference("14 Across", remedy: "reword this")}"]
 }
 
 test "a typed reference in the note is queried, and a mention is advised" {
-  advice = `write the {ANSWER}, or put \ before the number to keep it`
   expect reading_queries(with_details(["Note: Start with 14 Across"]))
-    == ["1: 14 Across won't follow the grid; {advice}"]
+    == ["1: {messages.typed_reference("14 Across")}"]
 }
 
 test "an empty note is left out, and a second one is queried" {

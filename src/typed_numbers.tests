@@ -1,6 +1,7 @@
 import random
 import ./helpers { printed, printed_clues, queried }
 import ./manuscript
+import ./messages
 import ./samples { pick }
 
 // Chooses a pair of round brackets, each of which may be full-width, and puts them around the text.
@@ -13,19 +14,16 @@ test "lengths that are right aren't printed twice" {
 }
 
 test "lengths that are wrong are queried" {
-  expect queried("Dessert (3,4)")
-    == [`4: the clue says (3,4), but ICE CREAM is (3,5); write \(3,4) to keep it`]
-  expect queried("Dessert (3–5)")
-    == [`4: the clue says (3–5), but ICE CREAM is (3,5); write \(3–5) to keep it`]
+  expect queried("Dessert (3,4)") == ["4: {messages.wrong_lengths("(3,4)")}"]
+  expect queried("Dessert (3–5)") == ["4: {messages.wrong_lengths("(3–5)")}"]
 }
 
 test "a reference that's typed as a number is queried" {
-  advice = `won't follow the grid; write the {ANSWER}, or put \ before the number to keep it`
-  expect queried(each("Like 14 Across", "2 for 14-Across?")) == ["4: 14 Across {advice}"]
-  expect queried("Like 3dn") == ["4: 3 dn {advice}"]
-  expect queried("See 14") == ["4: See 14 {advice}"]
-  expect queried(`Like {ICE} Down`)
-    == [`4: a mention gets its own direction; drop Down, or write \Down to keep it`]
+  expect queried(each("Like 14 Across", "2 for 14-Across?"))
+    == ["4: {messages.typed_reference("14 Across")}"]
+  expect queried("Like 3dn") == ["4: {messages.typed_reference("3 dn")}"]
+  expect queried("See 14") == ["4: {messages.typed_reference("See 14")}"]
+  expect queried(`Like {ICE} Down`) == ["4: {messages.typed_direction("Down")}"]
 }
 
 test "other numbers are left alone" {
@@ -55,11 +53,9 @@ test "any kind of hyphen is noticed in typed lengths and references" {
 }
 
 test "a reference is queried in a setter's shorthand too" {
-  advice = `won't follow the grid; write the {ANSWER}, or put \ before the number to keep it`
-  expect queried("Like 14a") == ["4: 14 a {advice}"]
-  expect queried("Dessert, see 14") == ["4: see 14 {advice}"]
-  expect queried(`Like {ICE} down`)
-    == [`4: a mention gets its own direction; drop down, or write \down to keep it`]
+  expect queried("Like 14a") == ["4: {messages.typed_reference("14 a")}"]
+  expect queried("Dessert, see 14") == ["4: {messages.typed_reference("see 14")}"]
+  expect queried(`Like {ICE} down`) == ["4: {messages.typed_direction("down")}"]
 }
 
 // Chooses a way to write a direction after a number: what comes between them, and the word.
@@ -80,8 +76,7 @@ test "a direction is queried however it's written, until it has the backslash th
   expect queried("Like 14{gap}{word}{after}") is [typed] and typed.starts_with("4: 14 {word} won't")
   expect printed("Like \\14{gap}{word}{after}") == "1, 2. Like 14{gap}{word}{after} (3,5)"
 
-  expect queried("Like \{ICE}{gap}{word}{after}")
-    == ["4: a mention gets its own direction; drop {word}, or write \\{word} to keep it"]
+  expect queried("Like \{ICE}{gap}{word}{after}") == ["4: {messages.typed_direction(word)}"]
   expect printed("Like \{ICE}{gap}\\{word}{after}") == "1, 2. Like 1{gap}{word}{after} (3,5)"
 }
 
@@ -98,8 +93,7 @@ test "words that only resemble a reference are left alone" {
 }
 
 test "wrong lengths are queried even if a full stop follows them" {
-  expect queried("Dessert (3,4).")
-    == [`4: the clue says (3,4), but ICE CREAM is (3,5); write \(3,4) to keep it`]
+  expect queried("Dessert (3,4).") == ["4: {messages.wrong_lengths("(3,4)")}"]
 }
 
 // Chooses what may come after the lengths in a clue: as it's typed, and as it's printed.
@@ -115,24 +109,20 @@ test "lengths are queried wherever and however they're typed, until they have a 
   )
   lengths = each(each_round(inside), "[{inside}]")
   (typed, shown) = each(("", ""), each_ending())
-  expect queried("Dessert {lengths}{typed}")
-    == ["4: the clue says {lengths}, but ICE CREAM is (3,5); write \\{lengths} to keep it"]
+  expect queried("Dessert {lengths}{typed}") == ["4: {messages.wrong_lengths(lengths)}"]
   expect printed("Dessert \\{lengths}{typed}") == "1, 2. Dessert {lengths}{shown} (3,5)"
 }
 
 test "the right lengths aren't printed twice, and don't hide wrong ones" {
   (typed, _) = each_ending()
   (right, wrong) = (each_round("3,5"), each_round("3,4"))
-  expect queried("Dessert {right}{typed}")
-    == ["4: a clue gets its own lengths; drop {right}, or write \\{right} to keep it"]
-  expect queried("Dessert {wrong} {right}")
-    == ["4: the clue says {wrong}, but ICE CREAM is (3,5); write \\{wrong} to keep it"]
+  expect queried("Dessert {right}{typed}") == ["4: {messages.repeated_lengths(right)}"]
+  expect queried("Dessert {wrong} {right}") == ["4: {messages.wrong_lengths(wrong)}"]
 }
 
 test "the right lengths at the very end are dropped only from round brackets with no backslash" {
   square = each("[3,5]", "(3,5]", "（3,5]", "[3,5)", "[3,5）")
-  expect queried("Dessert {square}")
-    == ["4: a clue gets its own lengths; drop {square}, or write \\{square} to keep it"]
+  expect queried("Dessert {square}") == ["4: {messages.repeated_lengths(square)}"]
 
   round = each_round("3,5")
   expect printed("Dessert \\{round}") == "1, 2. Dessert {round} (3,5)"
@@ -147,8 +137,7 @@ test "brackets that don't hold lengths are left alone" {
 test "brackets that open with a short number need a backslash, unless they're never closed" {
   inside = each("2 scoops", "50%", "2 wds.", "10:30", "8; two words", "3,4, anag.", "4 ltrs")
   typed = each(each_round(inside), "[{inside}]")
-  expect queried("Dessert {typed}")
-    == ["4: the clue says {typed}, but ICE CREAM is (3,5); write \\{typed} to keep it"]
+  expect queried("Dessert {typed}") == ["4: {messages.wrong_lengths(typed)}"]
   expect printed("Dessert \\{typed}") == "1, 2. Dessert {typed} (3,5)"
 
   unclosed = each("({inside}", "（{inside}")
