@@ -57,3 +57,21 @@ pub fn printed_clues(rows: [Text], clues: [Text]) -> List<Text> {
 pub fn printed(clue: Str) -> Text { printed_clues(["ICE#CREAM"], ["ICE CREAM: {clue}"])[0] }
 
 pub fn queried(clue: Str) -> List<Text> { queries_of(["ICE#CREAM"], ["ICE CREAM: {clue}"]) }
+
+pub const fairground_grid = "Grid:\nS T E A M\nC # A # [OUR]\nO R G A N\nU # L # E\nT R E N D\n"
+
+pub const fairground = fairground_grid + """
+  Clues:
+  STEAM: Vapor
+  ORGAN: Heart, for one
+  EAGLE: Bird
+  SCOUT: Spy
+  MOURNED: Grieved
+  TREND: Fad
+  """
+
+pub fn each_invisible() -> Text {
+  each("\u{ad}", "\u{200b}", "\u{200e}", "\u{2060}", "\u{feff}")
+}
+
+pub fn each_hyphen() -> Text { each("-", "\u{2010}", "\u{2011}", "\u{2013}") }

@@ -2,6 +2,7 @@
 import server/scenarios {
   CommandResult, check_concurrent, power_loss, read_file, run_command, write_file,
 }
+import ./helpers { fairground, fairground_grid }
 import ./messages
 
 const pets = """
@@ -17,9 +18,24 @@ const pets = """
   """
 
 // Runs a test's commands on a machine that has a good manuscript, and one with a misspelled answer.
-fn with_tool(scene: fn()) {
+pub fn with_tool(scene: fn()) {
   misspelled = pets.replace("COW:", "CAW:")
   scenarios.run(main, autostart: false, files: [("pets", pets), ("misspelled", misspelled)], scene)
+}
+
+// Expects check to print this sheet for the manuscript.
+pub fn expect_sheet(text: Str, sheet: Str) {
+  write_file("p.txt", text)
+  expect run_command("check p.txt") == CommandResult { stdout: sheet }
+}
+
+// Expects both commands to refuse the manuscript with just this query.
+pub fn expect_query(text: Str, report: Str) {
+  write_file("p.txt", text)
+  for command in ["check p.txt", "publish p.txt --out editions"] {
+    expect run_command(command)
+      == CommandResult { exit_code: 1, stderr: "{report}\n1 query to settle\n" }
+  }
 }
 
 const misspelled_report = """
@@ -143,31 +159,6 @@ test "two runs at once leave the editions of just one" with scenarios {
   })
 }
 
-const fairground_grid = "Grid:\nS T E A M\nC # A # [OUR]\nO R G A N\nU # L # E\nT R E N D\n"
-
-const fairground = fairground_grid + """
-  Clues:
-  STEAM: Vapor
-  ORGAN: Heart, for one
-  EAGLE: Bird
-  SCOUT: Spy
-  MOURNED: Grieved
-  TREND: Fad
-  """
-
-fn expect_sheet(text: Str, sheet: Str) {
-  write_file("p.txt", text)
-  expect run_command("check p.txt") == CommandResult { stdout: sheet }
-}
-
-fn expect_query(text: Str, report: Str) {
-  write_file("p.txt", text)
-  for command in ["check p.txt", "publish p.txt --out editions"] {
-    expect run_command(command)
-      == CommandResult { exit_code: 1, stderr: "{report}\n1 query to settle\n" }
-  }
-}
-
 test "check prints the note, with a number and a direction for each mention" with scenarios {
   text = """
     Title: Fairground
@@ -263,27 +254,6 @@ test "an ellipsis ends a word, and the comma in a thousand doesn't" with scenari
 
     """
   with_tool(() => expect_sheet(text, sheet))
-}
-
-test "lengths in full-width brackets are queried, printed once or kept" with scenarios {
-  sheet = """
-    Crossword
-
-    Across
-    1. Vapor (5) = STEAM
-    4. Heart, for one (5) = ORGAN
-    5. Fad (5) = TREND
-
-    Down
-    1. Spy in Form （4） (5) = SCOUT
-    2. Bird (5) = EAGLE
-    3. Grieved (7) = MOURNED
-
-    """
-  with_tool(() => {
-    expect_query("{fairground} （4）", "line 13: {messages.wrong_lengths("（4）", "TREND", "(5)")}")
-    expect_sheet(fairground.replace("Spy", `Spy in Form \（4）`) + " （5）", sheet)
-  })
 }
 
 test "a barred grid is numbered by its bars" with scenarios {
@@ -593,46 +563,6 @@ test "a backslash keeps a number that has a comma or a point in it" with scenari
       "line 4: {messages.typed_reference("1,000 down")}",
     )
   })
-}
-
-test "lengths are queried even if a remark shares their brackets" with scenarios {
-  with_tool(() => {
-    expect_query(
-      "Grid:\nNATO\nClues:\nNATO: Western alliance (3, abbr.)\n",
-      "line 4: {messages.wrong_lengths("(3, abbr.)", "NATO", "(4)")}",
-    )
-    expect_query(
-      "Grid:\nICECREAM\nClues:\nICE CREAM: Dessert [3 words] in a cone\n",
-      "line 4: {messages.wrong_lengths("[3 words]")}",
-    )
-  })
-}
-
-test "a remark in brackets is printed, with a backslash if it opens as lengths do" with scenarios {
-  text = """
-    {fairground_grid}Clues:
-    STEAM: What a full kettle \\(12 oz.) gives off
-    ORGAN: Subject in an anatomy book (3rd ed.)
-    TREND: Fad (5)
-    SCOUT: Spy (1984 film)
-    EAGLE: Bird (Psalm 103)
-    MOURNED: Grieved (\{EAGLE} did)
-    """
-  sheet = """
-    Crossword
-
-    Across
-    1. What a full kettle (12 oz.) gives off (5) = STEAM
-    4. Subject in an anatomy book (3rd ed.) (5) = ORGAN
-    5. Fad (5) = TREND
-
-    Down
-    1. Spy (1984 film) (5) = SCOUT
-    2. Bird (Psalm 103) (5) = EAGLE
-    3. Grieved (2 did) (7) = MOURNED
-
-    """
-  with_tool(() => expect_sheet(text, sheet))
 }
 
 test "a typed number in a list with a mention is queried, in a clue or the note" with scenarios {

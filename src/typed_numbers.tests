@@ -1,22 +1,6 @@
-import random
-import ./helpers { printed, printed_clues, queried }
+import ./helpers { each_hyphen, each_invisible, printed, queried }
 import ./manuscript
 import ./messages
-import ./samples { pick }
-
-// Chooses a pair of round brackets, each of which may be full-width, and puts them around the text.
-fn each_round(inside: Str) -> Text { "{each("(", "（")}{inside}{each(")", "）")}" }
-
-test "lengths that are right aren't printed twice" {
-  lengths = each_round(each("3,5", "3, 5"))
-  expect printed("Dessert{each(" ", "", "\u{3000}")}{lengths}") == "1, 2. Dessert (3,5)"
-  expect queried(lengths) == ["4: the clue for ICE CREAM is blank"]
-}
-
-test "lengths that are wrong are queried" {
-  expect queried("Dessert (3,4)") == ["4: {messages.wrong_lengths("(3,4)")}"]
-  expect queried("Dessert (3–5)") == ["4: {messages.wrong_lengths("(3–5)")}"]
-}
 
 test "a reference that's typed as a number is queried" {
   expect queried(each("Like 14 Across", "2 for 14-Across?"))
@@ -42,11 +26,8 @@ test "a mention can't run into another number" {
   expect printed(`{ICE}\0`) == "1, 2. 10 (3,5)"
 }
 
-test "any kind of hyphen is noticed in typed lengths and references" {
-  hyphen = each("-", "\u{2010}", "\u{2011}", "\u{2013}")
-  expect printed_clues(["ICE#CREAM"], ["ICE{hyphen}CREAM: Dessert (3{hyphen}5)"])[0]
-    == "1, 2. Dessert (3-5)"
-  expect queried("Dessert (3{hyphen}4)") is [lengths] and lengths.starts_with("4: the clue says")
+test "any kind of hyphen is noticed in a typed reference" {
+  hyphen = each_hyphen()
   expect queried("Like 14{hyphen}Across") is [number] and number.starts_with("4: 14 Across won't")
   expect queried("Like \{ICE}{hyphen}Down") is [way]
     and way.starts_with("4: a mention gets its own")
@@ -92,76 +73,10 @@ test "words that only resemble a reference are left alone" {
   expect printed(clue) == "1, 2. {clue} (3,5)"
 }
 
-test "wrong lengths are queried even if a full stop follows them" {
-  expect queried("Dessert (3,4).") == ["4: {messages.wrong_lengths("(3,4)")}"]
-}
-
-// Chooses what may come after the lengths in a clue: as it's typed, and as it's printed.
-fn each_ending() -> (Text, Text) {
-  ending = each(".", "?", "*", " (anag.)", " [Times]", ", perhaps", " (see \{ICE})", ` \(2)`)
-  (copy ending, ending.replace(`{ICE}`, "1").replace(`\`, ""))
-}
-
-test "lengths are queried wherever and however they're typed, until they have a backslash" {
-  inside = each(
-    each("7", " 7 ", "7 letters", "7, two words", "7, 2 wds.", "7, hyphenated"),
-    "3{each(",", ", ", " ", "-", "—", ".", "/", ";", "'", "’")}4",
-  )
-  lengths = each(each_round(inside), "[{inside}]")
-  (typed, shown) = each(("", ""), each_ending())
-  expect queried("Dessert {lengths}{typed}") == ["4: {messages.wrong_lengths(lengths)}"]
-  expect printed("Dessert \\{lengths}{typed}") == "1, 2. Dessert {lengths}{shown} (3,5)"
-}
-
-test "the right lengths aren't printed twice, and don't hide wrong ones" {
-  (typed, _) = each_ending()
-  (right, wrong) = (each_round("3,5"), each_round("3,4"))
-  expect queried("Dessert {right}{typed}") == ["4: {messages.repeated_lengths(right)}"]
-  expect queried("Dessert {wrong} {right}") == ["4: {messages.wrong_lengths(wrong)}"]
-}
-
-test "the right lengths at the very end are dropped only from round brackets with no backslash" {
-  square = each("[3,5]", "(3,5]", "（3,5]", "[3,5)", "[3,5）")
-  expect queried("Dessert {square}") == ["4: {messages.repeated_lengths(square)}"]
-
-  round = each_round("3,5")
-  expect printed("Dessert \\{round}") == "1, 2. Dessert {round} (3,5)"
-}
-
-test "brackets that don't hold lengths are left alone" {
-  inside = each("1914-18", "'84", "$5", "1,000 lbs", "anag.", "", "abbr., 3")
-  clue = each("Dessert {each_round(inside)}", "[{inside}], perhaps", "({inside}", "（{inside}")
-  expect printed(clue) == "1, 2. {clue} (3,5)"
-}
-
-test "brackets that open with a short number need a backslash, unless they're never closed" {
-  inside = each("2 scoops", "50%", "2 wds.", "10:30", "8; two words", "3,4, anag.", "4 ltrs")
-  typed = each(each_round(inside), "[{inside}]")
-  expect queried("Dessert {typed}") == ["4: {messages.wrong_lengths(typed)}"]
-  expect printed("Dessert \\{typed}") == "1, 2. Dessert {typed} (3,5)"
-
-  unclosed = each("({inside}", "（{inside}")
-  expect printed(unclosed) == "1, 2. {unclosed} (3,5)"
-}
-
-test "a full-width comma doesn't hide lengths, though a full-width digit isn't read" {
-  expect queried("Dessert （3，4）") is [query] and query.starts_with("4: the clue says （3，4）")
-  expect printed("Dessert （４）") == "1, 2. Dessert （４） (3,5)"
-}
-
-test "a query about brackets leaves out their mentions and what a backslash keeps" {
-  expect queried(`Dessert (3, like {ICE} or \14 down)`) is [query]
-    and query.starts_with("4: the clue says (3, like … or … down), but")
-}
-
 test "a character that can't be seen doesn't hide a typed reference or a blank clue" {
   expect queried("Like 14\u{2060}-\u{2060}Across") is [typed]
     and typed.starts_with("4: 14 Across won't")
   expect queried("\u{200b}") == ["4: the clue for ICE CREAM is blank"]
-}
-
-fn each_invisible() -> Text {
-  each("\u{ad}", "\u{200b}", "\u{200e}", "\u{2060}", "\u{feff}")
 }
 
 test "a doubtful clue is queried wherever it has an invisible character" {
@@ -180,12 +95,6 @@ test "a doubtful clue is queried wherever it has an invisible character" {
   )
   at = each(0..clue.size + 1)
   expect not queried(clue[..at] + each_invisible() + clue[at..]).is_empty()
-}
-
-test "an invisible character doesn't hide lengths in full-width brackets" {
-  mark = each_invisible()
-  expect queried(each("A （{mark}3,4）", "A （3,4{mark}）", "A （3,4）{mark}")) is [lengths]
-    and lengths.starts_with("4: the clue says （3,4）")
 }
 
 test "a good clue keeps its invisible characters" {
@@ -265,29 +174,6 @@ test "a backslash settles a query even if what it keeps has an invisible charact
   mark = each_invisible()
   expect printed("Like \\1{mark}4 down") == "1, 2. Like 1{mark}4 down (3,5)"
   expect printed("Like \{ICE} \\do{mark}wn") == "1, 2. Like 1 do{mark}wn (3,5)"
-}
-
-// Makes up a remark, which may have brackets, mentions and backslashes of its own.
-fn make_remark(edit rng: random.Rng) -> Text {
-  parts = ["abbr.", "ltrs", "é", "? ", "(Fr.)", "[", `({ICE})`, `\(2)`, `\{`, "<i>anag.</i>"]
-  List.filled_by(rng.between(1, 4), _ => pick(edit rng, parts)).join("")
-}
-
-test "brackets are queried just if they open with a short number, whatever the remark" (seed: u64) {
-  var rng = random.new(seed)
-  (before, after) = each(("", " dessert"), ("Dessert ", ""), ("Dessert (iced ", ") (3,5)"))
-  opening = pick(edit rng, ["(", "（", "[", "( "])
-  rest =
-    pick(edit rng, [" ", "; ", "-", "%"]) + make_remark(edit rng) + pick(edit rng, [")", "）", "]"])
-
-  short = pick(edit rng, ["3", "12", "100", "1.5", "3,5", "4,2,3,3", "4.2.3.3", "<i>3</i>"])
-  expect queried("{before}{opening}{short}{rest}{after}") is [query]
-    and query.starts_with("4: the clue says {opening}")
-  expect queried("{before}\\{opening}{short}{rest}{after}").is_empty()
-
-  other =
-    pick(edit rng, ["3rd", "3ème", "1.5kg", `3\D`, "1984", "1,000", "Psalm 23", `\3`, `{ICE}`])
-  expect queried("{before}{opening}{other}{rest}{after}").is_empty()
 }
 
 // What a list may be made of, and what may come between two of those.
