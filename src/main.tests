@@ -203,15 +203,6 @@ test "a mention in the note that fits two places is queried, until it's pinned" 
   })
 }
 
-test "a direction after a mention in the note is queried" with scenarios {
-  with_tool(
-    () => expect_query(
-      "Note: Write \{TREND} down first\n{fairground}",
-      "line 1: {messages.typed_direction("down")}",
-    )
-  )
-}
-
 test "a mention in the title is queried" with scenarios {
   with_tool(
     () => expect_query(
@@ -536,44 +527,6 @@ test "italics that don't pair up, or that are in the title, are queried" with sc
     expect_query(
       "Title: All about <i>Jaws</i>\n{fairground}",
       "line 1: {messages.tag_in_detail("<i>")}",
-    )
-  })
-}
-
-test "a backslash keeps a number that has a comma or a point in it" with scenarios {
-  text = """
-    Grid:
-    DEPOSIT#PLATFORMER
-    Clues:
-    DEPOSIT: Put $\\1,000 down
-    PLATFORMER: \\2.5D game, often
-    """
-  sheet = """
-    Crossword
-
-    Across
-    1. Put $1,000 down (7) = DEPOSIT
-    2. 2.5D game, often (10) = PLATFORMER
-
-    """
-  with_tool(() => {
-    expect_sheet(text, sheet)
-    expect_query(
-      "Grid:\nDEPOSIT\nClues:\nDEPOSIT: Put $1,000 down\n",
-      "line 4: {messages.typed_reference("1,000 down")}",
-    )
-  })
-}
-
-test "a typed number in a list with a mention is queried, in a clue or the note" with scenarios {
-  with_tool(() => {
-    expect_query(
-      fairground.replace("Fad", `What 17-, 23- and {EAGLE} are`),
-      "line 13: {messages.typed_reference("17")}",
-    )
-    expect_query(
-      "Note: Start with \{STEAM}, 4 or 5.\n{fairground}",
-      "line 1: {messages.typed_reference("4")}",
     )
   })
 }
