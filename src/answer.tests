@@ -1,3 +1,5 @@
+import server/scenarios
+import ./main { expect_sheet, with_tool }
 import ./query { Query }
 
 fn answer_of(text: Str) -> Answer { read(text, Line { number: 7, text }) }
@@ -86,6 +88,41 @@ test "punctuation ends a word or is skipped, wherever it stands" {
   (start, end) = each(("", ""), (copy typed, copy typed))
   expect lengths_of(start + first + typed + second + end)
     == if mark is some(between) { "2{between}3" } else { "5" }
+}
+
+test "an ellipsis ends a word, and the comma in a thousand doesn't" with scenarios {
+  text = """
+    Grid:
+    WAITWHAT
+    ########
+    ANDSO#US
+    ########
+    1000CUTS
+    ########
+    123GO###
+    ########
+    STLOUIS#
+    Clues:
+    WAIT...WHAT: Eh? (4,4)
+    …AND…SO…: Therefore
+    U.S.: America
+    1,000 CUTS: Slow way to go
+    1,2,3 GO: Starter's call
+    ST.LOUIS: Arch city
+    """
+  sheet = """
+    Crossword
+
+    Across
+    1. Eh? (4,4) = WAIT...WHAT
+    2. Therefore (3,2) = …AND…SO…
+    3. America (2) = U.S.
+    4. Slow way to go (4,4) = 1,000 CUTS
+    5. Starter's call (1,1,1,2) = 1,2,3 GO
+    6. Arch city (7) = ST.LOUIS
+
+    """
+  with_tool(() => expect_sheet(text, sheet))
 }
 
 test "a comma is skipped just between a digit and exactly three digits" {

@@ -1,5 +1,6 @@
-// What a backslash keeps, and where it's just printed. The tests of each kind of query also try the
-// backslash that it advises.
+// What a backslash keeps, and where it's just printed. A test that raises a query about a
+// reference, lengths or a tag may also try the backslash that's advised, and is in that subject's
+// file.
 import server/scenarios
 import ./helpers { each_invisible, printed, queried }
 import ./main { expect_query, expect_sheet, with_tool }

@@ -1,5 +1,7 @@
+import server/scenarios { CommandResult, run_command }
 import ./editions/proof_sheet
-import ./helpers
+import ./helpers { fairground, fairground_grid }
+import ./main { expect_query, expect_sheet, with_tool }
 import ./messages
 
 // What check prints. The detail is on line 1, and the clue is on line 5.
@@ -16,9 +18,74 @@ fn expect_printed(typed: Str, printed: Str) {
     == "Crossword\n{printed}\n\nAcross\n1, 2. {printed} (3,5) = ICE CREAM\n2. See 1\n"
 }
 
+// --- Tags that pair up ---
+
 test "tags in either case are left out of the words" {
   expect_printed("<I>Vogue</i> and <i>Elle</I>, <i>un</i>read", "Vogue and Elle, unread")
 }
+
+test "a manuscript with italics is checked without its tags, and published" with scenarios {
+  text = """
+    Title: Classics
+    Note: With thanks to <i>The Listener</i>.
+    {fairground_grid}Clues:
+    STEAM: What drove the <i>Titanic</i>
+    ORGAN: Instrument
+    TREND: <I>Tom & Jerry</I> craze, say
+    SCOUT: Narrator of <i>To Kill a Mockingbird</i>
+    EAGLE: <i>Apollo 11</i> lander
+    MOURNED: Grieved
+    """
+  sheet = """
+    Classics
+    With thanks to The Listener.
+
+    Across
+    1. What drove the Titanic (5) = STEAM
+    4. Instrument (5) = ORGAN
+    5. Tom & Jerry craze, say (5) = TREND
+
+    Down
+    1. Narrator of To Kill a Mockingbird (5) = SCOUT
+    2. Apollo 11 lander (5) = EAGLE
+    3. Grieved (7) = MOURNED
+
+    """
+  with_tool(() => {
+    expect_sheet(text, sheet)
+    expect run_command("publish p.txt --out editions") == CommandResult {}
+  })
+}
+
+test "italics may hold a mention or part of a word, and a line may have several" with scenarios {
+  text = """
+    Note: <i>Start with \{MOURNED} today</i>, if you can.
+    {fairground_grid}Clues:
+    STEAM ORGAN: <i>Show Boat</i>'s music maker
+    TREND: What <i>Vogue</i> and <i>Elle</i> follow
+    SCOUT: Spy in <i>The \{EAGLE} Has Landed</i>
+    EAGLE: Bird
+    MOURNED: Was <i>un</i>happy
+    """
+  sheet = """
+    Crossword
+    Start with 3 Down today, if you can.
+
+    Across
+    1, 4 Across. Show Boat's music maker (5,5) = STEAM ORGAN
+    4. See 1 Across
+    5. What Vogue and Elle follow (5) = TREND
+
+    Down
+    1. Spy in The 2 Has Landed (5) = SCOUT
+    2. Bird (5) = EAGLE
+    3. Was unhappy (7) = MOURNED
+
+    """
+  with_tool(() => expect_sheet(text, sheet))
+}
+
+// --- What's printed as it's typed ---
 
 test "anything else is printed as it's typed" {
   text = each("<b>x</b>", "*x* _y_", "< i>", "<i >", "<i/>", "<i", "<İ>", "<\u{200b}i>", `\<b>`)
@@ -28,6 +95,36 @@ test "anything else is printed as it's typed" {
 test "a backslash prints a tag, unless it has a backslash itself" {
   expect_printed(`\<I> <i>or \</i></i> \\<i>x</i> \\\<i>`, `<I> or </i> \x \<i>`)
 }
+
+test "a tag with a backslash, and any other markup, is printed as it's typed" with scenarios {
+  text = """
+    Title: The \\<i> tag
+    {fairground_grid}Clues:
+    STEAM: *Vapor, <b>hot</b> and _wet_
+    ORGAN: Between \\<i> and \\</i>, <i>a <b> stop</i>
+    TREND: Fad
+    SCOUT: Spy
+    EAGLE: Bird
+    MOURNED: Grieved
+    """
+  sheet = """
+    The <i> tag
+
+    Across
+    1. *Vapor, <b>hot</b> and _wet_ (5) = STEAM
+    4. Between <i> and </i>, a <b> stop (5) = ORGAN
+    5. Fad (5) = TREND
+
+    Down
+    1. Spy (5) = SCOUT
+    2. Bird (5) = EAGLE
+    3. Grieved (7) = MOURNED
+
+    """
+  with_tool(() => expect_sheet(text, sheet))
+}
+
+// --- Tags that are queried ---
 
 test "tags that don't pair up on their own line are queried" {
   (text, problem) = each(
@@ -48,6 +145,27 @@ test "a tag in the title, the author or the copyright is queried, unless it has 
   expect sheet_queries("{name}: A \\{tag}b").is_empty()
 }
 
+test "italics that don't pair up, or that are in the title, are queried" with scenarios {
+  with_tool(() => {
+    expect_query(
+      fairground.replace("Vapor", "What drove the <i>Titanic"),
+      "line 8: an <i> on this line has no </i> to end its italics",
+    )
+    expect_query(
+      "Note: With thanks to The Listener</i>.\n{fairground}",
+      "line 1: an </i> on this line has no italics to end",
+    )
+    expect_query(
+      fairground.replace("Bird", "<i>The <i>Apollo</i> story</i> lander"),
+      "line 10: an <i> on this line comes while italics are already open",
+    )
+    expect_query(
+      "Title: All about <i>Jaws</i>\n{fairground}",
+      "line 1: {messages.tag_in_detail("<i>")}",
+    )
+  })
+}
+
 test "an answer can't hold a tag" {
   problem = `the answer <I>ICE</I> CREAM has "<", which no square can hold`
   expect sheet_queries(`Note: {<i>ICE</i> CREAM}`, "<i>ICE</i> CREAM: Dessert")
@@ -55,6 +173,8 @@ test "an answer can't hold a tag" {
   expect sheet_queries(`Note: <i>{ICE @ 1A</i>}`)
     == ["1: after @, name the entries, as in 1 Across or 1A + 14D"]
 }
+
+// --- Tags change nothing else ---
 
 test "a tag hides no typed reference, wrong lengths or blank clue" {
   (clue, problem) = each(

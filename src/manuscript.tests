@@ -1,4 +1,6 @@
-import ./helpers { with_details }
+import server/scenarios
+import ./helpers { fairground, with_details }
+import ./main { expect_query, with_tool }
 import ./messages
 
 fn reading_queries(text: Str) -> List<Text> {
@@ -57,6 +59,15 @@ test "a mention or a typed reference in the title, the author or the copyright i
     == ["1: {messages.mention_in_detail(`{AB}`)}"]
   expect reading_queries(with_details(["{name}: Start with 14 Across"]))
     == ["1: {messages.typed_reference("14 Across", remedy: "reword this")}"]
+}
+
+test "a mention in the title is queried" with scenarios {
+  with_tool(
+    () => expect_query(
+      "Title: All about \{TREND}\n{fairground}",
+      "line 1: {messages.mention_in_detail(`{TREND}`)}",
+    )
+  )
 }
 
 test "a typed reference in the note is queried, and a mention is advised" {

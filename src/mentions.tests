@@ -1,4 +1,8 @@
-import ./helpers { printed_clues, queries_of }
+import server/scenarios
+import ./helpers { fairground_grid, printed_clues, queries_of }
+import ./main { expect_query, expect_sheet, with_tool }
+
+// --- In a clue ---
 
 test "a mention becomes a number, with its direction if the number starts both" {
   clues: List<Text> = [
@@ -13,6 +17,33 @@ test "a mention becomes a number, with its direction if the number starts both" 
     "1. 1 Across's friend (3)",
     "2. Weight (3)",
   ]
+}
+
+test "if one reference in a clue says Across or Down, all do" with scenarios {
+  text = """
+    {fairground_grid}Clues:
+    STEAM: \{ORGAN} and \{SCOUT}
+    ORGAN: \{TREND} or \{EAGLE}
+    TREND: What \{SCOUT} follows, unlike \{MOURNED}
+    SCOUT: \\17, \\23 and \{EAGLE}
+    EAGLE: In 1969, \{MOURNED} no more
+    MOURNED: Missed the Apollo 11 \{EAGLE}
+    """
+  sheet = """
+    Crossword
+
+    Across
+    1. 4 Across and 1 Down (5) = STEAM
+    4. 5 or 2 (5) = ORGAN
+    5. What 1 Down follows, unlike 3 Down (5) = TREND
+
+    Down
+    1. 17, 23 and 2 (5) = SCOUT
+    2. In 1969, 3 no more (5) = EAGLE
+    3. Missed the Apollo 11 2 (7) = MOURNED
+
+    """
+  with_tool(() => expect_sheet(text, sheet))
 }
 
 test "a linked answer can be mentioned whole or in part" {
@@ -41,6 +72,52 @@ test "braces have to pair up, unless they're escaped" {
   expect queries_of(["SET"], [`SET: {SET`]) == [`4: a { on this line has no }`]
   expect queries_of(["SET"], [`SET: SET}`]) == [`4: a } on this line has no {`]
   expect printed_clues(["SET"], [`SET: \{a,  b\} \ \\{SET}`]) == [`1. {a, b} \ \1 (3)`]
+}
+
+// --- In the note ---
+
+test "check prints the note, with a number and a direction for each mention" with scenarios {
+  text = """
+    Title: Fairground
+    Note: Start with \{STEAM ORGAN}; end with \{TREND} or \{EAGLE}.
+    {fairground_grid}Clues:
+    STEAM ORGAN: Calliope
+    EAGLE: Bird
+    SCOUT: Spy
+    MOURNED: Grieved
+    TREND: Fad, unlike \{EAGLE}
+    """
+  sheet = """
+    Fairground
+    Start with 1 Across, 4 Across; end with 5 Across or 2 Down.
+
+    Across
+    1, 4 Across. Calliope (5,5) = STEAM ORGAN
+    4. See 1 Across
+    5. Fad, unlike 2 (5) = TREND
+
+    Down
+    1. Spy (5) = SCOUT
+    2. Bird (5) = EAGLE
+    3. Grieved (7) = MOURNED
+
+    """
+  with_tool(() => expect_sheet(text, sheet))
+}
+
+test "a mention in the note that fits two places is queried, until it's pinned" with scenarios {
+  cats = "Grid:\nCAT#CAT\nClues:\nCAT @ 1A: Pet\nCAT @ 2A: Jazz fan\n"
+  places = "1 Across (row 1, column 1) or 2 Across (row 1, column 5)"
+  with_tool(() => {
+    expect_query(
+      "Note: Start with \{CAT}\n{cats}",
+      "line 1: the note mentions CAT, which could be {places}; say which, as in \{CAT @ 1 Across}",
+    )
+    expect_sheet(
+      "Note: Start with \{CAT @ 2A}\n{cats}",
+      "Crossword\nStart with 2 Across\n\nAcross\n1. Pet (3) = CAT\n2. Jazz fan (3) = CAT\n",
+    )
+  })
 }
 
 // Good and bad mentions, and what may stand beside one.
