@@ -90,6 +90,31 @@ test "punctuation ends a word or is skipped, wherever it stands" {
     == if mark is some(between) { "2{between}3" } else { "5" }
 }
 
+test "accents, an apostrophe, hyphens and a slash are printed as they're written" with scenarios {
+  text = """
+    Grid:
+    CAFE#AÑO#OCLOCK#JACKINTHEBOX#ANDOR
+    Clues:
+    café: Bistro
+    año: Year in Madrid
+    O'CLOCK: On the hour
+    JACK-IN-THE-BOX: Toy that pops up (4-2-3-3)
+    AND/OR: Either or both
+    """
+  sheet = """
+    Crossword
+
+    Across
+    1. Bistro (4) = CAFÉ
+    2. Year in Madrid (3) = AÑO
+    3. On the hour (6) = O'CLOCK
+    4. Toy that pops up (4-2-3-3) = JACK-IN-THE-BOX
+    5. Either or both (3,2) = AND/OR
+
+    """
+  with_tool(() => expect_sheet(text, sheet))
+}
+
 test "an ellipsis ends a word, and the comma in a thousand doesn't" with scenarios {
   text = """
     Grid:

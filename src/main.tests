@@ -95,6 +95,20 @@ test "publish writes the editions" with scenarios {
   })
 }
 
+test "publish lists the queries" with scenarios {
+  report = """
+    line 2: DOG at 2 Across (row 1, column 5) has no clue
+    line 5: DIG isn't in the grid
+    2 queries to settle
+
+    """
+  with_tool(() => {
+    write_file("p.txt", "Grid:\nCAT#DOG\nClues:\nCAT: Pet\nDIG: Hound\n")
+    expect run_command("publish p.txt --out editions")
+      == CommandResult { exit_code: 1, stderr: report }
+  })
+}
+
 test "nothing is published or removed while there's a query" with scenarios {
   with_tool(() => {
     refused = CommandResult { exit_code: 1, stderr: misspelled_report }
@@ -109,14 +123,15 @@ test "nothing is published or removed while there's a query" with scenarios {
 }
 
 test "the manuscript is never replaced" with scenarios {
+  name = each("newspaper.html", "solution.html", "online.ipuz", "screen-reader.txt")
   with_tool(() => {
-    write_file("newspaper.html", pets)
-    expect run_command("publish newspaper.html --out .") == CommandResult {
+    write_file(name, pets)
+    expect run_command("publish {name} --out .") == CommandResult {
       exit_code: 3,
       stderr: "crossword: an edition would replace the manuscript; choose another folder\n",
     }
 
-    expect read_file("newspaper.html") == pets
+    expect read_file(name) == pets
   })
 }
 

@@ -75,6 +75,11 @@ test "a typed reference in the note is queried, and a mention is advised" {
     == ["1: {messages.typed_reference("14 Across")}"]
 }
 
+test "a note of tags alone is left out, but not one with an invisible character" {
+  expect read(with_details(["Note: {each("<i></i>", "<i> </i> <i></i>")}"])).note is none
+  expect read(with_details(["Note: <i>\u{200b}</i>"])).note is not none
+}
+
 test "an empty note is left out, and a second one is queried" {
   expect read(with_details(["Note:  "])).note is none
   expect reading_queries(with_details(["Note:{each("", " A", " }")}", "Note: B"])).last()

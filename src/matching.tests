@@ -1,4 +1,6 @@
+import server/scenarios
 import ./helpers { printed_clues, queries_of }
+import ./main { expect_sheet, with_tool }
 
 test "a clue for every entry raises no query" {
   expect queries_of(["ICE#CREAM#CAFE"], ["ice cream: x", "café: x"]).is_empty()
@@ -40,6 +42,30 @@ test "a pin settles the query" {
     == ["1. Period (3)", "1. Age (3)"]
   expect printed_clues(["BYE#BYE"], ["BYE-BYE @ 2A + 1A: So long"])
     == ["1. See 2", "2, 1. So long (3-3)"]
+}
+
+test "the other answers settle one place, and a pin settles another" with scenarios {
+  text = """
+    Grid:
+    CAR#PET#CARPET#BYE#BYE
+    Clues:
+    CARPET: Floor covering
+    CAR: Sedan
+    PET: Darling
+    BYE-BYE @ 5A + 4A: So long, \{PET}
+    """
+  sheet = """
+    Crossword
+
+    Across
+    1. Sedan (3) = CAR
+    2. Darling (3) = PET
+    3. Floor covering (6) = CARPET
+    4. See 5
+    5, 4. So long, 2 (3-3) = BYE-BYE
+
+    """
+  with_tool(() => expect_sheet(text, sheet))
 }
 
 test "a wrong pin is queried" {

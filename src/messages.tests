@@ -8,6 +8,8 @@ pub fn typed_direction(word: Str) -> Text {
   "a mention gets its own direction; drop {word}, or write \\{word} to keep it"
 }
 
+pub const joined_numbers = "a mention would run into the number beside it; put a space between them"
+
 pub fn wrong_lengths(typed: Str, answer: Str = "ICE CREAM", lengths: Str = "(3,5)") -> Text {
   "the clue says {typed}, but {answer} is {lengths}; write \\{typed} to keep it"
 }

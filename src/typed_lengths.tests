@@ -188,3 +188,61 @@ test "a remark in brackets is printed, with a backslash if it opens as lengths d
     """
   with_tool(() => expect_sheet(text, sheet))
 }
+
+test "a number outside the rules is printed unchecked" with scenarios {
+  text = """
+    {fairground_grid}Clues:
+    STEAM: What lifts a hammer (1,000 lbs)
+    ORGAN: Pipes, 1,000 or \{EAGLE} more
+    TREND: Fad (abbr., 3)
+    SCOUT: See also 14
+    EAGLE: Bird (3, abbr.
+    MOURNED: Missed U\\2 and \{TREND}
+    """
+  sheet = """
+    Crossword
+
+    Across
+    1. What lifts a hammer (1,000 lbs) (5) = STEAM
+    4. Pipes, 1,000 or 2 more (5) = ORGAN
+    5. Fad (abbr., 3) (5) = TREND
+
+    Down
+    1. See also 14 (5) = SCOUT
+    2. Bird (3, abbr. (5) = EAGLE
+    3. Missed U2 and 5 (7) = MOURNED
+
+    """
+  with_tool(() => expect_sheet(text, sheet))
+}
+
+// --- Where the two rules for brackets differ ---
+
+test "a thousand alone in brackets is queried" with scenarios {
+  with_tool(
+    () => expect_query(
+      "Grid:\nGRAND\nClues:\nGRAND: Large sum (1,000)\n",
+      "line 4: {messages.wrong_lengths("(1,000)", "GRAND", "(5)")}",
+    )
+  )
+}
+
+test "brackets that hold only lengths are queried even if they don't open with a short number" {
+  typed = each("(8letters)", "(1,000 letters)", "(1,000, two words)", "(-8)", "(8letters …)")
+  expect queried("Dessert {typed}") == ["4: {messages.wrong_lengths(typed)}"]
+}
+
+test "brackets with a mention, a backslash or other brackets in them don't hold only lengths" {
+  inner = each(`{ICE}`, `\2`, `{ICE} \down`, "(Fr.)")
+  expect queried("Dessert (8letters {inner})").is_empty()
+}
+
+test "brackets that hold only lengths are queried before any that just open with a number" {
+  expect queried(each("Dessert (3, abbr.) or (3,4)", "Dessert (3, or (3,4))"))
+    == ["4: {messages.wrong_lengths("(3,4)")}"]
+}
+
+test "digits after a point don't count in brackets, though they do in a list" {
+  expect queried("Dessert (12.34 oz.)") == ["4: {messages.wrong_lengths("(12.34 oz.)")}"]
+  expect queried(`12.34 or {ICE}`).is_empty()
+}

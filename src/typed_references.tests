@@ -78,10 +78,18 @@ test "words that only resemble a reference are left alone" {
 // --- A number that touches a mention ---
 
 test "a mention can't run into another number" {
-  expect queried(each(`{ICE}{CREAM}`, `Like 1{ICE}`, `{ICE}0s`))
-    == ["4: a mention would run into the number beside it; put a space between them"]
+  expect queried(each(`{ICE}{CREAM}`, `Like 1{ICE}`, `{ICE}0s`)) == ["4: {messages.joined_numbers}"]
   expect printed(`{ICE} {CREAM}-{ICE}s, 2 {ICE} 3`) == "1, 2. 1 2-1s, 2 1 3 (3,5)"
   expect printed(`{ICE}\0`) == "1, 2. 10 (3,5)"
+}
+
+test "a tag doesn't keep two mentions apart" with scenarios {
+  with_tool(
+    () => expect_query(
+      "Grid:\nICE#CREAM\nClues:\nICE: Rocks\nCREAM: Best of <i>\{ICE}</i>\{CREAM}\n",
+      "line 5: {messages.joined_numbers}",
+    )
+  )
 }
 
 // --- A number in a list with a mention ---
@@ -97,6 +105,15 @@ test "a typed number in a list with a mention is queried, in a clue or the note"
       "line 1: {messages.typed_reference("4")}",
     )
   })
+}
+
+test "a number in a list counts even if it touches a letter" with scenarios {
+  with_tool(
+    () => expect_query(
+      "Grid:\nBONO#CAT\nClues:\nCAT: Stevens of song\nBONO: Friend of U2 and \{CAT}\n",
+      "line 5: {messages.typed_reference("2")}",
+    )
+  )
 }
 
 // What a list may be made of, and what may come between two of those.
