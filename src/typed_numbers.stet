@@ -3,6 +3,7 @@
 import unicode
 import ./answer { Answer }
 import ./letters
+import ./notation
 import ./query { Line, Query }
 import ./wording { Piece }
 
@@ -22,7 +23,7 @@ pub fn refuse_references(pieces: [Piece], line: Line, remedy: Str) {
     :words(words) = piece else continue
     if typed_reference(words) is some(typed) { fail reference_query(typed, remedy, line) }
 
-    word = wording.leading_direction(words) else continue
+    word = notation.leading_direction(words) else continue
     if index > 0 and pieces[index - 1] is :mention(_) {
       fail line.query("a mention gets its own direction; drop {word}, or write \\{word} to keep it")
     }
@@ -54,21 +55,14 @@ fn would_join(first: Piece, second: Piece) -> Bool {
 
 fn typed_reference(words: Str) -> Text? {
   var rest = words
-  while cut_at_number(rest) is some((before, number, after)) {
-    if wording.leading_direction(after) is some(word) { return "{number} {word}" }
+  while notation.cut_at_number(rest) is some((before, number, after)) {
+    if notation.leading_direction(after) is some(word) { return "{number} {word}" }
     (_, previous) = unicode.split_suffix_where(before.trim_end(), unicode.is_letter)
     if previous.equals_no_case_ascii("see") { return "{previous} {number}" }
     rest = after
   }
 
   none
-}
-
-// Returns what's before the first whole number, that number, and what's after it.
-fn cut_at_number(words: Str) -> (Str, Str, Str)? {
-  start = try words.find_in(wording.digits)
-  number = try wording.leading_number(words[start..])
-  (words[..start], number, words[start + number.size..])
 }
 
 // A text as a series of mentions, numbers and what's between them. A number that a backslash keeps
@@ -82,7 +76,7 @@ fn listed_reference(pieces: [Piece]) -> Text? {
     if not list.has(:mention) { continue }
     for token in list {
       :typed_number(whole) = token else continue
-      if numbers_in(whole).any(number => number.replace(".", "").size <= 3) { return whole }
+      if notation.numbers_in(whole).any(number => notation.is_short(number)) { return whole }
     }
   }
 
@@ -93,14 +87,14 @@ fn tokens_in(piece: Piece) -> List<Token> {
   match piece {
     :mention(_) => [:mention]
     :tag(_) => []
-    :escaped(kept) => if wording.leading_number(kept) is none {
+    :escaped(kept) => if notation.leading_number(kept) is none {
       [:between(kept)]
     } else {
       [:kept_number]
     }
     :words(words) => {
       var tokens = List<Token>(), rest = words[..]
-      while cut_at_number(rest) is some((before, number, after)) {
+      while notation.cut_at_number(rest) is some((before, number, after)) {
         tokens.push(:between(before))
         tokens.push(:typed_number(number))
         rest = after
@@ -169,8 +163,9 @@ fn outline(pieces: [Piece]) -> Text {
 // Returns the first bracket that opens with a short number, as far as the next one that closes.
 fn numbered_brackets(text: Str) -> Text? {
   for (at, char) in unicode.char_indices(text) {
-    if wording.is_opening_bracket(char) and starts_as_lengths(text[at + char.utf8_size()..]) {
-      (open, rest) = unicode.split_prefix_where(text[at..], next => not is_closing_bracket(next))
+    if notation.is_opening_bracket(char) and starts_as_lengths(text[at + char.utf8_size()..]) {
+      (open, rest) =
+        unicode.split_prefix_where(text[at..], next => not notation.is_closing_bracket(next))
       (closing, _) = try rest.decode_char(0)
       return "{open}{closing}"
     }
@@ -183,30 +178,14 @@ fn numbered_brackets(text: Str) -> Text? {
 // digits before a point count, since lengths may be typed as 4.2.3.3.
 fn starts_as_lengths(text: Str) -> Bool {
   trimmed = text.trim_start()
-  whole = wording.leading_number(trimmed) else return false
-  first = numbers_in(whole)[0]
-  first.cut('.').0.size <= 3 and not starts_with_letter(trimmed[first.size..])
-}
-
-// Splits a whole number such as 3,4 at its commas, but drops one that marks thousands, as in 1,000.
-fn numbers_in(whole: Str) -> List<Text> {
-  var numbers = List<Text>()
-  for part in whole.split(',') {
-    if part.cut('.').0.size == 3 and edit numbers.last() is some(number) {
-      number += part
-    } else {
-      numbers.push(part)
-    }
-  }
-
-  numbers
+  whole = notation.leading_number(trimmed) else return false
+  first = notation.numbers_in(whole)[0]
+  notation.is_short(first.cut('.').0) and not starts_with_letter(trimmed[first.size..])
 }
 
 fn starts_with_letter(text: Str) -> Bool {
   text.decode_char(0) is some((char, _)) and unicode.is_letter(char)
 }
-
-fn is_closing_bracket(char: Char) -> Bool { char is ')' | '）' | ']' }
 
 // `typed` has the brackets, and `inside` has just what's between them.
 data Bracketed { typed: Str, inside: Str, is_round: Bool }
@@ -215,9 +194,9 @@ data Bracketed { typed: Str, inside: Str, is_round: Bool }
 fn bracketed_parts(words: Str) -> List<Bracketed> {
   var parts = List<Bracketed>(), opened: (Int, Char)? = none
   for (at, char) in unicode.char_indices(words) {
-    if wording.is_opening_bracket(char) {
+    if notation.is_opening_bracket(char) {
       opened = (at, char)
-    } else if is_closing_bracket(char) and opened.take() is some((start, opening)) {
+    } else if notation.is_closing_bracket(char) and opened.take() is some((start, opening)) {
       parts.push(Bracketed {
         typed: words[start..at + char.utf8_size()],
         inside: words[start + opening.utf8_size()..at],
@@ -238,8 +217,9 @@ fn are_lengths_of(typed: Str, clued: Answer) -> Bool {
 fn looks_like_lengths(text: Str) -> Bool {
   (figures, remark) = unicode.split_prefix_where(text, char => char.is_digit() or separates(char))
   numbers = unicode.split_where(figures, separates).filter(part => not part.is_empty())
-  has_year =
-    numbers.any(number => number.size >= 4) or text.starts_with("'") or text.starts_with("’")
+  has_year = numbers.any(number => not notation.is_short(number))
+    or text.starts_with("'")
+    or text.starts_with("’")
   said = remark.lower_ascii()
   is_about_lengths = said.is_empty()
     or said.starts_with("letter")

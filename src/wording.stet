@@ -1,12 +1,10 @@
 // The text of a clue or a detail, in which an answer in braces stands for that answer's number.
 import unicode
-import ./answer
 import ./italics { Tag }
 import ./letters
+import ./notation
 import ./query { Line }
 import ./target { Target }
-
-pub const digits = ascii_set("0123456789")
 
 // `escaped` has what came after a backslash, which is printed with no questions asked.
 pub type Piece = words(Text) | escaped(Text) | mention(Target) | tag(Tag)
@@ -135,11 +133,11 @@ fn visible(text: Str) -> Text {
 fn escapable_start(pieces: [Piece], words: Str, rest: Str) -> Text? {
   if italics.leading_tag(rest) is some(tag) { return rest[..tag.typed.size] }
   figures = leading_run(rest, char => char is '0'..='9' | ',' | '.')
-  if leading_number(figures) is some(number) { return number }
+  if notation.leading_number(figures) is some(number) { return number }
   (next, _) = try rest.decode_char(0)
-  if next is '{' | '}' | '\\' or is_opening_bracket(next) { return "{next}" }
+  if next is '{' | '}' | '\\' or notation.is_opening_bracket(next) { return "{next}" }
 
-  (before, gap) = unicode.split_suffix_where(visible(last_words(pieces) + words), is_gap)
+  (before, gap) = unicode.split_suffix_where(visible(last_words(pieces) + words), notation.is_gap)
   previous: Piece = if before.is_empty() {
     try pieces.last_where(piece => piece is :escaped(_) | :mention(_))
   } else {
@@ -147,7 +145,7 @@ fn escapable_start(pieces: [Piece], words: Str, rest: Str) -> Text? {
   }
 
   if not previous.ends_in_number() { return none }
-  leading_direction(gap + leading_run(rest, letters.is_letter))
+  notation.leading_direction(gap + leading_run(rest, letters.is_letter))
 }
 
 // Returns the characters of one kind that the text starts with, as a solver sees them.
@@ -161,18 +159,6 @@ fn leading_run(text: Str, is_wanted: fn(Char) -> Bool) -> Text {
   run
 }
 
-// Returns the whole number that the text starts with, with any commas or points between its digits.
-// It's both what a query quotes and what a backslash keeps.
-pub fn leading_number(text: Str) -> Str? {
-  var end = text.skip(0, digits)
-  if end == 0 { return none }
-  while text.bytes[end..] is [',' | '.', '0'..='9', ..] { end = text.skip(end + 1, digits) }
-  text[..end]
-}
-
-// Whether typed lengths could start with this.
-pub fn is_opening_bracket(char: Char) -> Bool { char is '(' | '（' | '[' }
-
 fn Piece.ends_in_number(self) -> Bool {
   match self {
     :words(text) | :escaped(text) => text.bytes.last() is some('0'..='9')
@@ -180,20 +166,3 @@ fn Piece.ends_in_number(self) -> Bool {
     :tag(_) => false
   }
 }
-
-// Returns the word that a solver would take for the direction of a number just before this text.
-pub fn leading_direction(text: Str) -> Text? {
-  (gap, rest) = unicode.split_prefix_where(text, is_gap)
-  (word, _) = unicode.split_prefix_where(rest, letters.is_letter)
-  is_direction = match word.lower_ascii() {
-    "across" | "acr" | "ac" | "down" | "dn" => true
-    // As in 14a or 14-A, but not in "3 a day" or "5-a-side".
-    "a" | "d" => gap.is_empty() or (word is "A" | "D" and gap.chars.all(answer.is_hyphen))
-    else => false
-  }
-
-  if is_direction { word } else { none }
-}
-
-// What may come between a number and its direction.
-fn is_gap(char: Char) -> Bool { char is ' ' | '(' or letters.is_dash(char) }
