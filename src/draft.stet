@@ -2,7 +2,8 @@
 import ./italics
 import ./query { Line }
 import ./target { Target }
-import ./typed_numbers
+import ./typed_lengths
+import ./typed_references
 import ./wording { Piece }
 
 pub data Draft { line: Int, target: Target, pieces: List<Piece> }
@@ -14,11 +15,11 @@ pub fn read(line: Line) -> Draft {
   found = target.read(label, line)
   var pieces = wording.read(text, line)
   italics.refuse_unpaired(wording.tags_in(pieces), line)
-  typed_numbers.remove_lengths(edit pieces, found.answer)
+  typed_lengths.remove_from_end(edit pieces, found.answer)
 
   seen = wording.as_seen(pieces)
-  typed_numbers.refuse_doubtful_references(seen, line)
-  typed_numbers.refuse_lengths(seen, found.answer, line)
+  typed_references.refuse(seen, line)
+  typed_lengths.refuse(seen, found.answer, line)
   if seen is [:words(words)] and words.is_blank() {
     fail line.query("the clue for {found.answer.written} is blank")
   }

@@ -4,7 +4,7 @@ import ./draft { Draft }
 import ./grid { Grid }
 import ./italics
 import ./query { Line, Queries, Query }
-import ./typed_numbers
+import ./typed_references
 import ./wording { Piece }
 
 // What's printed around the puzzle, and doesn't depend on the grid.
@@ -92,7 +92,7 @@ fn read_details(lines: [Line], edit queries: List<Query>) -> (Details, Note?) {
 fn read_note(text: Str, line: Line) -> Note? {
   pieces = wording.read(text, line)
   italics.refuse_unpaired(wording.tags_in(pieces), line)
-  typed_numbers.refuse_doubtful_references(wording.as_seen(pieces), line)
+  typed_references.refuse(wording.as_seen(pieces), line)
   if wording.without_tags(pieces) == [:words("")] { return none }
   Note { line: line.number, pieces }
 }
@@ -115,6 +115,6 @@ fn read_detail(text: Str, line: Line) -> Text {
     }
   }
 
-  typed_numbers.refuse_references(wording.as_seen(pieces), line, remedy: "reword this")
+  typed_references.refuse(wording.as_seen(pieces), line, remedy: "reword this")
   printed
 }
