@@ -4,99 +4,89 @@ import unicode
 import ./answer { Answer }
 import ./letters
 import ./notation
-import ./query { Line, Query }
+import ./query { Line }
 import ./wording { Piece }
 
 // Removes the right lengths from the very end of a clue, since they're added later. Anywhere else
 // they could be part of the wording, so they're left for `refuse`.
 pub fn remove_from_end(edit pieces: List<Piece>, clued: Answer) {
   words = wording.last_words(pieces)
-  last = bracketed_parts(words).last() else return
+  last = brackets_in(words).last() else return
   before = words.strip_suffix(last.typed) else return
   if last.is_round and are_lengths_of(last.inside, clued) {
     wording.shorten(edit pieces, words.size - before.trim_end().size)
   }
 }
 
-// Fails if the clue has anything in brackets that a solver could take for its lengths.
+// Fails if the clue has anything in brackets that a solver could take for its lengths. There are
+// two rules, and each catches something that the other doesn't:
+// - Brackets that hold only lengths may be written in any way, as in (1,000), (8letters) or (-8).
+// - With any other remark, they have to open with a short number. So (3, abbr.) is queried, while
+//   (1,000 lbs) and (3rd ed.) are taken for wording.
+// The first rule is the surer, so its brackets are queried first.
 pub fn refuse(pieces: [Piece], clued: Answer, line: Line) {
-  for piece in pieces {
-    :words(words) = piece else continue
-    for Bracketed { typed, inside, .. } in bracketed_parts(words) {
-      if are_lengths_of(inside, clued) {
-        fail line.query("a clue gets its own lengths; drop {typed}, or write \\{typed} to keep it")
-      }
+  text = outline(pieces)
+  all = brackets_in(text)
+  doubtful = all.first_where(each => holds_only_lengths(each.inside, clued))
+    else all.first_where(each => opens_with_short_number(each.inside))
+    else return
 
-      if looks_like_lengths(inside) { fail lengths_query(typed, clued, line) }
-    }
+  typed = doubtful.typed.replace("\{", "").replace("}", "")
+  problem = if are_lengths_of(doubtful.inside, clued) {
+    "a clue gets its own lengths; drop {typed}, or"
+  } else {
+    "the clue says {typed}, but {clued.written} is ({answer.enumeration(clued.words)});"
   }
 
-  if numbered_brackets(outline(pieces)) is some(typed) { fail lengths_query(typed, clued, line) }
+  fail line.query("{problem} write \\{typed} to keep it")
 }
 
-fn lengths_query(typed: Str, clued: Answer, line: Line) -> Query {
-  actual = answer.enumeration(clued.words)
-  line.query("the clue says {typed}, but {clued.written} is ({actual}); write \\{typed} to keep it")
-}
-
-// Returns the words, with … for each mention and each number or sign that a backslash keeps. A kept
-// direction stays, since it's the letter after the number in (3\D).
+// Returns the clue as one text, in which braces mark each mention and each thing that a backslash
+// keeps. The words have no braces of their own. Each is shortened to …, but a kept direction stays,
+// since it's the letter after the number in (3\D).
 fn outline(pieces: [Piece]) -> Text {
-  pieces
-    .map(piece => match piece {
-      :words(words) => copy words
-      :escaped(kept) if starts_with_letter(kept) => copy kept
-      else => "…"
-    })
-    .join("")
-}
-
-// Returns the first bracket that opens with a short number, as far as the next one that closes.
-fn numbered_brackets(text: Str) -> Text? {
-  for (at, char) in unicode.char_indices(text) {
-    if notation.is_opening_bracket(char) and starts_as_lengths(text[at + char.utf8_size()..]) {
-      (open, rest) =
-        unicode.split_prefix_where(text[at..], next => not notation.is_closing_bracket(next))
-      (closing, _) = try rest.decode_char(0)
-      return "{open}{closing}"
+  var text = ""
+  for piece in pieces {
+    match piece {
+      :words(words) => text += words
+      :escaped(kept) if starts_with_letter(kept) => text += "\{{kept}}"
+      else => text += `{…}`
     }
   }
 
-  none
-}
-
-// Whether the text starts with a number of one to three digits that no letter follows. Only the
-// digits before a point count, since lengths may be typed as 4.2.3.3.
-fn starts_as_lengths(text: Str) -> Bool {
-  trimmed = text.trim_start()
-  whole = notation.leading_number(trimmed) else return false
-  first = notation.numbers_in(whole)[0]
-  notation.is_short(first.cut('.').0) and not starts_with_letter(trimmed[first.size..])
-}
-
-fn starts_with_letter(text: Str) -> Bool {
-  text.decode_char(0) is some((char, _)) and unicode.is_letter(char)
+  text
 }
 
 // `typed` has the brackets, and `inside` has just what's between them.
-data Bracketed { typed: Str, inside: Str, is_round: Bool }
+data Brackets { typed: Str, inside: Str, is_round: Bool }
 
-// Returns each innermost pair of round or square brackets. A round one may be full-width.
-fn bracketed_parts(words: Str) -> List<Bracketed> {
-  var parts = List<Bracketed>(), opened: (Int, Char)? = none
-  for (at, char) in unicode.char_indices(words) {
+// Pairs each opening bracket with the next one that closes, whatever its shape. One that's never
+// closed is left out.
+fn brackets_in(text: Str) -> List<Brackets> {
+  var all = List<Brackets>(), opened = List<(Int, Char)>()
+  for (at, char) in unicode.char_indices(text) {
     if notation.is_opening_bracket(char) {
-      opened = (at, char)
-    } else if notation.is_closing_bracket(char) and opened.take() is some((start, opening)) {
-      parts.push(Bracketed {
-        typed: words[start..at + char.utf8_size()],
-        inside: words[start + opening.utf8_size()..at],
-        is_round: opening != '[' and char != ']',
-      })
+      opened.push((at, char))
+    } else if notation.is_closing_bracket(char) {
+      for (start, opening) in opened {
+        all.push(Brackets {
+          typed: text[start..at + char.utf8_size()],
+          inside: text[start + opening.utf8_size()..at],
+          is_round: opening != '[' and char != ']',
+        })
+      }
+
+      opened.clear()
     }
   }
 
-  parts
+  all
+}
+
+// Lengths are plain words, with no mention, backslash or other bracket among them.
+fn holds_only_lengths(inside: Str, clued: Answer) -> Bool {
+  is_plain = not inside.chars.any(char => char == '{' or notation.is_opening_bracket(char))
+  is_plain and (are_lengths_of(inside, clued) or looks_like_lengths(inside))
 }
 
 fn are_lengths_of(typed: Str, clued: Answer) -> Bool {
@@ -120,4 +110,18 @@ fn looks_like_lengths(text: Str) -> Bool {
 
 fn separates(char: Char) -> Bool {
   char is ' ' | ',' | ';' | '.' | '/' | '\'' | '’' or letters.is_dash(char)
+}
+
+// Whether the text starts with a short number that no letter follows. Only the digits before a
+// point count, since lengths may be typed as 4.2.3.3.
+fn opens_with_short_number(inside: Str) -> Bool {
+  trimmed = inside.trim_start()
+  whole = notation.leading_number(trimmed) else return false
+  first = notation.numbers_in(whole)[0]
+  after = trimmed[first.size..].trim_prefix("\{")
+  notation.is_short(first.cut('.').0) and not starts_with_letter(after)
+}
+
+fn starts_with_letter(text: Str) -> Bool {
+  text.decode_char(0) is some((char, _)) and unicode.is_letter(char)
 }
