@@ -93,7 +93,7 @@ fn read_note(text: Str, line: Line) -> Note? {
   pieces = wording.read(text, line)
   italics.refuse_unpaired(wording.tags_in(pieces), line)
   typed_references.refuse(wording.as_seen(pieces), line)
-  if wording.without_tags(pieces) == [:words("")] { return none }
+  if wording.is_empty(pieces) { return none }
   Note { line: line.number, pieces }
 }
 

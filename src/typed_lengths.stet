@@ -5,7 +5,7 @@ import ./answer { Answer }
 import ./letters
 import ./notation
 import ./query { Line }
-import ./wording { Piece }
+import ./wording { Piece, Seen }
 
 // Removes the right lengths from the very end of a clue, since they're added later. Anywhere else
 // they could be part of the wording, so they're left for `refuse`.
@@ -24,7 +24,7 @@ pub fn remove_from_end(edit pieces: List<Piece>, clued: Answer) {
 // - With any other remark, they have to open with a short number. So (3, abbr.) is queried, while
 //   (1,000 lbs) and (3rd ed.) are taken for wording.
 // The first rule is the surer, so its brackets are queried first.
-pub fn refuse(pieces: [Piece], clued: Answer, line: Line) {
+pub fn refuse(pieces: [Seen], clued: Answer, line: Line) {
   text = outline(pieces)
   all = brackets_in(text)
   doubtful = all.first_where(each => holds_only_lengths(each.inside, clued))
@@ -44,7 +44,7 @@ pub fn refuse(pieces: [Piece], clued: Answer, line: Line) {
 // Returns the clue as one text, in which braces mark each mention and each thing that a backslash
 // keeps. The words have no braces of their own. Each is shortened to …, but a kept direction stays,
 // since it's the letter after the number in (3\D).
-fn outline(pieces: [Piece]) -> Text {
+fn outline(pieces: [Seen]) -> Text {
   var text = ""
   for piece in pieces {
     match piece {

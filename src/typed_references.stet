@@ -4,27 +4,27 @@ import unicode
 import ./answer
 import ./notation
 import ./query { Line, Query }
-import ./wording { Piece }
+import ./wording { Seen }
 
 // Fails if a clue or a detail could mislead a solver about the entry that it means. `remedy` is
 // what the editor can do in place of typing a number.
-pub fn refuse(pieces: [Piece], line: Line, remedy: Str = `write the {ANSWER}`) {
+pub fn refuse(pieces: [Seen], line: Line, remedy: Str = `write the {ANSWER}`) {
   refuse_spelled_out(pieces, line, remedy)
 
   // A bare number is only in doubt beside a mention.
-  if not pieces.any(piece => piece is :mention(_)) { return }
+  if not pieces.any(piece => piece is :mention) { return }
   refuse_joined_numbers(pieces, line)
   if listed_reference(pieces) is some(typed) { fail reference_query(typed, remedy, line) }
 }
 
 // Fails if the text has "14 Across" or "See 14", or adds its own direction to a mention.
-fn refuse_spelled_out(pieces: [Piece], line: Line, remedy: Str) {
+fn refuse_spelled_out(pieces: [Seen], line: Line, remedy: Str) {
   for index, piece in pieces {
     :words(words) = piece else continue
     if typed_reference(words) is some(typed) { fail reference_query(typed, remedy, line) }
 
     word = notation.leading_direction(words) else continue
-    if index > 0 and pieces[index - 1] is :mention(_) {
+    if index > 0 and pieces[index - 1] is :mention {
       fail line.query("a mention gets its own direction; drop {word}, or write \\{word} to keep it")
     }
   }
@@ -47,7 +47,7 @@ fn typed_reference(words: Str) -> Text? {
 }
 
 // Fails if a mention touches a digit or another mention, since 1 and 2 would be printed as 12.
-fn refuse_joined_numbers(pieces: [Piece], line: Line) {
+fn refuse_joined_numbers(pieces: [Seen], line: Line) {
   printed = pieces.filter(piece => piece != :words(""))
   for index in 1..printed.size {
     if would_join(printed[index - 1], printed[index]) {
@@ -56,11 +56,11 @@ fn refuse_joined_numbers(pieces: [Piece], line: Line) {
   }
 }
 
-fn would_join(first: Piece, second: Piece) -> Bool {
+fn would_join(first: Seen, second: Seen) -> Bool {
   match (first, second) {
-    (:mention(_), :mention(_)) => true
-    (:mention(_), :words(after)) => after.bytes.first() is some('0'..='9')
-    (:words(before), :mention(_)) => before.bytes.last() is some('0'..='9')
+    (:mention, :mention) => true
+    (:mention, :words(after)) => after.bytes.first() is some('0'..='9')
+    (:words(before), :mention) => before.bytes.last() is some('0'..='9')
     else => false
   }
 }
@@ -70,7 +70,7 @@ fn would_join(first: Piece, second: Piece) -> Bool {
 type Token = mention | typed_number(Text) | kept_number | between(Text)
 
 // Returns the first number of one to three digits that's in a list with a mention.
-fn listed_reference(pieces: [Piece]) -> Text? {
+fn listed_reference(pieces: [Seen]) -> Text? {
   tokens = pieces.flat_map(tokens_in)
   for list in tokens.split_where(token => token is :between(text) and not makes_list(text)) {
     if not list.has(:mention) { continue }
@@ -83,10 +83,9 @@ fn listed_reference(pieces: [Piece]) -> Text? {
   none
 }
 
-fn tokens_in(piece: Piece) -> List<Token> {
+fn tokens_in(piece: Seen) -> List<Token> {
   match piece {
-    :mention(_) => [:mention]
-    :tag(_) => []
+    :mention => [:mention]
     :escaped(kept) => if notation.leading_number(kept) is none {
       [:between(kept)]
     } else {
