@@ -1,10 +1,6 @@
 // How a clue, a pointer or the note names other entries. Every edition prints these same words.
 import ./layout { Direction, Entry, EntryId, Layout }
 
-// When a reference says Across or Down. The text around it may call for them even if its own
-// entries don't.
-pub type Directions = always | if_needed
-
 // "14 Across", or just "14".
 pub data Label { number: Int, direction: Direction? }
 
@@ -26,9 +22,9 @@ spec fn starts_both(layout: Layout, number: Int) -> Bool {
     and any entry in layout.entries { entry.number == number and entry.direction is :down }
 }
 
-// Whether one of these entries has a number that starts both directions, or they run different
-// ways.
-pub spec fn need_directions(layout: Layout, ids: [EntryId]) -> Bool {
+// Whether bare numbers could mislead: one of these entries has a number that starts both
+// directions, or they run different ways.
+pub spec fn is_ambiguous_if_bare(layout: Layout, ids: [EntryId]) -> Bool {
   any id in ids {
     layout.entries.get(id) is some(entry)
       and (starts_both(layout, entry.number)
@@ -54,17 +50,19 @@ pub spec fn printed_reference(layout: Layout, ids: [EntryId], has_directions: Bo
 
 pub spec fn printed_heading(layout: Layout, ids: [EntryId]) -> [u8] {
   first = ids.first() else return []
-  all = printed_labels(layout, ids, need_directions(layout, ids))
+  all = printed_labels(layout, ids, is_ambiguous_if_bare(layout, ids))
   ([printed(layout, first, false)] + all[1..]).join(", ".bytes)
 }
 
 // Labels the entries of one answer. Either all have a direction or none has, since "1, 14 Down"
-// could be read as two Down entries.
-pub fn labels(layout: Layout, ids: [EntryId], directions: Directions) -> List<Label> {
+// could be read as two Down entries. The text around them may call for directions even if they
+// don't need any themselves.
+pub fn labels(layout: Layout, ids: [EntryId], has_directions: Bool) -> List<Label> {
   require ids.all(id => id < layout.entries.size)
+  proved require has_directions or not is_ambiguous_if_bare(layout, ids)
   claim result.size == ids.size
   claim every label in result {
-    if directions is :always or starts_both(layout, label.number) { label.direction is not none }
+    if has_directions or starts_both(layout, label.number) { label.direction is not none }
   }
 
   // Each label leads a solver to its own entry, and to no other.
@@ -74,11 +72,9 @@ pub fn labels(layout: Layout, ids: [EntryId], directions: Directions) -> List<La
 
   // The claims above are about the same labels that are printed.
   claim every index, label in result {
-    label.text().bytes
-      == printed(layout, ids[index], directions is :always or need_directions(layout, ids))
+    label.text().bytes == printed(layout, ids[index], has_directions)
   }
 
-  has_directions = directions is :always or needs_directions(layout, ids)
   ids.map(id => {
     entry = layout.entries[id]
     Label { number: entry.number, direction: if has_directions { entry.direction } else { none } }
@@ -87,7 +83,7 @@ pub fn labels(layout: Layout, ids: [EntryId], directions: Directions) -> List<La
 
 pub fn needs_directions(layout: Layout, ids: [EntryId]) -> Bool {
   require ids.all(id => id < layout.entries.size)
-  claim result == need_directions(layout, ids)
+  claim result == is_ambiguous_if_bare(layout, ids)
 
   ids.any(id => {
     entry = layout.entries[id]
@@ -100,11 +96,11 @@ fn shares_number(layout: Layout, entry: Entry) -> Bool {
 }
 
 // How a text or a pointer refers to these entries, as in "14" or "1 Across, 14 Down".
-pub fn reference(layout: Layout, ids: [EntryId], directions: Directions) -> Text {
-  claim result.bytes
-    == printed_reference(layout, ids, directions is :always or need_directions(layout, ids))
+pub fn reference(layout: Layout, ids: [EntryId], has_directions: Bool) -> Text {
+  proved require has_directions or not is_ambiguous_if_bare(layout, ids)
+  claim result.bytes == printed_reference(layout, ids, has_directions)
 
-  labels(layout, ids, directions).map(label => label.text()).join(", ")
+  labels(layout, ids, has_directions).map(label => label.text()).join(", ")
 }
 
 // What stands before a clue, as in "1" or "1, 14 Down". The clue is in the list for its first
@@ -113,6 +109,6 @@ pub fn heading(layout: Layout, ids: [EntryId]) -> Text {
   require not ids.is_empty()
   claim result.bytes == printed_heading(layout, ids)
 
-  all = labels(layout, ids, :if_needed)
+  all = labels(layout, ids, needs_directions(layout, ids))
   (["{all[0].number}"] + all[1..].map(label => label.text())).join(", ")
 }

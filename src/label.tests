@@ -5,22 +5,27 @@ fn sample() -> Layout {
   helpers.layout_of([".....", ".#.#.", ".....", ".#.#.", "....."])
 }
 
+// A reference that has directions only if its own entries need them.
+fn lone_reference(ids: [EntryId]) -> Text {
+  reference(sample(), ids, needs_directions(sample(), ids))
+}
+
 test "a reference has its direction if its number starts both" {
-  expect reference(sample(), [0], :if_needed) == "1 Across"
-  expect reference(sample(), [1], :if_needed) == "1 Down"
-  expect reference(sample(), [2], :if_needed) == "2"
-  expect reference(sample(), [4], :if_needed) == "4"
+  expect lone_reference([0]) == "1 Across"
+  expect lone_reference([1]) == "1 Down"
+  expect lone_reference([2]) == "2"
+  expect lone_reference([4]) == "4"
 }
 
 test "a reference to a linked answer names each entry" {
-  expect reference(sample(), [3, 2], :if_needed) == "3, 2"
-  expect reference(sample(), [4, 2], :if_needed) == "4 Across, 2 Down"
-  expect reference(sample(), [4, 0], :if_needed) == "4 Across, 1 Across"
+  expect lone_reference([3, 2]) == "3, 2"
+  expect lone_reference([4, 2]) == "4 Across, 2 Down"
+  expect lone_reference([4, 0]) == "4 Across, 1 Across"
 }
 
 test "a reference has its direction if the text around it calls for one" {
-  expect reference(sample(), [2], :always) == "2 Down"
-  expect reference(sample(), [4, 5], :always) == "4 Across, 5 Across"
+  expect reference(sample(), [2], has_directions: true) == "2 Down"
+  expect reference(sample(), [4, 5], has_directions: true) == "4 Across, 5 Across"
 }
 
 test "a heading starts with a bare number" {

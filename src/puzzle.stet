@@ -2,7 +2,7 @@
 // can't give one away.
 import ./answer { Word }
 import ./italics { Stretch, Tag }
-import ./label { Directions }
+import ./label
 import ./layout { Direction, EntryId, Layout }
 import ./manuscript { Details }
 import ./search { Place }
@@ -72,7 +72,7 @@ pub fn Puzzle.note_stretches(self) -> List<Stretch>? {
     result is none
   }
 
-  stretches_of(@layout, try @note, :always)
+  stretches_of(@layout, try @note, has_directions: true)
 }
 
 // The same without its italics.
@@ -95,13 +95,18 @@ pub fn Item.text(self) -> Text { italics.plain(@stretches) }
 spec fn Puzzle.is_printed_in(self, item: Item) -> Bool {
   match @listings.get(item.id) {
     some(:clue(clue)) => item.heading.bytes == label.printed_heading(@layout, clue.place)
-      and are_set_from(item.stretches, @layout, clue.parts, need_directions(@layout, clue.parts))
+      and are_set_from(
+        item.stretches,
+        @layout,
+        clue.parts,
+        has_ambiguous_reference(@layout, clue.parts),
+      )
       and item.lengths is some(lengths)
       and lengths.bytes == answer.printed_lengths(clue.words)
     some(:pointer(to)) => item.heading.bytes == label.printed_heading(@layout, [item.id])
       and italics.bytes_in(item.stretches)
         == "See ".bytes
-          + label.printed_reference(@layout, [to], label.need_directions(@layout, [to]))
+          + label.printed_reference(@layout, [to], label.is_ambiguous_if_bare(@layout, [to]))
       and not item.stretches.any(stretch => stretch.is_italic)
       and item.lengths is none
     none => false
@@ -133,31 +138,33 @@ fn Puzzle.item(self, id: EntryId) -> Item {
     :clue(clue) => Item {
       id,
       heading: label.heading(@layout, clue.place),
-      stretches: stretches_of(@layout, clue.parts, directions_for(@layout, clue.parts)),
+      stretches: stretches_of(@layout, clue.parts, any_needs_directions(@layout, clue.parts)),
       lengths: answer.enumeration(clue.words),
     }
-    :pointer(to) => Item {
-      id,
-      heading: label.heading(@layout, [id]),
-      stretches: [Stretch { text: "See {label.reference(@layout, [to], :if_needed)}" }],
-      lengths: none,
+    :pointer(to) => {
+      reference = label.reference(@layout, [to], label.needs_directions(@layout, [to]))
+      Item {
+        id,
+        heading: label.heading(@layout, [id]),
+        stretches: [Stretch { text: "See {reference}" }],
+        lengths: none,
+      }
     }
   }
 }
 
 // If one reference in a clue has a direction, all do, since "4 and 1 Down" reads as two Down
 // entries.
-fn directions_for(blank: Layout, parts: [Part]) -> Directions {
-  claim (result is :always) == need_directions(blank, parts)
+fn any_needs_directions(blank: Layout, parts: [Part]) -> Bool {
+  claim result == has_ambiguous_reference(blank, parts)
 
-  is_needed = parts.any(part => part is :reference(place) and label.needs_directions(blank, place))
-  if is_needed { :always } else { :if_needed }
+  parts.any(part => part is :reference(place) and label.needs_directions(blank, place))
 }
 
 // Whether any one of the references in these parts has to say Across or Down.
-spec fn need_directions(blank: Layout, parts: [Part]) -> Bool {
+spec fn has_ambiguous_reference(blank: Layout, parts: [Part]) -> Bool {
   any part in parts {
-    part is :reference(place) and label.need_directions(blank, place)
+    part is :reference(place) and label.is_ambiguous_if_bare(blank, place)
   }
 }
 
@@ -196,18 +203,18 @@ spec fn are_set_from(
 }
 
 // Cuts the text at each tag, and leaves out any stretch that's empty.
-fn stretches_of(blank: Layout, parts: [Part], directions: Directions) -> List<Stretch> {
-  proved require directions is :always or not need_directions(blank, parts)
-  claim are_set_from(result, blank, parts, directions is :always)
+fn stretches_of(blank: Layout, parts: [Part], has_directions: Bool) -> List<Stretch> {
+  proved require has_directions or not has_ambiguous_reference(blank, parts)
+  claim are_set_from(result, blank, parts, has_directions)
 
   var stretches = List<Stretch>(), current = Stretch { text: "" }
   for index, part in parts {
     invariant current.is_italic == end_in_italics(parts[..index])
-    invariant are_set_from(stretches + [current], blank, parts[..index], directions is :always)
+    invariant are_set_from(stretches + [current], blank, parts[..index], has_directions)
 
     match part {
       :words(words) => current.text += words
-      :reference(place) => current.text += label.reference(blank, place, directions)
+      :reference(place) => current.text += label.reference(blank, place, has_directions)
       :tag(tag) => {
         if not current.text.is_empty() { stretches.push(current) }
         current = Stretch { text: "", is_italic: tag is :start }
