@@ -2,16 +2,11 @@
 import markup
 import ./drawing
 import ./page
+import ./rich_text
 import /src/puzzle { Item, Puzzle }
 
 pub fn render(shown: Puzzle) -> Text {
   page.render(shown, shown.details.title, drawing.blank_grid(shown.layout), clue_text).into_text()
 }
 
-fn clue_text(item: Item) -> Html {
-  texts: List<Html> = item.stretches.map(stretch => {
-    if stretch.is_italic { "<i>{stretch.text}</i>" } else { "{stretch.text}" }
-  })
-
-  "{texts}{item.ending()}"
-}
+fn clue_text(item: Item) -> Html { "{rich_text.as_html(item.stretches)}{item.ending()}" }

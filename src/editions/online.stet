@@ -1,6 +1,7 @@
 // The file for online play, in version 2 of the ipuz format. Its field names are that format's.
 import json { Json, RawJson }
-import /src/italics { Stretch }
+import markup
+import ./rich_text
 import /src/layout { Cell, Direction, EntryId, Layout, Marks }
 import /src/letters
 import /src/puzzle { Item, Puzzle }
@@ -49,10 +50,10 @@ pub fn render(crossword: Crossword) -> Text {
   // for it.
   empty = if crossword.filled.alphabet.has('0') { json.encode_raw(":") } else { json.encode_raw(0) }
   file = Ipuz {
-    title: as_html(details.title),
-    author: details.author.map(text => as_html(text)),
+    title: source_of("{details.title}"),
+    author: details.author.map(text => source_of("{text}")),
     copyright: details.copyright,
-    intro: shown.note_stretches().map(stretches => with_italics(stretches)),
+    intro: shown.note_stretches().map(stretches => source_of(rich_text.as_html(stretches))),
     empty,
     dimensions: Dimensions { width: shown.layout.width(), height: shown.layout.height() },
     puzzle: shown.layout.rows.map(row => row.map(cell => cell_mark(cell, empty))),
@@ -95,7 +96,8 @@ fn clue_list(shown: Puzzle, direction: Direction) -> List<IpuzClue> {
 }
 
 fn ipuz_clue(shown: Puzzle, item: Item) -> IpuzClue {
-  (number, text) = (shown.layout.entries[item.id].number, with_italics(item.stretches))
+  number = shown.layout.entries[item.id].number
+  text = source_of(rich_text.as_html(item.stretches))
   match shown.listings[item.id] {
     :pointer(to) => IpuzClue { number, clue: text, references: clue_numbers(shown.layout, [to]) }
     :clue(clue) => IpuzClue {
@@ -117,18 +119,6 @@ fn clue_numbers(blank: Layout, ids: [EntryId]) -> List<ClueNumber>? {
 }
 
 // The title, the author, the note and the clues are HTML, while the copyright is plain text. Html
-// would escape every apostrophe too, which a player that prints the text as it comes would show in
-// many clues.
-fn as_html(text: Str) -> Text {
-  text.replace("&", "&amp;").replace("<", "&lt;").replace(">", "&gt;")
-}
-
-fn with_italics(stretches: [Stretch]) -> Text {
-  var source = ""
-  for stretch in stretches {
-    text = as_html(stretch.text)
-    source += if stretch.is_italic { "<i>{text}</i>" } else { text }
-  }
-
-  source
-}
+// escapes apostrophes and quotation marks too, which a player that prints the text as it comes
+// would show in many clues, so they're put back.
+fn source_of(html: Html) -> Text { html.text().replace("&#39;", "'").replace("&quot;", `"`) }

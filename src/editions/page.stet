@@ -1,5 +1,6 @@
 // What the pages for print have in common.
 import markup
+import ./rich_text
 import /src/italics { Stretch }
 import /src/layout { Direction }
 import /src/puzzle { Item, Puzzle }
@@ -32,18 +33,9 @@ pub fn render(shown: Puzzle, title: Str, picture: Html, describe: fn(Item) -> Ht
     """
 }
 
-// The note is in italics already, so its own stand upright. That isn't in the style sheet, because
-// a page with no italics has to stay as it is.
+// The style sheet sets the note in italics.
 fn note_of(stretches: [Stretch]) -> Html {
-  texts: List<Html> = stretches.map(stretch => {
-    if stretch.is_italic {
-      "<i style='font-style: normal'>{stretch.text}</i>"
-    } else {
-      "{stretch.text}"
-    }
-  })
-
-  "<p class='note'>{texts}</p>"
+  "<p class='note'>{rich_text.as_html(stretches, surroundings: :italic)}</p>"
 }
 
 fn clue_list(shown: Puzzle, direction: Direction, describe: fn(Item) -> Html) -> Html {
