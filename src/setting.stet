@@ -15,6 +15,14 @@ import ./wording { Piece }
 // `answers` has, for each entry, the whole answer that it's part of, as the setter wrote it.
 pub data Crossword { puzzle: Puzzle, filled: Grid, answers: List<Text> }
 
+// Returns the answer to the clue that stands at this entry, or none if it has a pointer.
+pub fn Crossword.answer_at(self, id: EntryId) -> Str? {
+  match @puzzle.listings[id] {
+    :clue(_) => @answers[id]
+    :pointer(_) => none
+  }
+}
+
 // Fails with the queries for the editor, if there are any.
 pub fn set(source: Manuscript) -> Crossword {
   claim if succeeds {

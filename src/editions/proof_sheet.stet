@@ -11,7 +11,7 @@ pub fn render(crossword: Crossword) -> Text {
     items = crossword.puzzle.items(direction)
     if not items.is_empty() { sheet += "\n{direction.title}\n" }
     for item in items {
-      answer = if item.lengths is none { "" } else { " = {crossword.answers[item.id]}" }
+      answer = if crossword.answer_at(item.id) is some(written) { " = {written}" } else { "" }
       sheet += "{item.heading}. {item.text_with_lengths()}{answer}\n"
     }
   }

@@ -12,5 +12,5 @@ pub fn render(crossword: Crossword) -> Text {
 }
 
 fn answer_text(crossword: Crossword, item: Item) -> Html {
-  if item.lengths is none { "{item.text()}" } else { "{crossword.answers[item.id]}" }
+  if crossword.answer_at(item.id) is some(written) { "{written}" } else { "{item.text()}" }
 }
