@@ -5,8 +5,9 @@
 1. Every entry has exactly one clue, or a pointer to the clue that covers it.
 2. The lengths that are added to a clue add up to the letters in its entries, however many a square
    holds.
-3. A reference leads to the entries that the setter meant. It says Across or Down whenever its
-   number starts both, and no clue or note mixes references that do with ones that don't.
+3. A reference that the program writes leads to the entries that the setter meant. It says Across or
+   Down whenever its number starts both, and no clue or note mixes those that do with those that
+   don't.
 4. An answer that fits two places is queried, and never guessed.
 5. Nothing is published while a query is open.
 6. The editions that are published together agree with each other and with the manuscript. Each has

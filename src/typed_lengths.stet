@@ -21,7 +21,7 @@ pub fn remove_from_end(edit pieces: List<Piece>, clued: Answer) {
 // Fails if the clue has anything in brackets that a solver could take for its lengths. There are
 // two rules, and each catches something that the other doesn't:
 // - Brackets that hold only lengths may be written in any way, as in (1,000), (8letters) or (-8).
-// - With any other remark, they have to open with a short number. So (3, abbr.) is queried, while
+// - With a remark in them, they have to open with a short number. So (3, abbr.) is queried, while
 //   (1,000 lbs) and (3rd ed.) are taken for wording.
 // The first rule is the surer, so its brackets are queried first.
 pub fn refuse(pieces: [Seen], clued: Answer, line: Line) {
@@ -41,9 +41,9 @@ pub fn refuse(pieces: [Seen], clued: Answer, line: Line) {
   fail line.query("{problem} write \\{typed} to keep it")
 }
 
-// Returns the clue as one text, in which braces mark each mention and each thing that a backslash
-// keeps. The words have no braces of their own. Each is shortened to …, but a kept direction stays,
-// since it's the letter after the number in (3\D).
+// Returns the clue as one text, with {…} for each mention and each number or sign that a backslash
+// keeps. A kept direction stays inside its braces, since it's the letter after the number in (3\D).
+// The words never have braces of their own.
 fn outline(pieces: [Seen]) -> Text {
   var text = ""
   for piece in pieces {
